@@ -1,0 +1,14 @@
+# Notes
+
+## Open questions
+- SPEC.md gives no wire format, so this package defines its own.
+- "In under two kilobytes" is read strictly: the receiver's state and the check's tables together.
+
+## Rules that must always hold
+1. I never read a warning that mixes pieces from different revisions.
+2. I'm alerted once for each revision of a warning, however often it repeats.
+3. I'm only shown a warning that is complete and covers my area.
+4. A less urgent message never pushes a more urgent one out of its slot.
+5. Once my radio has heard that a warning was revised or cancelled, the old text never comes back.
+6. Wherever I tune in, and whatever noise came before, my radio finds the blocks that survive.
+7. No signal crashes the receiver, or makes it use two kilobytes.
