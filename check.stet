@@ -1,0 +1,79 @@
+// The check that ends each block: CRC-32/BZIP2, in a form that can slide along a stream.
+//
+// Bits are the terms of a polynomial, the earliest highest. Every sound block leaves the same
+// remainder when it's divided by the CRC's polynomial. So a receiver keeps the remainder of the
+// last 192 bits up to date, and watches for that value.
+
+import arrays
+
+must not panic
+
+pub const window_bits = 192
+
+const check_bits = 32
+const polynomial: u32 = 0x04c1_1db7
+const all_ones: u32 = 0xffff_ffff
+
+// How many bits the window moves in one step.
+pub type Stride = Int where 1 <= it <= 8
+
+// How many bits ago something happened, within the latest step.
+pub type Lag = Int where 0 <= it < 8
+
+// Multiplies a byte by a fixed power of x. A row for each half of the byte takes 128 bytes in all,
+// where one for the whole byte would take half of the receiver's two kilobytes.
+type Multiplier { low: [u32; 16], high: [u32; 16] }
+
+// For bits that are shifted out of the remainder, and for bits that leave the window.
+const overflowed = Multiplier.new(check_bits)
+const departed = Multiplier.new(window_bits)
+
+// A sound block's remainder. It isn't 0, since the CRC starts from all ones and is inverted at the
+// end. That keeps silence from passing as a block.
+const sound: u32 = shifted(all_ones, window_bits - check_bits) ^ all_ones
+const sound_after: [u32; 8] = arrays.filled_by(lag => shifted(sound, lag))
+
+// Returns the window's remainder after `stride` bits have entered it and as many have left. Both
+// lots are in the low bits of their bytes.
+pub inline fn slide(remainder: u32, entering: u8, leaving: u8, stride: Stride) -> u32 {
+  overflow = u8.wrap(remainder >> (check_bits - stride))
+  (remainder <<% stride) ^ u32(entering) ^ departed.times(leaving) ^ overflowed.times(overflow)
+}
+
+// Whether the window held a sound block `lag` bits before the end of a step, given that step's bits
+// and the remainder after it. No lag depends on another, so a processor can try all eight at once.
+pub inline fn passed(remainder: u32, entering: u8, leaving: u8, lag: Lag) -> Bool {
+  since = u8((1 << lag) - 1)
+  remainder == sound_after[lag] ^ u32(entering & since) ^ departed.times(leaving & since)
+}
+
+// Returns the check to send after a block's other 20 bytes.
+pub fn checksum(payload: [u8]) -> u32 {
+  require payload.size * 8 == window_bits - check_bits
+
+  var remainder = u32(0)
+  for byte in payload { remainder = slide(remainder, byte, 0, 8) }
+  shifted(remainder, check_bits) ^ sound
+}
+
+// Returns the remainder after `count` more zero bits.
+fn shifted(remainder: u32, count: Int) -> u32 {
+  var value = remainder
+  for _ in 0..count {
+    value = (value <<% 1) ^ (if value >> 31 == 1 { polynomial } else { 0 })
+  }
+
+  value
+}
+
+fn Multiplier.new(power: Int) -> Multiplier {
+  var multiplier = Multiplier { low: [0; 16], high: [0; 16] }
+  for half in 0..16 {
+    multiplier.low[half] = shifted(u32(half), power)
+    multiplier.high[half] = shifted(u32(half << 4), power)
+  }
+
+  multiplier
+}
+
+inline fn Multiplier.times(self, byte: u8) -> u32 { @low[byte & 15] ^ @high[byte >> 4] }
