@@ -1,0 +1,123 @@
+// The format of a block: 24 bytes, sent highest bit first, with nothing to mark where it starts.
+//
+//   11 bits  region
+//    6 bits  the warning's number within that region
+//   16 bits  its revision
+//   16 bits  the districts that it covers, with district 0 in the lowest bit
+//    2 bits  1 for advice, 2 for watch and act, 3 for an emergency, or 0 for a cancellation
+//    8 bits  how many characters the whole text has
+//    5 bits  which piece of the text this is, from 0
+//   96 bits  12 characters of printable ASCII. The last piece is padded with spaces
+//   32 bits  the CRC-32/BZIP2 of all of the above
+//
+// A cancellation has only zeros between its revision and its check.
+//
+// Every block repeats the whole heading. That costs a third of the air time, but a piece then means
+// the same whichever of its neighbors were lost.
+
+import ./check
+
+must not panic
+
+pub const frame_size = check.window_bits / 8
+pub const piece_size = 12
+pub const max_text_size = 255
+pub const max_pieces = (max_text_size + piece_size - 1) / piece_size
+pub const number_count = 64
+
+const text_start = 8
+const check_start = text_start + piece_size
+
+// A block as it's sent.
+pub type Frame = [u8; frame_size]
+
+pub type Region = u16 where it < 2048
+pub type District = u8 where it < 16
+pub type Number = u8 where it < number_count
+pub type TextSize = u8 where it >= 1
+pub type PieceIndex = u8 where it < max_pieces
+
+// The three levels of the Australian Warning System. A higher level is more urgent.
+pub table Urgency | level: u8 | title: Str {
+  advice          | 1         | "Advice"
+  watch_and_act   | 2         | "Watch and Act"
+  emergency       | 3         | "Emergency Warning"
+}
+
+// Names one revision of one warning.
+pub data Label { region: Region, number: Number, revision: u16 }
+
+// What all the pieces of a message have in common.
+pub data Heading { label: Label, districts: u16, urgency: Urgency, size: TextSize }
+
+pub data Piece { heading: Heading, index: PieceIndex, text: [Ascii; piece_size] }
+
+pub type Block = piece(Piece) | cancellation(Label)
+
+pub fn Heading.piece_count(self) -> Int { (Int(@size) + piece_size - 1) / piece_size }
+
+pub fn is_printable(byte: u8) -> Bool { byte is ' '..='~' }
+
+pub fn encode(block: Block) -> Frame {
+  var frame = [u8(0); frame_size]
+  match block {
+    :cancellation(label) => frame.store_be64(0, label.bits())
+    :piece(piece) => {
+      frame.store_be64(0, piece.heading.bits() | u64(piece.index))
+      for at, character in piece.text { frame[text_start + at] = character }
+    }
+  }
+
+  frame.store_be32(check_start, check.checksum(frame[..check_start]))
+  frame
+}
+
+// Reads a frame that has passed the check, or returns none if it breaks the format. Noise passes
+// the check once in 2^32 bits, which is every six weeks at 1,200 bits a second, so this has to be
+// strict: a false revision would hide the real ones.
+pub fn decode(frame: Frame) -> Block? {
+  bits = frame.load_be64(0)
+  body = frame[text_start..check_start]
+  label = Label.from_bits(bits)
+  if bits == label.bits() and body.all(byte => byte == 0) { return :cancellation(label) }
+
+  heading = try Heading.from_bits(bits)
+  index = u8(bits & 31)
+  if index >= heading.piece_count() { return none }
+
+  var text: [Ascii; piece_size] = [' '; piece_size]
+  for at, byte in body {
+    if not is_printable(byte) { return none }
+    text[at] = byte
+  }
+
+  :piece(Piece { heading, index, text })
+}
+
+fn Label.bits(self) -> u64 {
+  (u64(@region) << 53) | (u64(@number) << 47) | (u64(@revision) << 31)
+}
+
+fn Label.from_bits(bits: u64) -> Label {
+  Label { region: u16(bits >> 53), number: u8((bits >> 47) & 63), revision: u16.wrap(bits >> 31) }
+}
+
+fn Heading.bits(self) -> u64 {
+  @label.bits() | (u64(@districts) << 15) | (u64(@urgency.level) << 13) | (u64(@size) << 5)
+}
+
+fn Heading.from_bits(bits: u64) -> Heading? {
+  Heading {
+    label: Label.from_bits(bits),
+    districts: u16.wrap(bits >> 15),
+    urgency: try urgency_at((bits >> 13) & 3),
+    size: try TextSize.of(u8.wrap(bits >> 5)),
+  }
+}
+
+table urgency_at(level: u64) -> Urgency? {
+  1    => :advice
+  2    => :watch_and_act
+  3    => :emergency
+  else => none
+}
