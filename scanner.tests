@@ -1,0 +1,102 @@
+import crc
+import random
+import ./signal { to_bits, to_bytes }
+
+const reference = crc.HighCrc.of(0x04c1_1db7, 32)
+
+fn framed(payload: [u8]) -> List<u8> {
+  concat([payload, (~reference.update_raw(0xffff_ffff, payload)).be_bytes()])
+}
+
+// The plain version works out the CRC afresh at each position.
+fn plain_scan(bits: [Bool]) -> List<List<u8>> {
+  var frames = List<List<u8>>(), start = 0
+  while start + 192 <= bits.size {
+    candidate = to_bytes(bits[start..start + 192])
+    if candidate == framed(candidate[..20]) {
+      frames.push(candidate)
+      start += 192
+    } else {
+      start += 1
+    }
+  }
+
+  frames
+}
+
+fn scan(bits: [Bool], stride: Stride) -> List<List<u8>> {
+  var scanner = Scanner.new(), frames = List<List<u8>>()
+  for step in bits.chunks(stride) {
+    if scanner.push(to_bytes(step)[0] >> (8 - step.size), step.size) is some(frame) {
+      frames.push(copy frame[..])
+    }
+  }
+
+  frames
+}
+
+const first = framed("the first 20 bytes..")
+const second = framed("and twenty more here")
+
+type Stretch =
+  | whole([u8; 20])
+  | flipped([u8; 20], u8)
+  | slipped([u8; 20], u8)
+  | cut([u8; 20], u8)
+  | noise(List<Bool>)
+
+fn Stretch.bits(self) -> List<Bool> {
+  match self {
+    :whole(payload) => to_bits(framed(payload))
+    :flipped(payload, at) => {
+      var bits = to_bits(framed(payload))
+      bits[at % 192] = not bits[at % 192]
+      bits
+    }
+    :slipped(payload, at) => {
+      bits = to_bits(framed(payload))
+      bits[..at % 192] + bits[at % 192 + 1..]
+    }
+    :cut(payload, at) => copy to_bits(framed(payload))[..at % 192]
+    :noise(bits) => bits
+  }
+}
+
+test "it finds what a plain search finds" (stretches: [Stretch; 6], stride: Stride) {
+  bits = stretches.flat_map(stretch => stretch.bits())
+  expect scan(bits, stride) == plain_scan(bits)
+}
+
+test "blocks are found at every offset, with every stride" {
+  var rng = random.new(1)
+  for offset in 0..200 {
+    bits = to_bits(rng.bytes(25))[..offset] + to_bits(first + second)
+    for stride in 1..=8 { expect scan(bits, stride) == [first, second] }
+  }
+}
+
+test "a flipped bit costs only its own block" {
+  for at in 0..192 {
+    var bits = to_bits(first + first + second)
+    bits[192 + at] = not bits[192 + at]
+    expect scan(bits, 8) == [first, second]
+  }
+}
+
+test "a lost or an extra bit costs only its own block" {
+  var bits = to_bits(first + first + second)
+  if each(true, false) { _ = bits.remove(300) } else { bits.insert(300, true) }
+  expect scan(bits, 8) == [first, second]
+}
+
+test "the empty window isn't taken for the start of a block" {
+  starts_with_zeros = framed([u8(0); 20])
+  expect scan(to_bits(starts_with_zeros)[each(1, 8, 160)..], 8).is_empty()
+}
+
+// The loop repeats, so a block that was hidden in this way would be hidden on every pass.
+test "bits that pass the check across two blocks don't hide the second" {
+  straddling = framed(concat([first[12..], "8 others"]))
+  next = framed(concat([straddling[12..], "8 others"]))
+  expect scan(to_bits(first + next), each(1, 8)) == [first, next]
+}

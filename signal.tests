@@ -1,0 +1,15 @@
+// Helpers for tests that work on a signal one bit at a time.
+
+pub fn to_bits(bytes: [u8]) -> List<Bool> {
+  List.filled_by(bytes.size * 8, at => (bytes[at / 8] >> (7 - at % 8)) & 1 == 1)
+}
+
+// Pads the last byte with zeros.
+pub fn to_bytes(bits: [Bool]) -> List<u8> {
+  var bytes = List.filled((bits.size + 7) / 8, u8(0))
+  for at, bit in bits {
+    if bit { bytes[at / 8] |= u8(0x80) >> (at % 8) }
+  }
+
+  bytes
+}
