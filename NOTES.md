@@ -3,6 +3,7 @@
 ## Open questions
 - SPEC.md gives no wire format, so this package defines its own.
 - "In under two kilobytes" is read strictly: the receiver's state and the check's tables together.
+- Should an outdated text stay up while its revision is still arriving? Here it's withdrawn at the revision's first piece, since its advice may now be dangerous. On a weak signal, that leaves a gap with no text.
 
 ## Rules that must always hold
 1. I never read a warning that mixes pieces from different revisions.
@@ -12,3 +13,7 @@
 5. Once my radio has heard that a warning was revised or cancelled, the old text never comes back.
 6. Wherever I tune in, and whatever noise came before, my radio finds the blocks that survive.
 7. No signal crashes the receiver, or makes it use two kilobytes.
+
+## Other rules
+- A cancellation covers its own revision and all earlier ones.
+- If a station sends two different messages under one revision, which it mustn't, a slot keeps the first heading and the first copy of each piece.

@@ -44,6 +44,9 @@ pub table Urgency | level: u8 | title: Str {
   emergency       | 3         | "Emergency Warning"
 }
 
+// Where a listener is.
+pub data Area { region: Region, district: District }
+
 // Names one revision of one warning.
 pub data Label { region: Region, number: Number, revision: u16 }
 
@@ -53,6 +56,17 @@ pub data Heading { label: Label, districts: u16, urgency: Urgency, size: TextSiz
 pub data Piece { heading: Heading, index: PieceIndex, text: [Ascii; piece_size] }
 
 pub type Block = piece(Piece) | cancellation(Label)
+
+pub fn Block.label(self) -> Label {
+  match self {
+    :piece(piece) => piece.heading.label
+    :cancellation(label) => label
+  }
+}
+
+pub fn Heading.covers(self, area: Area) -> Bool {
+  @label.region == area.region and (@districts >> area.district) & 1 == 1
+}
 
 pub fn Heading.piece_count(self) -> Int { (Int(@size) + piece_size - 1) / piece_size }
 
