@@ -4,6 +4,7 @@
 - SPEC.md gives no wire format, so this package defines its own.
 - "In under two kilobytes" is read strictly: the receiver's state and the check's tables together.
 - Should an outdated text stay up while its revision is still arriving? Here it's withdrawn at the revision's first piece, since its advice may now be dangerous. On a weak signal, that leaves a gap with no text.
+- May a message push out an equally urgent one? Here it may if it hasn't been announced and the other has, so that a fifth emergency is still heard. The other may have been on the display for only a moment.
 
 ## Rules that must always hold
 1. I never read a warning that mixes pieces from different revisions.
@@ -17,3 +18,4 @@
 ## Other rules
 - A cancellation covers its own revision and all earlier ones.
 - If a station sends two different messages under one revision, which it mustn't, a slot keeps the first heading and the first copy of each piece.
+- Of the warnings that could give up a slot, the least urgent goes. Among those, one that's being collected again goes before one that's on the display, and then the one that was heard longest ago.

@@ -1,7 +1,7 @@
 // Decides what each block means for one listener: which messages get slots, when one is announced,
 // and when it's withdrawn.
 
-import ./block { Area, Block, Label, Number, Piece, number_count }
+import ./block { Area, Block, Heading, Label, Number, Piece, number_count }
 import ./slot { Slot }
 
 must not panic
@@ -11,12 +11,16 @@ pub const slot_count = 4
 pub type SlotIndex = Int where 0 <= it < slot_count
 
 // Why a complete warning has lost its slot.
-pub type Reason = revised | cancelled
+pub type Reason = revised | cancelled | displaced
 
 pub data Withdrawal { number: Number, reason: Reason }
 
+// A message has become complete. It's `restored` if it was announced before, and then lost its
+// slot.
+pub type Completion = announced(SlotIndex) | restored(SlotIndex)
+
 // What a block changed on the display. The withdrawal comes first.
-pub data Outcome { withdrawn: Withdrawal? = none, announced: SlotIndex? = none }
+pub data Outcome { withdrawn: Withdrawal? = none, completed: Completion? = none }
 
 type Stage = awaited | announced | cancelled
 
@@ -29,6 +33,10 @@ pub type Board {
   // Every number in the region has an entry, so nothing is forgotten when a warning leaves its
   // slot.
   latest: [Latest; number_count],
+  // Time is counted in blocks heard. It wraps, so only differences mean anything.
+  clock: u32 = 0,
+  // When a piece of each slot's message was last heard.
+  heard_at: [u32; slot_count] = [0; slot_count],
 }
 
 pub fn Board.new(area: Area) -> Board {
@@ -36,13 +44,16 @@ pub fn Board.new(area: Area) -> Board {
 }
 
 pub fn Board.accept(edit self, block: Block) -> Outcome {
+  @clock = @clock +% 1
   if not @is_relevant(block.label()) { return Outcome {} }
   match block {
     :cancellation(label) => Outcome { withdrawn: @cancel(label) }
     :piece(piece) => {
-      withdrawn = @note_revision(piece.heading.label)
-      if not piece.heading.covers(@area) { return Outcome { withdrawn } }
-      Outcome { withdrawn, announced: @store(piece) }
+      revised = @note_revision(piece.heading.label)
+      displaced = @admit(piece.heading)
+
+      // A revision that withdraws a warning frees a slot, so it never displaces one as well.
+      Outcome { withdrawn: revised else displaced, completed: @store(piece) }
     }
   }
 }
@@ -67,17 +78,56 @@ fn Board.note_revision(edit self, label: Label) -> Withdrawal? {
   @vacate(try @find(label.number), :revised)
 }
 
-// Adds a piece to its message, and returns the slot if that completes it.
-fn Board.store(edit self, piece: Piece) -> SlotIndex? {
+// Gives a message a slot, if it needs one and outranks the weakest.
+fn Board.admit(edit self, heading: Heading) -> Withdrawal? {
+  if not heading.covers(@area) or @find(heading.label.number) is not none { return none }
+  at = @weakest()
+  if @rank(heading, is_complete: false) <= @rank_at(at) { return none }
+  displaced = @vacate(at, :displaced)
+  @slots[at] = Slot.new(heading)
+  displaced
+}
+
+// Returns the slot with the lowest rank, and among those the one that was heard longest ago.
+fn Board.weakest(self) -> SlotIndex {
+  var weakest: SlotIndex = 0
+  for at in 1..slot_count {
+    (rank, lowest) = (@rank_at(at), @rank_at(weakest))
+    if rank < lowest or (rank == lowest and @silence(at) > @silence(weakest)) { weakest = at }
+  }
+
+  weakest
+}
+
+// How strong a message's right to a slot is. Urgency decides. Among equals, one that the listener
+// hasn't been told of comes first, so that each gets its turn, and then one that's on the display.
+// Equal ranks never displace each other, or a long loop could keep them all from finishing.
+fn Board.rank(self, heading: Heading, is_complete: Bool) -> Int {
+  is_news = @latest[heading.label.number].stage is :awaited
+  3 * Int(heading.urgency.level) + (if is_news { 2 } else { Int(is_complete) })
+}
+
+fn Board.rank_at(self, at: SlotIndex) -> Int {
+  slot = @slots[at] else return 0
+  @rank(slot.heading, slot.is_complete())
+}
+
+// Returns how many blocks have been heard since the last one for this slot.
+fn Board.silence(self, at: SlotIndex) -> u32 { @clock -% @heard_at[at] }
+
+// Adds a piece to its message, if that has a slot.
+fn Board.store(edit self, piece: Piece) -> Completion? {
   number = piece.heading.label.number
-  at = try (@find(number) else @slots.find_where(slot => slot is none))
-  if @slots[at] is none { @slots[at] = Slot.new(piece.heading) }
+  at = try @find(number)
   edit slot = try @slots[at]
+  if slot.heading == piece.heading { @heard_at[at] = @clock }
   if slot.is_complete() { return none }
+
   slot.add(piece)
   if not slot.is_complete() { return none }
+  if @latest[number].stage is not :awaited { return :restored(at) }
   @latest[number].stage = :announced
-  at
+  :announced(at)
 }
 
 // Empties a slot. Only a complete warning needs a withdrawal, since the display has seen no other.

@@ -21,7 +21,11 @@ fn Board.hear(edit self, blocks: [Block]) -> List<Text> {
   for block in blocks {
     outcome = @accept(block)
     if outcome.withdrawn is some(gone) { lines.push("{gone.reason.name} {gone.number}") }
-    if outcome.announced is some(at) { lines.push(@text_at(at)) }
+    match outcome.completed {
+      some(:announced(at)) => lines.push(@text_at(at))
+      some(:restored(at)) => lines.push("restored {@text_at(at)}")
+      none => {}
+    }
   }
 
   lines
@@ -97,4 +101,64 @@ test "revisions run from 0 to 65,535, may skip, and don't wrap" {
   var board = Board.new(home)
   (lowest, highest) = (message(63, 0, "lowest").blocks(), message(63, 65_535, "highest").blocks())
   expect board.hear(lowest + highest + lowest) == ["lowest", "revised 63", "highest"]
+}
+
+// Returns a board whose slots hold complete warnings 0 to 3.
+fn full_board(urgencies: [Urgency; slot_count]) -> Board {
+  var board = Board.new(home)
+  for number, urgency in urgencies {
+    _ = board.hear(message(u8(number), 1, "Held", urgency).blocks())
+  }
+
+  board
+}
+
+test "a newcomer displaces a least urgent warning, unless all are more urgent than it" {
+  held = [each(Urgency.all), each(Urgency.all), each(Urgency.all), each(Urgency.all)]
+  urgency = each(Urgency.all)
+  var board = full_board(held)
+  least = try held.find_min_by(other => other.level)
+  lines = board.hear(message(9, 1, "New", urgency).blocks())
+  if held[least].level > urgency.level {
+    expect lines.is_empty()
+  } else {
+    expect lines == ["displaced {least}", "New"]
+  }
+}
+
+test "an unfinished emergency keeps its slot against advice" {
+  var board = Board.new(home)
+  for number in 0..4 {
+    _ = board.hear(message(u8(number), 1, "In two pieces").blocks()[..1])
+  }
+
+  expect board.hear(message(9, 1, "Smoke", :advice).blocks()).is_empty()
+}
+
+test "a displaced warning comes back without a second alert" {
+  var board = full_board([:emergency, :advice, :emergency, :emergency])
+  advice = message(1, 1, "Held", :advice).blocks()
+  expect board.hear(message(9, 1, "Fire").blocks() + advice) == ["displaced 1", "Fire"]
+  expect board.hear([Block.cancellation(label(9, 1))] + advice) == ["cancelled 9", "restored Held"]
+}
+
+test "a revision that lowers its urgency uses the slot that it frees" {
+  var board = full_board([:emergency; 4])
+  expect board.hear(message(2, 2, "Easing", :advice).blocks()) == ["revised 2", "Easing"]
+}
+
+test "64 equally urgent warnings are each announced, and then the display settles" {
+  texts = List.filled_by(64, number => "This is fire number {number}")
+  messages = List.filled_by(64, number => message(u8(number), 1, texts[number]).blocks())
+  interleaved = messages.map(blocks => blocks[0]) + messages.map(blocks => blocks[1])
+  var board = Board.new(home), lines = List<Text>()
+  for _ in 0..16 { lines += board.hear(interleaved) }
+  expect lines.filter(line => not line.starts_with("displaced")).sorted() == texts.sorted()
+  expect board.hear(interleaved).is_empty()
+}
+
+test "among equals, the warning that was heard longest ago gives way" {
+  var board = full_board([:emergency; 4])
+  _ = board.hear(message(0, 1, "Held").blocks())
+  expect board.hear(message(9, 1, "Fire").blocks()) == ["displaced 1", "Fire"]
 }
