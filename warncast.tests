@@ -1,0 +1,97 @@
+import random
+import ./signal { to_bits, to_bytes }
+import ./station { Message }
+
+const home = Area { region: 305, district: 3 }
+const fire = "Bushfire near Dargo is moving east. Leave now by the Bairnsdale road."
+
+fn label(number: Number, revision: u16) -> Label { Label { region: home.region, number, revision } }
+
+fn sent(number: Number, revision: u16, urgency: Urgency, text: Str) -> List<u8> {
+  station.encode(Message { label: label(number, revision), districts: [3], urgency, text })
+}
+
+fn describe(event: Event) -> Text {
+  match event {
+    :announced(warning) =>
+      "{warning.number}.{warning.revision} {warning.urgency.name} {warning.text}"
+    :restored(warning) => "restored {warning.number}"
+    :withdrawn(withdrawal) => "{withdrawal.reason.name} {withdrawal.number}"
+  }
+}
+
+fn Receiver.hear(edit self, bytes: [u8]) -> List<Text> {
+  var lines = List<Text>()
+  @feed(bytes, event => lines.push(describe(event)))
+  lines
+}
+
+fn Receiver.texts(self) -> List<Text> {
+  var texts = List<Text>()
+  @each_warning(warning => texts.push(warning.text))
+  texts
+}
+
+test "a warning is announced, revised and cancelled" {
+  var receiver = Receiver.new(home)
+  expect receiver.hear(sent(7, 1, :advice, "Smoke")) == ["7.1 advice Smoke"]
+  expect receiver.hear(sent(7, 2, :emergency, "Go")) == ["revised 7", "7.2 emergency Go"]
+  expect receiver.hear(station.encode_cancellation(label(7, 2))) == ["cancelled 7"]
+  expect receiver.texts().is_empty()
+}
+
+test "a listener can tune in at any bit of the loop" {
+  pass = to_bits(sent(7, 1, :emergency, "Grass fire. Leave now."))
+  for start in 0..pass.size {
+    var receiver = Receiver.new(home)
+    expect receiver.hear(to_bytes(pass[start..] + pass)) == ["7.1 emergency Grass fire. Leave now."]
+  }
+}
+
+test "bits and bytes can be mixed" (start: u8, size: u8) {
+  bits = to_bits(sent(7, 1, :emergency, fire))
+  end = Int(start) + 8 * Int(size % 100)
+  var receiver = Receiver.new(home), lines = List<Text>()
+  for bit in bits[..start] { receiver.feed_bit(bit, event => lines.push(describe(event))) }
+  lines += receiver.hear(to_bytes(bits[start..end]))
+  for bit in bits[end..] { receiver.feed_bit(bit, event => lines.push(describe(event))) }
+  expect lines == ["7.1 emergency {fire}"]
+}
+
+test "a warning gets through when only one piece survives each pass" {
+  var receiver = Receiver.new(home)
+  for survivor in [4, 0, 5, 2, 1, 3] {
+    expect receiver.texts().is_empty()
+    var pass = sent(7, 1, :emergency, fire)
+    for piece in 0..6 {
+      if piece != survivor { pass[24 * piece + 10] ^= 1 }
+    }
+
+    expect receiver.hear(pass).size == Int(survivor == 3)
+  }
+
+  expect receiver.texts() == [fire]
+}
+
+test "the display has only complete warnings, the most urgent first" {
+  var receiver = Receiver.new(home)
+  _ = receiver.hear(sent(1, 1, :advice, "Smoke") + sent(2, 1, :emergency, "Fire"))
+  _ = receiver.hear(sent(3, 1, :emergency, fire)[..48] + sent(4, 1, :watch_and_act, "Flood"))
+  expect receiver.texts() == ["Fire", "Flood", "Smoke"]
+}
+
+test "a warning that gets its slot back is restored, and not announced" {
+  var receiver = Receiver.new(home)
+  smoke = sent(9, 1, :advice, "Smoke")
+  _ = receiver.hear(smoke)
+  for number in 0..4 { _ = receiver.hear(sent(u8(number), 1, :emergency, fire)) }
+  expect receiver.hear(station.encode_cancellation(label(0, 1)) + smoke)
+    == ["cancelled 0", "restored 9"]
+}
+
+test "static changes nothing" {
+  var receiver = Receiver.new(home), rng = random.new(1)
+  _ = receiver.hear(sent(7, 1, :emergency, fire))
+  expect receiver.hear(rng.bytes(100_000)).is_empty()
+  expect receiver.texts() == [fire]
+}
