@@ -11,7 +11,7 @@ pub const slot_count = 4
 pub type SlotIndex = Int where 0 <= it < slot_count
 
 // Why a complete warning has lost its slot.
-pub type Reason = revised | cancelled | displaced
+pub type Reason = revised | cancelled | displaced | stale
 
 pub data Withdrawal { number: Number, reason: Reason }
 
@@ -56,6 +56,11 @@ pub fn Board.accept(edit self, block: Block) -> Outcome {
       Outcome { withdrawn: revised else displaced, completed: @store(piece) }
     }
   }
+}
+
+// Empties a slot if more than `patience` blocks have been heard since its message was.
+pub fn Board.drop_if_stale(edit self, at: SlotIndex, patience: u32) -> Withdrawal? {
+  if @silence(at) > patience { @vacate(at, :stale) } else { none }
 }
 
 // A block doesn't matter if it's for another region, or a revision that's outdated or cancelled.

@@ -162,3 +162,12 @@ test "among equals, the warning that was heard longest ago gives way" {
   _ = board.hear(message(0, 1, "Held").blocks())
   expect board.hear(message(9, 1, "Fire").blocks()) == ["displaced 1", "Fire"]
 }
+
+test "a warning is stale just after its patience runs out, even as the clock wraps" {
+  var board = Board { ..Board.new(home), clock: each(0, 0xffff_fffd) }
+  other = Block.cancellation(Label { region: 306, number: 0, revision: 0 })
+  _ = board.hear(first_revision().blocks() + [other, other])
+  expect board.drop_if_stale(0, 2) is none
+  _ = board.hear([other])
+  expect board.drop_if_stale(0, 2) == Withdrawal { number: 7, reason: :stale }
+}

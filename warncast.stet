@@ -12,6 +12,9 @@ import ./scanner { Scanner }
 
 must not panic
 
+// An hour of clean signal, at 1,200 bits a second.
+pub const default_patience: u32 = 22_500
+
 pub type Region = block.Region
 pub type District = block.District
 pub type Area = block.Area
@@ -49,6 +52,15 @@ pub fn Receiver.feed(edit self, bytes: [u8], report: fn(Event)) {
 // Takes the next bit. It can be mixed freely with `feed`.
 pub fn Receiver.feed_bit(edit self, bit: Bool, report: fn(Event)) {
   if @scanner.push(u8(bit), 1) is some(frame) { deliver(edit @board, frame, report) }
+}
+
+// Drops each message that has gone unheard for more than `patience` blocks. Call it every minute or
+// so, or a warning whose cancellation was missed keeps its slot. Static doesn't count, so a radio
+// that has lost the station keeps its warnings.
+pub fn Receiver.drop_stale(edit self, report: fn(Event), patience: u32 = default_patience) {
+  for at in 0..slot_count {
+    if @board.drop_if_stale(at, patience) is some(withdrawal) { report(:withdrawn(withdrawal)) }
+  }
 }
 
 // Visits the warnings that the display should show now, the most urgent first.

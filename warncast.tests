@@ -95,3 +95,25 @@ test "static changes nothing" {
   expect receiver.hear(rng.bytes(100_000)).is_empty()
   expect receiver.texts() == [fire]
 }
+
+fn Receiver.tidy(edit self, patience: u32) -> List<Text> {
+  var lines = List<Text>()
+  @drop_stale(event => lines.push(describe(event)), patience)
+  lines
+}
+
+test "warnings that have left the loop are dropped, which makes room for less urgent ones" {
+  var receiver = Receiver.new(home)
+  for number in 0..4 { _ = receiver.hear(sent(u8(number), 1, :emergency, "Fire")) }
+  pass = sent(2, 1, :emergency, "Fire") + sent(9, 1, :advice, "Smoke")
+  for _ in 0..6 { expect receiver.hear(pass).is_empty() }
+  expect receiver.tidy(10) == ["stale 0", "stale 1", "stale 3"]
+  expect receiver.hear(pass) == ["9.1 advice Smoke"]
+  expect receiver.hear(sent(0, 1, :emergency, "Fire")) == ["restored 0"]
+}
+
+test "losing the station doesn't make a warning stale" {
+  var receiver = Receiver.new(home), rng = random.new(1)
+  _ = receiver.hear(sent(7, 1, :emergency, fire) + rng.bytes(10_000))
+  expect receiver.tidy(0).is_empty()
+}
