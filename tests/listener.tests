@@ -1,0 +1,137 @@
+// Checks the rules as a listener would see them, on random broadcasts over a bad channel. It knows
+// what the station sent and what the display was told, and nothing of how the receiver works.
+
+import random
+import warncast { Area, Event, Receiver, Urgency, Warning }
+import ../signal { to_bits }
+import ../station { Label, Message }
+
+const home = Area { region: 305, district: 3 }
+const numbers = 8
+const revisions = 3
+
+// One revision of a warning. It has no text if it's a cancellation.
+data Issue { label: Label, district: warncast.District, urgency: Urgency, text: Text? }
+
+fn Issue.bytes(self) -> List<u8> {
+  text = @text else return station.encode_cancellation(@label)
+  station.encode(Message { label: @label, districts: [@district], urgency: @urgency, text })
+}
+
+fn random_issue(edit rng: random.Rng, label: Label) -> Issue {
+  var text = ""
+  for _ in 0..=rng.below(36) { text.push(u8(32 + rng.below(95))) }
+  Issue {
+    label,
+    district: if rng.chance(0.85) { home.district } else { 4 },
+    urgency: Urgency.all[rng.below(3)],
+    text: if rng.chance(0.85) { text } else { none },
+  }
+}
+
+type Listener {
+  // What has been sent for the listener's region, by number and revision.
+  issues: Map<(u8, u16), Issue> = Map(),
+  alerts: Set<(u8, u16)> = Set(),
+  // The revision of each warning on the display, going by the events alone.
+  display: Map<u8, u16> = Map(),
+}
+
+fn Listener.see(edit self, event: Event, on_air: Issue) {
+  match event {
+    :announced(warning) | :restored(warning) => {
+      key = (warning.number, warning.revision)
+      expect @alerts.has(key) == (event is :restored(_))
+      @alerts.add(key)
+      @show(warning)
+    }
+    :withdrawn(gone) => {
+      revision = @display.swap_remove(gone.number) else panic("it wasn't on the display")
+      if gone.reason is :displaced {
+        expect @issue(gone.number, revision).urgency.level <= on_air.urgency.level
+      } else {
+        expect on_air.label.region == home.region and on_air.label.number == gone.number
+        expect on_air.label.revision > revision
+        expect gone.reason == if on_air.text is none { :cancelled } else { :revised }
+      }
+    }
+  }
+}
+
+fn Listener.show(edit self, warning: Warning) {
+  issue = @issue(warning.number, warning.revision)
+  expect issue.text == warning.text and issue.urgency == warning.urgency
+  expect issue.district == home.district and not @display.has(warning.number)
+  @display[warning.number] = warning.revision
+}
+
+fn Listener.issue(self, number: u8, revision: u16) -> read Issue {
+  @issues.get((number, revision)) else panic("it was never sent")
+}
+
+fn Listener.hear(edit self, edit receiver: Receiver, on_air: Issue, bits: [Bool]) {
+  if on_air.label.region == home.region {
+    @issues[(on_air.label.number, on_air.label.revision)] = on_air
+  }
+
+  for bit in bits { receiver.feed_bit(bit, event => @see(event, on_air)) }
+
+  var listed = Map<u8, u16>()
+  receiver.each_warning(warning => { listed[warning.number] = warning.revision })
+  expect listed == @display
+}
+
+// Flips, loses or adds one bit for every two blocks, on average.
+fn damaged(edit rng: random.Rng, take bits: List<Bool>) -> List<Bool> {
+  for _ in 0..rng.below(bits.size / 192 + 1) {
+    at = rng.below(bits.size)
+    match rng.below(3) {
+      0 => bits[at] = not bits[at]
+      1 => _ = bits.remove(at)
+      else => bits.insert(at, true)
+    }
+  }
+
+  bits
+}
+
+test "the rules hold through a bad day, and the warnings get through when it clears" (seed: u64) {
+  var rng = random.new(seed), receiver = Receiver.new(home), listener = Listener {}
+  var issues = List<Issue>()
+  for revision in 0..revisions {
+    for number in 0..numbers {
+      for region in [home.region, home.region + 1] {
+        issues.push(random_issue(edit rng, Label {
+          region,
+          number: u8(number),
+          revision: u16(revision),
+        }))
+      }
+    }
+
+    // Outdated revisions stay on the air, as they would from a relay that lags.
+    for _ in 0..50 {
+      issue = issues[rng.below(issues.size)]
+      listener.hear(edit receiver, issue, damaged(edit rng, to_bits(issue.bytes())))
+    }
+  }
+
+  current = issues.filter(issue => issue.label.revision == revisions - 1)
+  for _ in 0..3 {
+    for issue in current { listener.hear(edit receiver, issue, to_bits(issue.bytes())) }
+  }
+
+  expect listener.display.all((_, revision) => revision == revisions - 1)
+  due = current.filter(issue => {
+    issue.label.region == home.region and issue.district == home.district and issue.text is not none
+  })
+
+  // The display has the four most urgent, and any that ties with them has had its alert.
+  shown = listener.display.map((number, revision) => listener.issue(number, revision).urgency.level)
+  expect shown.sorted() == due.map(issue => issue.urgency.level).sorted().last_items(4)
+  for issue in due {
+    if shown.any(level => level <= issue.urgency.level) {
+      expect listener.alerts.has((issue.label.number, issue.label.revision))
+    }
+  }
+}
