@@ -3,7 +3,7 @@
 ## Open questions
 - SPEC.md gives no wire format, so this package defines its own.
 - "In under two kilobytes" is read strictly: the receiver's state and the check's tables together.
-- Should an outdated text stay up while its revision is still arriving? Here it's withdrawn at the revision's first piece, since its advice may now be dangerous. On a weak signal, that leaves a gap with no text.
+- Should an outdated text stay up while its revision is still arriving? Here it's withdrawn at the revision's first piece, since its advice may now be dangerous. On a weak signal, that leaves a gap with no text, during which `is_assembling` is true.
 - May a message push out an equally urgent one? Here it may if it hasn't been announced and the other has, so that a fifth emergency is still heard. The other may have been on the display for only a moment.
 - SPEC.md doesn't say what ends a warning whose cancellation was missed. Here nothing does until the radio calls `drop_stale`, so that rule 4 has no exception.
 

@@ -72,6 +72,12 @@ pub fn Receiver.each_warning(self, visit: fn(Warning)) {
   }
 }
 
+// Whether a message for this area has partly arrived. A display should say so, or the gap between
+// two revisions could look like an all clear.
+pub fn Receiver.is_assembling(self) -> Bool {
+  @board.slots.any(held => held is some(slot) and not slot.is_complete())
+}
+
 fn deliver(edit board: Board, frame: Frame, report: fn(Event)) {
   outcome = board.accept(block.decode(frame) else return)
   if outcome.withdrawn is some(withdrawal) { report(:withdrawn(withdrawal)) }

@@ -117,3 +117,14 @@ test "losing the station doesn't make a warning stale" {
   _ = receiver.hear(sent(7, 1, :emergency, fire) + rng.bytes(10_000))
   expect receiver.tidy(0).is_empty()
 }
+
+test "the gap between two revisions can be told from an all clear" {
+  var receiver = Receiver.new(home)
+  revision = sent(7, 2, :emergency, fire)
+  _ = receiver.hear(sent(7, 1, :advice, "Smoke"))
+  expect not receiver.is_assembling()
+  _ = receiver.hear(revision[..24])
+  expect receiver.texts().is_empty() and receiver.is_assembling()
+  _ = receiver.hear(each(revision, station.encode_cancellation(label(7, 2))))
+  expect not receiver.is_assembling()
+}
