@@ -1,4 +1,5 @@
 import crc
+import ./footprint { size_of }
 
 const reference = crc.HighCrc.of(0x04c1_1db7, 32)
 
@@ -32,3 +33,5 @@ test "a line that's stuck at 0 or at 1 doesn't pass" {
   for _ in 0..24 { remainder = slide(remainder, stuck, 0, 8) }
   expect not passed(remainder, stuck, 0, 0)
 }
+
+test "the tables take 288 bytes" { expect size_of((overflowed, departed, sound_after)) == 288 }

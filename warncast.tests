@@ -1,4 +1,5 @@
 import random
+import ./footprint { size_of }
 import ./signal { to_bits, to_bytes }
 import ./station { Message }
 
@@ -127,4 +128,9 @@ test "the gap between two revisions can be told from an all clear" {
   expect receiver.texts().is_empty() and receiver.is_assembling()
   _ = receiver.hear(each(revision, station.encode_cancellation(label(7, 2))))
   expect not receiver.is_assembling()
+}
+
+test "a receiver and the check's tables take under two kilobytes" {
+  table_size = 288  // check.tests measures this.
+  expect size_of(Receiver.new(home)) + table_size < 2000
 }
