@@ -38,12 +38,37 @@ pub type Board {
   // When a piece of each slot's message was last heard.
   heard_at: [u32; slot_count] = [0; slot_count],
 }
+  claim every pub method {
+    if (old self).is_valid() { @is_valid() }
+  }
 
 pub fn Board.new(area: Area) -> Board {
+  claim result.is_valid()
+
   Board { area, slots: [none; slot_count], latest: [Latest {}; number_count] }
 }
 
 pub fn Board.accept(edit self, block: Block) -> Outcome {
+  // A message keeps its slot, unless the block replaces it or is at least as urgent.
+  claim if (old self).is_valid() {
+    every at in 0..slot_count {
+      if old @slots[at] is some(held) {
+        @slots[at]?.heading == held.heading
+          or ends(block, held.heading.label)
+          or (block is :piece(piece)
+            and piece.heading.covers(@area)
+            and piece.heading.urgency.level >= held.heading.urgency.level)
+      }
+    }
+  }
+
+  // A current message for this area does get a slot, if one is free or holds something less urgent.
+  claim if (old self).is_valid()
+      and block is :piece(piece)
+      and (old self).has_room_for(piece.heading) {
+    any at in 0..slot_count { @slots[at]?.heading.label == piece.heading.label }
+  }
+
   @clock = @clock +% 1
   if not @is_relevant(block.label()) { return Outcome {} }
   match block {
@@ -147,4 +172,39 @@ fn Board.find(self, number: Number) -> SlotIndex? {
   }
 
   none
+}
+
+// The claims here and in proved.stet use these definitions.
+
+// Each slot holds a different warning, which covers the listener, at its latest revision.
+pub spec fn Board.is_valid(self) -> Bool {
+  every at in 0..slot_count {
+    if @slots[at] is some(slot) {
+      label = slot.heading.label
+      slot.heading.covers(@area)
+        and @latest[label.number].revision == label.revision
+        and @latest[label.number].stage is not :cancelled
+        and every other in 0..at { @slots[other]?.heading.label.number != label.number }
+    }
+  }
+}
+
+// Whether a block cancels this revision of a warning, or belongs to a later one.
+pub spec fn ends(block: Block, label: Label) -> Bool {
+  sent = block.label()
+  sent.region == label.region
+    and sent.number == label.number
+    and (sent.revision > label.revision or (sent == label and block is :cancellation(_)))
+}
+
+pub spec fn Board.has_ended(self, label: Label) -> Bool {
+  latest = @latest[label.number]
+  latest.revision > label.revision
+    or (latest.revision == label.revision and latest.stage is :cancelled)
+}
+
+spec fn Board.has_room_for(self, heading: Heading) -> Bool {
+  heading.covers(@area) and not @has_ended(heading.label) and any at in 0..slot_count {
+    (@slots[at]?.heading.urgency.level else 0) < heading.urgency.level
+  }
 }
