@@ -65,6 +65,8 @@ pub fn Block.label(self) -> Label {
 }
 
 pub fn Heading.covers(self, area: Area) -> Bool {
+  claim result == (@label.region == area.region and @districts & (u16(1) << area.district) != 0)
+
   @label.region == area.region and (@districts >> area.district) & 1 == 1
 }
 

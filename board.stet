@@ -42,6 +42,9 @@ pub type Board {
     if (old self).is_valid() { @is_valid() }
   }
 
+  // The listener stays put, and what has ended or been announced is never forgotten.
+  claim every pub method { @area == old @area and @remembers(old self) }
+
 pub fn Board.new(area: Area) -> Board {
   claim result.is_valid()
 
@@ -67,6 +70,24 @@ pub fn Board.accept(edit self, block: Block) -> Outcome {
       and block is :piece(piece)
       and (old self).has_room_for(piece.heading) {
     any at in 0..slot_count { @slots[at]?.heading.label == piece.heading.label }
+  }
+
+  // Only a complete message for this area is reported, and it's announced just the first time.
+  claim if (old self).is_valid() and result.completed is some(:announced(at) | :restored(at)) {
+    @shows(at, block.label())
+      and not @awaits(block.label())
+      and (result.completed is some(:announced(_))) == (old self).awaits(block.label())
+  }
+
+  // No message becomes complete without being reported.
+  claim if (old self).is_valid() {
+    every at in 0..slot_count {
+      if @slots[at] is some(slot) and slot.is_complete() {
+        (old self).shows(at, slot.heading.label)
+          or result.completed == :announced(at)
+          or result.completed == :restored(at)
+      }
+    }
   }
 
   @clock = @clock +% 1
@@ -206,5 +227,28 @@ pub spec fn Board.has_ended(self, label: Label) -> Bool {
 spec fn Board.has_room_for(self, heading: Heading) -> Bool {
   heading.covers(@area) and not @has_ended(heading.label) and any at in 0..slot_count {
     (@slots[at]?.heading.urgency.level else 0) < heading.urgency.level
+  }
+}
+
+// Whether a revision could still be announced.
+pub spec fn Board.awaits(self, label: Label) -> Bool {
+  latest = @latest[label.number]
+  latest.revision < label.revision
+    or (latest.revision == label.revision and latest.stage is :awaited)
+}
+
+pub spec fn Board.shows(self, at: SlotIndex, label: Label) -> Bool {
+  @slots[at] is some(slot)
+    and slot.heading.label == label
+    and slot.is_complete()
+    and slot.heading.covers(@area)
+}
+
+// Whether each warning has only moved on, to a higher revision or a later stage.
+spec fn Board.remembers(self, earlier: Board) -> Bool {
+  every number in 0..number_count {
+    (was, now) = (earlier.latest[number], @latest[number])
+    now.revision > was.revision
+      or (now.revision == was.revision and Int(now.stage) >= Int(was.stage))
   }
 }
