@@ -72,6 +72,11 @@ pub fn Heading.covers(self, area: Area) -> Bool {
 
 pub fn Heading.piece_count(self) -> Int { (Int(@size) + piece_size - 1) / piece_size }
 
+// Returns the character at a position in the whole text, if it's in this piece.
+pub spec fn Piece.character(self, at: Int) -> Ascii? {
+  if at >= 0 and at / piece_size == @index { @text[at % piece_size] } else { none }
+}
+
 pub fn is_printable(byte: u8) -> Bool { byte is ' '..='~' }
 
 pub fn encode(block: Block) -> Frame {

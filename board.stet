@@ -90,6 +90,11 @@ pub fn Board.accept(edit self, block: Block) -> Outcome {
     }
   }
 
+  // Each character in a slot was there already, or has just come in a piece with the same heading.
+  claim every at in 0..slot_count {
+    if @slots[at] is some(slot) { is_made_from(slot, old @slots[at], block) }
+  }
+
   @clock = @clock +% 1
   if not @is_relevant(block.label()) { return Outcome {} }
   match block {
@@ -250,5 +255,17 @@ spec fn Board.remembers(self, earlier: Board) -> Bool {
     (was, now) = (earlier.latest[number], @latest[number])
     now.revision > was.revision
       or (now.revision == was.revision and Int(now.stage) >= Int(was.stage))
+  }
+}
+
+spec fn is_made_from(slot: Slot, earlier: Slot?, block: Block) -> Bool {
+  every at in 0..slot.heading.size {
+    slot.character(at) is none
+      or (earlier is some(was)
+        and was.heading == slot.heading
+        and was.character(at) == slot.character(at))
+      or (block is :piece(piece)
+        and piece.heading == slot.heading
+        and piece.character(at) == slot.character(at))
   }
 }

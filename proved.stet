@@ -1,10 +1,37 @@
 // The rules that span a whole broadcast. Each is a function that takes a new Board through any
 // steps at all. They're only here for their proofs, and the package's users can't import them.
 
-import ./block { Area, Block, Label }
+import ./block { Area, Block, Label, Piece }
 import ./board { Board, SlotIndex, ends, slot_count }
+import ./slot { Slot }
 
 pub type Step = hear(Block) | drop_if_stale(SlotIndex, u32)
+
+// If the pieces of a revision were all cut from one text, then that whole text is all that it can
+// show, whatever pieces of other revisions and warnings come between them.
+pub fn assemble(area: Area, steps: [Step], label: Label, text: [u8]) -> Board {
+  proved require every step in steps { is_faithful(step, label, text) }
+
+  claim every at in 0..slot_count {
+    if result.slots[at] is some(slot)
+        and slot.heading.label == label
+        and slot.text() is some(shown) {
+      shown.bytes == text and slot.heading.covers(area)
+    }
+  }
+
+  var board = Board.new(area)
+  for step in steps {
+    invariant board.is_valid() and board.area == area
+    invariant every at in 0..slot_count {
+      if board.slots[at] is some(slot) and slot.heading.label == label { agrees_with(slot, text) }
+    }
+
+    _ = take_step(edit board, step)
+  }
+
+  board
+}
 
 // No revision is announced twice, and each one on the display has been announced.
 pub fn count_alerts(area: Area, steps: [Step], label: Label) -> (Board, Int) {
@@ -70,5 +97,28 @@ fn take_step(edit board: Board, step: Step) -> Label? {
 spec fn is_shown(board: Board, label: Label) -> Bool {
   any at in 0..slot_count {
     board.slots[at] is some(slot) and slot.heading.label == label and slot.is_complete()
+  }
+}
+
+spec fn is_faithful(step: Step, label: Label, text: [u8]) -> Bool {
+  if step is :hear(:piece(piece)) and piece.heading.label == label {
+    is_cut_from(piece, text)
+  } else {
+    true
+  }
+}
+
+spec fn is_cut_from(piece: Piece, text: [u8]) -> Bool {
+  text.size == piece.heading.size and every at in 0..text.size {
+    if piece.character(at) is some(character) { character == text[at] }
+  }
+}
+
+// Whether all that has arrived so far is part of this text.
+spec fn agrees_with(slot: Slot, text: [u8]) -> Bool {
+  every at in 0..slot.heading.size {
+    if slot.character(at) is some(character) {
+      text.size == slot.heading.size and character == text[at]
+    }
   }
 }

@@ -15,11 +15,31 @@ pub type Slot {
 }
 
 pub fn Slot.new(heading: Heading) -> Slot {
+  claim result.heading == heading and not result.is_complete()
+  claim every index: PieceIndex { result.lacks(index) == (index < heading.piece_count()) }
+
   Slot { heading, missing: (u32(1) << heading.piece_count()) - 1, characters: [' '; capacity] }
 }
 
 // Stores a piece if it's one that this message lacks. So a complete text never changes.
 pub fn Slot.add(edit self, piece: Piece) {
+  spec is_wanted = piece.heading == old @heading and (old self).lacks(piece.index)
+
+  claim @heading == old @heading
+  claim if not is_wanted { identical(self, old self) }
+  claim every index: PieceIndex {
+    @lacks(index) == ((old self).lacks(index) and not (is_wanted and index == piece.index))
+  }
+
+  claim every at in 0..capacity {
+    @characters[at]
+      == if is_wanted and at / piece_size == piece.index {
+        piece.text[at % piece_size]
+      } else {
+        old @characters[at]
+      }
+  }
+
   if piece.heading != @heading or not @lacks(piece.index) { return }
   start = Int(piece.index) * piece_size
   @characters[start..start + piece_size].copy_from(piece.text)
@@ -30,7 +50,17 @@ pub fn Slot.is_complete(self) -> Bool { @missing == 0 }
 
 // Returns the text, or none while any of it is missing.
 pub fn Slot.text(self) -> Str? {
+  claim (result is not none) == @is_complete()
+  claim if result is some(text) {
+    text.size == @heading.size and every at in 0..text.size { @character(at) == text[at] }
+  }
+
   if @is_complete() { @characters[..@heading.size].as_str() } else { none }
 }
 
 fn Slot.lacks(self, index: PieceIndex) -> Bool { (@missing >> index) & 1 == 1 }
+
+// Returns the character at a position in the text, if its piece has arrived.
+pub spec fn Slot.character(self, at: Int) -> Ascii? {
+  if 0 <= at < @heading.size and not @lacks(u8(at / piece_size)) { @characters[at] } else { none }
+}
