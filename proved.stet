@@ -1,9 +1,10 @@
-// The rules that span a whole broadcast. Each is a function that takes a new Board through any
-// steps at all. They're only here for their proofs, and the package's users can't import them.
+// The rules that span many calls, each as a function that makes those calls. They're only here for
+// their proofs, and the package's users can't import them.
 
 import ./block { Area, Block, Label, Piece }
 import ./board { Board, SlotIndex, ends, slot_count }
 import ./slot { Slot }
+import ./warncast { Receiver }
 
 pub type Step = hear(Block) | drop_if_stale(SlotIndex, u32)
 
@@ -80,6 +81,27 @@ pub fn hear_between(
   }
 
   board
+}
+
+// A receiver needs no heap, and no signal can crash or hang it. The claims are here and not on its
+// methods, so that they don't bind a caller's closures.
+pub fn use_every_method(
+  area: Area,
+  bytes: [u8],
+  bit: Bool,
+  patience: u32,
+  edit receiver: Receiver,
+) {
+  claim never allocates
+  claim never panics
+  claim terminates
+
+  receiver.feed(bytes, _ => {})
+  receiver.feed_bit(bit, _ => {})
+  receiver.drop_stale(_ => {}, patience)
+  receiver.each_warning(_ => {})
+  _ = receiver.is_assembling()
+  receiver = Receiver.new(area)
 }
 
 // Returns the revision that the step announces.
