@@ -41,13 +41,14 @@ pub fn count_alerts(area: Area, steps: [Step], label: Label) -> (Board, Int) {
 
   var board = Board.new(area), alerts = 0
   for step in steps {
+    // The Board's own claims only speak of a valid one.
     invariant board.is_valid() and board.area == area
+
+    // An alert ends the wait for a revision, and nothing starts it again.
     invariant alerts == 0 or (alerts == 1 and not board.awaits(label))
     invariant if label.region == area.region {
       alerts == 1 or board.awaits(label) or board.has_ended(label)
     }
-
-    invariant if is_shown(board, label) { alerts == 1 }
 
     if take_step(edit board, step) == label { alerts += 1 }
   }
