@@ -4,8 +4,6 @@
 // remainder when it's divided by the CRC's polynomial. So a receiver keeps the remainder of the
 // last 192 bits up to date, and watches for that value.
 
-import arrays
-
 must not panic
 
 pub const window_bits = 192
@@ -31,7 +29,7 @@ const departed = Multiplier.new(window_bits)
 // A sound block's remainder. It isn't 0, since the CRC starts from all ones and is inverted at the
 // end. That keeps silence from passing as a block.
 const sound: u32 = shifted(all_ones, window_bits - check_bits) ^ all_ones
-const sound_after: [u32; 8] = arrays.filled_by(lag => shifted(sound, lag))
+const sound_after = shifted_by_each_lag(sound)
 
 // Returns the window's remainder after `stride` bits have entered it and as many have left. Both
 // lots are in the low bits of their bytes.
@@ -64,6 +62,12 @@ fn shifted(remainder: u32, count: Int) -> u32 {
   }
 
   value
+}
+
+fn shifted_by_each_lag(remainder: u32) -> [u32; 8] {
+  var remainders = [u32(0); 8]
+  for lag in 0..8 { remainders[lag] = shifted(remainder, lag) }
+  remainders
 }
 
 fn Multiplier.new(power: Int) -> Multiplier {
