@@ -35,6 +35,7 @@ type Listener {
   alerts: Set<(u8, u16)> = Set(),
   // The revision of each warning on the display, going by the events alone.
   display: Map<u8, u16> = Map(),
+  previous: Issue? = none,
 }
 
 fn Listener.see(edit self, event: Event, on_air: Issue) {
@@ -74,7 +75,12 @@ fn Listener.hear(edit self, edit receiver: Receiver, on_air: Issue, bits: [Bool]
     @issues[(on_air.label.number, on_air.label.revision)] = on_air
   }
 
-  for bit in bits { receiver.feed_bit(bit, event => @see(event, on_air)) }
+  // A block that lost its last few bits can be finished by the bits that follow it. So an event
+  // belongs to the issue that sent most of its block.
+  previous = replace(edit @previous, on_air) else on_air
+  for at, bit in bits {
+    receiver.feed_bit(bit, event => @see(event, if at < 96 { previous } else { on_air }))
+  }
 
   var listed = Map<u8, u16>()
   receiver.each_warning(warning => { listed[warning.number] = warning.revision })
@@ -96,6 +102,14 @@ fn damaged(edit rng: random.Rng, take bits: List<Bool>) -> List<Bool> {
 }
 
 test "the rules hold through a bad day, and the warnings get through when it clears" (seed: u64) {
+  listen_through_bad_day(seed)
+}
+
+test "the rules hold when the next message's first bit finishes a block" {
+  listen_through_bad_day(6_291_492)
+}
+
+fn listen_through_bad_day(seed: u64) {
   var rng = random.new(seed), receiver = Receiver.new(home), listener = Listener {}
   var issues = List<Issue>()
   for revision in 0..revisions {
