@@ -49,7 +49,7 @@ Each block is 192 bits, and carries 12 characters. The top of block.stet has its
 
 ## What's proved
 For any series of decoded blocks, in any order:
-- A text that's shown is the whole text of one revision. No piece of another revision or warning gets into it.
+- No piece of another revision or warning gets into a text. If the station sends one text for each revision, what's shown is the whole of that text.
 - A revision is announced at most once, only when it's complete and covers the listener's area, and none is shown without having been announced.
 - A message loses its slot to a block only if that block revises it, cancels it, or is at least as urgent. A current message for the listener's area does get a slot if one is free or holds something less urgent.
 - Once a revision has been heard to be replaced or cancelled, it's never shown again.
@@ -58,9 +58,10 @@ For any bits at all, the receiver never panics, allocates or hangs. That doesn't
 
 ## What's only tested
 - Finding the blocks, against a plain search that works out the CRC afresh at each bit.
-- Encoding and decoding them, and passing the slots' changes on as events and lists.
+- Encoding and decoding them, reporting withdrawals, and passing the slots' contents on as events and lists.
+- That a message does become complete once all of its pieces have arrived.
 - That equally urgent warnings each get their turn, which of them gives way, and when one is stale.
-- The sizes above, to the extent that they add up to under 2,000 bytes.
+- That a receiver and its tables take under 2,000 bytes. That leaves out the code and the stack.
 - The rules from end to end, on random broadcasts with flipped, lost and extra bits.
 
 The CRC guards against noise, and not against someone who forges a broadcast.

@@ -171,3 +171,12 @@ test "a warning is stale just after its patience runs out, even as the clock wra
   _ = board.hear([other])
   expect board.drop_if_stale(0, 2) == Withdrawal { number: 7, reason: :stale }
 }
+
+test "among equals, a warning that's being collected again gives way before one that's shown" {
+  var board = Board.new(home)
+  blocks = first_revision().blocks()
+  _ = board.hear(blocks)
+  for number in 1..4 { _ = board.hear(message(u8(number), 1, "Held").blocks()) }
+  _ = board.drop_if_stale(0, 0)
+  expect board.hear(blocks[..1] + message(9, 1, "Fire").blocks()) == ["Fire"]
+}
