@@ -1,7 +1,7 @@
 # warncast
 A Stet package for battery radios, which assembles fire and flood warnings from the data bits that are carried beside the sound. The bits have no start markers, so it slides a table-driven CRC along them until a block lines up. It collects whichever pieces survive each pass of the station's loop in four fixed slots, and gives the display the complete warnings for the listener's area.
 
-A receiver takes 1,456 bytes, and its tables 288 more. It uses no heap, clock or other port.
+A receiver takes 1,456 bytes, and its tables 480 more. It uses no heap, clock or other port.
 
 ## Using it
 Add it to your project with `stet add PATH/TO/THIS/FOLDER radio/warncast`.
@@ -67,4 +67,4 @@ For any bits at all, the receiver never panics, allocates or hangs. That doesn't
 The CRC guards against noise, and not against someone who forges a broadcast.
 
 ## Speed
-bench/main.stet feeds a receiver a week of signal at 1,200 bits a second. On one x86-64 core, a clean loop of 64 of the longest warnings takes about 0.4 s, and pure static about 0.7 s, which is 1 ns a bit.
+bench/main.stet feeds a receiver a week of signal at 1,200 bits a second. On one x86-64 core, a clean loop of 64 of the longest warnings takes about 0.5 s, and pure static about 0.3 s. That's under 1 ns a bit.

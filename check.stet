@@ -31,6 +31,13 @@ const departed = Multiplier.new(window_bits)
 const sound: u32 = shifted(all_ones, window_bits - check_bits) ^ all_ones
 const sound_after = shifted_by_each_lag(sound)
 
+// The top bytes of the remainders that `passed` looks for, with a byte for each lag. There's a row
+// for each half of the bits that leave, apart from the earliest bit, which no lag includes.
+type Sieve { low: [u64; 16], high: [u64; 8] }
+
+const sieve = Sieve.new()
+const each_byte: u64 = 0x0101_0101_0101_0101
+
 // Returns the window's remainder after `stride` bits have entered it and as many have left. Both
 // lots are in the low bits of their bytes.
 pub inline fn slide(remainder: u32, entering: u8, leaving: u8, stride: Stride) -> u32 {
@@ -39,11 +46,19 @@ pub inline fn slide(remainder: u32, entering: u8, leaving: u8, stride: Stride) -
 }
 
 // Whether the window held a sound block `lag` bits before the end of a step, given that step's bits
-// and the remainder after it. No lag depends on another, so a processor can try all eight at once.
+// and the remainder after it.
 pub inline fn passed(remainder: u32, entering: u8, leaving: u8, lag: Lag) -> Bool {
   since = u8((1 << lag) - 1)
   remainder == sound_after[lag] ^ u32(entering & since) ^ departed.times(leaving & since)
 }
+
+// Tries one byte of the remainder at all eight lags at once, which rules out 31 steps in 32.
+pub inline fn may_have_passed(remainder: u32, leaving: u8) -> Bool {
+  wanted = sieve.low[leaving & 15] ^ sieve.high[(leaving >> 4) & 7]
+  has_zero_byte(wanted ^ (u64(remainder >> 24) * each_byte))
+}
+
+inline fn has_zero_byte(word: u64) -> Bool { (word -% each_byte) & ~word & (each_byte << 7) != 0 }
 
 // Returns the check to send after a block's other 20 bytes.
 pub fn checksum(payload: [u8]) -> u32 {
@@ -81,3 +96,23 @@ fn Multiplier.new(power: Int) -> Multiplier {
 }
 
 inline fn Multiplier.times(self, byte: u8) -> u32 { @low[byte & 15] ^ @high[byte >> 4] }
+
+fn Sieve.new() -> Sieve {
+  var rows = Sieve { low: [0; 16], high: [0; 8] }
+  for half in 0..16 { rows.low[half] = wanted_top_bytes(u8(half)) }
+  for half in 0..8 {
+    rows.high[half] = wanted_top_bytes(u8(half << 4)) ^ wanted_top_bytes(0)
+  }
+
+  rows
+}
+
+fn wanted_top_bytes(leaving: u8) -> u64 {
+  var bytes = u64(0)
+  for lag in 0..8 {
+    wanted = sound_after[lag] ^ departed.times(leaving & u8((1 << lag) - 1))
+    bytes |= u64(wanted >> 24) << (8 * lag)
+  }
+
+  bytes
+}

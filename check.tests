@@ -34,4 +34,18 @@ test "a line that's stuck at 0 or at 1 doesn't pass" {
   expect not passed(remainder, stuck, 0, 0)
 }
 
-test "the tables take 288 bytes" { expect size_of((overflowed, departed, sound_after)) == 288 }
+// The sieve is only there for speed, which one that passed everything would lose.
+test "the sieve rules out at least 31 steps in 32" {
+  var suspects = 0
+  for top in 0..256 {
+    for leaving in 0..256 {
+      suspects += Int(may_have_passed(u32(top) << 24, u8(leaving)))
+    }
+  }
+
+  expect suspects <= 256 * 256 / 32
+}
+
+test "the tables take 480 bytes" {
+  expect size_of((overflowed, departed, sound_after, sieve)) == 480
+}

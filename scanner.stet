@@ -1,8 +1,8 @@
 // Finds blocks in a stream of bits that has no markers, by sliding the check along it.
 //
-// There's no lock to gain or lose. After a block, the scanner rests until the next one could have
-// arrived, and from then on it tries every bit. So a clean signal costs one test for each block,
-// and the first whole block after a fade or a slipped bit is found at once.
+// There's no lock to gain or lose, and it tries every bit, even inside a block that it has just
+// found. Noise can pass the check together with the start of a real block, and a block that lost
+// its last bit can be finished by the next one's first. Neither may hide the block it overlaps.
 
 import ./block { Frame, frame_size }
 import ./check { Lag, Stride, window_bits }
@@ -15,7 +15,7 @@ pub type Scanner {
   // The latest 192 bits, with the earliest at the top of the first word.
   window: [u64; 3],
   remainder: u32,
-  // How many more bits must arrive before a block can end. Blocks never overlap.
+  // How many more bits must arrive before the window is full.
   awaited: BitCount,
 }
 
@@ -34,14 +34,14 @@ pub inline fn Scanner.push(edit self, bits: u8, stride: Stride) -> Frame? {
     return none
   }
 
+  awaited = replace(edit @awaited, 0)
+  if not check.may_have_passed(@remainder, leaving) { return none }
   for lag in reverse 0..stride {
-    if check.passed(@remainder, bits, leaving, lag) and stride - lag >= @awaited {
-      @awaited = window_bits - lag
+    if check.passed(@remainder, bits, leaving, lag) and stride - lag >= awaited {
       return @frame_at(lag, leaving)
     }
   }
 
-  @awaited = 0
   none
 }
 

@@ -8,17 +8,12 @@ fn framed(payload: [u8]) -> List<u8> {
   concat([payload, (~reference.update_raw(0xffff_ffff, payload)).be_bytes()])
 }
 
-// The plain version works out the CRC afresh at each position.
+// The plain version works out the CRC afresh at every position, and skips none.
 fn plain_scan(bits: [Bool]) -> List<List<u8>> {
-  var frames = List<List<u8>>(), start = 0
-  while start + 192 <= bits.size {
-    candidate = to_bytes(bits[start..start + 192])
-    if candidate == framed(candidate[..20]) {
-      frames.push(candidate)
-      start += 192
-    } else {
-      start += 1
-    }
+  var frames = List<List<u8>>()
+  for end in 192..=bits.size {
+    candidate = to_bytes(bits[end - 192..end])
+    if candidate == framed(candidate[..20]) { frames.push(candidate) }
   }
 
   frames
@@ -43,6 +38,7 @@ type Stretch =
   | flipped([u8; 20], u8)
   | slipped([u8; 20], u8)
   | cut([u8; 20], u8)
+  | overlapping([u8; 20], u8)
   | noise(List<Bool>)
 
 fn Stretch.bits(self) -> List<Bool> {
@@ -58,8 +54,15 @@ fn Stretch.bits(self) -> List<Bool> {
       bits[..at % 192] + bits[at % 192 + 1..]
     }
     :cut(payload, at) => copy to_bits(framed(payload))[..at % 192]
+    :overlapping(payload, at) => overlapping(payload, 32 + Int(at) % 160)
     :noise(bits) => bits
   }
+}
+
+// Returns a block, and then enough bits to make another that starts `offset` bits into it.
+fn overlapping(payload: [u8], offset: Int) -> List<Bool> {
+  bits = to_bits(framed(payload))
+  bits[..offset] + to_bits(framed(to_bytes((bits[offset..] + bits)[..160])))
 }
 
 test "it finds what a plain search finds" (stretches: [Stretch; 6], stride: Stride) {
@@ -72,6 +75,15 @@ test "blocks are found at every offset, with every stride" {
   for offset in 0..200 {
     bits = to_bits(rng.bytes(25))[..offset] + to_bits(first + second)
     for stride in 1..=8 { expect scan(bits, stride) == [first, second] }
+  }
+}
+
+test "a block is found however far it overlaps the one before" {
+  for offset in 32..192 {
+    bits = overlapping(first[..20], offset)
+    for stride in 1..=8 {
+      expect scan(bits, stride) == [first, to_bytes(bits[offset..])]
+    }
   }
 }
 
@@ -98,5 +110,5 @@ test "the empty window isn't taken for the start of a block" {
 test "bits that pass the check across two blocks don't hide the second" {
   straddling = framed(concat([first[12..], "8 others"]))
   next = framed(concat([straddling[12..], "8 others"]))
-  expect scan(to_bits(first + next), each(1, 8)) == [first, next]
+  expect scan(to_bits(first + next), each(1, 8)) == [first, straddling, next]
 }

@@ -1,3 +1,4 @@
+import codec
 import random
 import ./footprint { size_of }
 import ./signal { to_bits, to_bytes }
@@ -47,6 +48,21 @@ test "a listener can tune in at any bit of the loop" {
     var receiver = Receiver.new(home)
     expect receiver.hear(to_bytes(pass[start..] + pass)) == ["7.1 emergency Grass fire. Leave now."]
   }
+}
+
+// The second noise passes the check together with the first 20 bytes of the block.
+test "noise that passes the check doesn't hide the block that it overlaps" {
+  noise = each("64356a26", "64356a27")
+  signal = try codec.from_hex("{noise}26238000800461404c65617665206e6f772e2020873c2019")
+  var receiver = Receiver.new(home)
+  expect receiver.hear(signal) == ["7.1 emergency Leave now."]
+}
+
+test "a block that lost its last bit doesn't hide the block that finishes it" {
+  (smoke, leave) = (to_bits(sent(6, 1, :advice, "Smoke")), to_bits(sent(7, 1, :emergency, "Go")))
+  expect smoke[191] == leave[0]
+  var receiver = Receiver.new(home)
+  expect receiver.hear(to_bytes(smoke[..191] + leave)) == ["6.1 advice Smoke", "7.1 emergency Go"]
 }
 
 test "bits and bytes can be mixed" (start: u8, size: u8) {
@@ -131,6 +147,6 @@ test "the gap between two revisions can be told from an all clear" {
 }
 
 test "a receiver and the check's tables take under two kilobytes" {
-  table_size = 288  // check.tests measures this.
+  table_size = 480  // check.tests measures this.
   expect size_of(Receiver.new(home)) + table_size < 2000
 }
