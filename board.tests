@@ -172,6 +172,21 @@ test "a warning is stale just after its patience runs out, even as the clock wra
   expect board.drop_if_stale(0, 2) == Withdrawal { number: 7, reason: :stale }
 }
 
+test "only a piece with the slot's own heading keeps its message fresh" {
+  var board = Board.new(home)
+  _ = board.hear(first_revision().blocks())
+  other = each(
+    Message { ..first_revision(), districts: [3] },
+    Message { ..first_revision(), urgency: :advice },
+    Message { ..first_revision(), text: "Fire." },
+    Message { ..first_revision(), label: label(7, 0) },
+    Message { ..first_revision(), label: label(8, 1) },
+  )
+
+  _ = board.hear(other.blocks()[..1])
+  expect board.drop_if_stale(0, 0) == Withdrawal { number: 7, reason: :stale }
+}
+
 test "among equals, a warning that's being collected again gives way before one that's shown" {
   var board = Board.new(home)
   blocks = first_revision().blocks()

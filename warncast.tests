@@ -129,6 +129,31 @@ test "warnings that have left the loop are dropped, which makes room for less ur
   expect receiver.hear(sent(0, 1, :emergency, "Fire")) == ["restored 0"]
 }
 
+test "partly heard messages that have left the loop are dropped silently, and make room" {
+  var receiver = Receiver.new(home)
+  for number in 0..4 {
+    _ = receiver.hear(sent(u8(number), 1, :emergency, fire)[..24])
+  }
+
+  leave = sent(9, 1, :emergency, "Go")
+  expect receiver.hear(leave).is_empty() and receiver.is_assembling()
+  expect receiver.tidy(0).is_empty()
+  expect not receiver.is_assembling()
+  expect receiver.hear(leave) == ["9.1 emergency Go"]
+}
+
+test "by default, a warning is stale after an hour of clean signal, and no sooner" {
+  var receiver = Receiver.new(home), lines = List<Text>()
+  other = station.encode_cancellation(label(9, 1))
+  hour_size = 3600 * 1200 / 8
+  _ = receiver.hear(sent(7, 1, :emergency, fire) + other.repeat(hour_size / other.size))
+  receiver.drop_stale(event => lines.push(describe(event)))
+  expect lines.is_empty()
+  _ = receiver.hear(other)
+  receiver.drop_stale(event => lines.push(describe(event)))
+  expect lines == ["stale 7"]
+}
+
 test "losing the station doesn't make a warning stale" {
   var receiver = Receiver.new(home), rng = random.new(1)
   _ = receiver.hear(sent(7, 1, :emergency, fire) + rng.bytes(10_000))
