@@ -3,7 +3,7 @@
 
 import random
 import warncast { Area, Event, Receiver, Urgency, Warning }
-import ../signal { to_bits }
+import ../signal { to_bits, to_bytes }
 import ../station { Label, Message }
 
 const home = Area { region: 305, district: 3 }
@@ -18,9 +18,9 @@ fn Issue.bytes(self) -> List<u8> {
   station.encode(Message { label: @label, districts: [@district], urgency: @urgency, text })
 }
 
-fn random_issue(edit rng: random.Rng, label: Label) -> Issue {
+fn random_issue(edit rng: random.Rng, label: Label, longest: Int) -> Issue {
   var text = ""
-  for _ in 0..=rng.below(36) { text.push(u8(32 + rng.below(95))) }
+  for _ in 0..=rng.below(longest) { text.push(u8(32 + rng.below(95))) }
   Issue {
     label,
     district: if rng.chance(0.85) { home.district } else { 4 },
@@ -36,6 +36,31 @@ type Listener {
   // The revision of each warning on the display, going by the events alone.
   display: Map<u8, u16> = Map(),
   previous: Issue? = none,
+  // Every block that has been sent, and the latest 192 bits, to tell which of them survived.
+  blocks: Map<Window, Label> = Map(),
+  window: Window = [0; 3],
+  survivors: Int = 0,
+  // How many blocks had survived when each revision was last heard.
+  heard_at: Map<Label, Int> = Map(),
+  // Chooses the radio's calls, and leaves the signal to the test's own numbers.
+  choices: random.Rng,
+}
+
+type Window = [u64; 3]
+
+fn Listener.count_survivors(edit self, on_air: Issue, bits: [Bool]) {
+  for block in on_air.bytes().chunks(24) {
+    @blocks[[block.load_be64(0), block.load_be64(8), block.load_be64(16)]] = on_air.label
+  }
+
+  for bit in bits {
+    [a, b, c] = @window
+    @window = [(a <<% 1) | (b >> 63), (b <<% 1) | (c >> 63), (c <<% 1) | u64(bit)]
+    if @blocks.get(@window) is some(label) {
+      @survivors += 1
+      @heard_at[label] = @survivors
+    }
+  }
 }
 
 fn Listener.see(edit self, event: Event, on_air: Issue) {
@@ -78,12 +103,55 @@ fn Listener.hear(edit self, edit receiver: Receiver, on_air: Issue, bits: [Bool]
   // A block that lost its last few bits can be finished by the bits that follow it. So an event
   // belongs to the issue that sent most of its block.
   previous = replace(edit @previous, on_air) else on_air
-  for at, bit in bits {
-    receiver.feed_bit(bit, event => @see(event, if at < 96 { previous } else { on_air }))
+  @feed(edit receiver, previous, bits[..96])
+  @feed(edit receiver, on_air, bits[96..])
+  @count_survivors(on_air, bits)
+  @compare_display(receiver)
+}
+
+// Gives the receiver a mixture of single bits and runs of bytes.
+fn Listener.feed(edit self, edit receiver: Receiver, on_air: Issue, bits: [Bool]) {
+  var at = 0
+  while at < bits.size {
+    if @choices.chance(0.7) {
+      receiver.feed_bit(bits[at], event => @see(event, on_air))
+      at += 1
+    } else {
+      size = 8 * @choices.below((bits.size - at) / 8 + 1)
+      receiver.feed(to_bytes(bits[at..at + size]), event => @see(event, on_air))
+      at += size
+    }
+  }
+}
+
+// Exactly those warnings go that have been unheard for too long.
+fn Listener.drop_stale(edit self, edit receiver: Receiver) {
+  patience = @choices.below(60)
+  var expected = Set<u8>()
+  for number, revision in @display {
+    heard_at = @heard_at[Label { region: home.region, number, revision }]
+    if @survivors - heard_at > patience { expected.add(number) }
   }
 
+  receiver.drop_stale(patience: u32(patience), report: event => {
+    :withdrawn(gone) = event else panic("only a withdrawal is expected")
+    expect gone.reason is :stale and expected.has(gone.number)
+    _ = expected.swap_remove(gone.number)
+    _ = @display.swap_remove(gone.number)
+  })
+
+  expect expected.is_empty()
+  @compare_display(receiver)
+}
+
+fn Listener.compare_display(self, receiver: Receiver) {
   var listed = Map<u8, u16>()
-  receiver.each_warning(warning => { listed[warning.number] = warning.revision })
+  receiver.each_warning(warning => {
+    expect not listed.has(warning.number)
+    expect @issue(warning.number, warning.revision).text == warning.text
+    listed[warning.number] = warning.revision
+  })
+
   expect listed == @display
 }
 
@@ -102,24 +170,31 @@ fn damaged(edit rng: random.Rng, take bits: List<Bool>) -> List<Bool> {
 }
 
 test "the rules hold through a bad day, and the warnings get through when it clears" (seed: u64) {
-  listen_through_bad_day(seed)
+  listen_through_bad_day(seed, longest: 36, tidiness: 0.0)
+}
+
+test "the rules hold on a radio that drops stale warnings" (seed: u64) {
+  listen_through_bad_day(seed, longest: 36, tidiness: 0.2)
+}
+
+test "the rules hold for texts of any size" (seed: u64) {
+  set_time_limit(120s)
+  listen_through_bad_day(seed, longest: 255, tidiness: 0.05)
 }
 
 test "the rules hold when the next message's first bit finishes a block" {
-  listen_through_bad_day(6_291_492)
+  listen_through_bad_day(6_291_492, longest: 36, tidiness: 0.0)
 }
 
-fn listen_through_bad_day(seed: u64) {
-  var rng = random.new(seed), receiver = Receiver.new(home), listener = Listener {}
-  var issues = List<Issue>()
+// `tidiness` is the chance that the radio drops stale warnings after each damaged message.
+fn listen_through_bad_day(seed: u64, longest: Int, tidiness: F64) {
+  var rng = random.new(seed), receiver = Receiver.new(home), issues = List<Issue>()
+  var listener = Listener { choices: random.new(~seed) }
   for revision in 0..revisions {
     for number in 0..numbers {
       for region in [home.region, home.region + 1] {
-        issues.push(random_issue(edit rng, Label {
-          region,
-          number: u8(number),
-          revision: u16(revision),
-        }))
+        label = Label { region, number: u8(number), revision: u16(revision) }
+        issues.push(random_issue(edit rng, label, longest))
       }
     }
 
@@ -127,6 +202,7 @@ fn listen_through_bad_day(seed: u64) {
     for _ in 0..50 {
       issue = issues[rng.below(issues.size)]
       listener.hear(edit receiver, issue, damaged(edit rng, to_bits(issue.bytes())))
+      if listener.choices.chance(tidiness) { listener.drop_stale(edit receiver) }
     }
   }
 
