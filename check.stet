@@ -4,6 +4,8 @@
 // remainder when it's divided by the CRC's polynomial. So a receiver keeps the remainder of the
 // last 192 bits up to date, and watches for that value.
 
+part proofs/check
+
 must not panic
 
 pub const window_bits = 192
@@ -41,6 +43,10 @@ const each_byte: u64 = 0x0101_0101_0101_0101
 // Returns the window's remainder after `stride` bits have entered it and as many have left. Both
 // lots are in the low bits of their bytes.
 pub inline fn slide(remainder: u32, entering: u8, leaving: u8, stride: Stride) -> u32 {
+  claim if entering < 1 << stride and leaving < 1 << stride {
+    result == plain_slide(remainder, entering, leaving, stride)
+  } by bits
+
   overflow = u8.wrap(remainder >> (check_bits - stride))
   (remainder <<% stride) ^ u32(entering) ^ departed.times(leaving) ^ overflowed.times(overflow)
 }
@@ -63,16 +69,28 @@ inline fn has_zero_byte(word: u64) -> Bool { (word -% each_byte) & ~word & (each
 // Returns the check to send after a block's other 20 bytes.
 pub fn checksum(payload: [u8]) -> u32 {
   require payload.size * 8 == window_bits - check_bits
+  claim result == ~register_after(payload)
 
   var remainder = u32(0)
-  for byte in payload { remainder = slide(remainder, byte, 0, 8) }
+  for at, byte in payload {
+    invariant remainder == remainder_of_bytes(payload[..at])
+
+    remainder = slide(remainder, byte, 0, 8)
+  }
+
+  proof register_is_remainder(payload)
+  proof constants_are_right()
   shifted(remainder, check_bits) ^ sound
 }
 
 // Returns the remainder after `count` more zero bits.
 fn shifted(remainder: u32, count: Int) -> u32 {
+  claim result == times_power(remainder, count)
+
   var value = remainder
-  for _ in 0..count {
+  for done in 0..count {
+    invariant value == times_power(remainder, done)
+
     value = (value <<% 1) ^ (if value >> 31 == 1 { polynomial } else { 0 })
   }
 
@@ -115,4 +133,24 @@ fn wanted_top_bytes(leaving: u8) -> u64 {
   }
 
   bytes
+}
+
+// The claims use this definition of the check, which shares no constant or table with the code.
+
+// Whether 24 bytes end with the CRC-32/BZIP2 of the first 20.
+pub spec fn is_sound(frame: [u8]) -> Bool {
+  frame.size == 24 and frame.load_be32(20) == ~register_after(frame[..20])
+}
+
+pub spec fn register_after(bytes: [u8]) -> u32 {
+  last = bytes.last() else return 0xffff_ffff
+  times_power(register_after(bytes[..bytes.size - 1]) ^ (u32(last) << 24), 8)
+}
+
+spec fn times_power(value: u32, power: Int) -> u32 {
+  if power <= 0 { value } else { times_x(times_power(value, power - 1)) }
+}
+
+spec fn times_x(value: u32) -> u32 {
+  (value <<% 1) ^ (if value >> 31 == 1 { 0x04c1_1db7 } else { 0 })
 }
