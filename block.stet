@@ -70,16 +70,28 @@ pub fn Heading.covers(self, area: Area) -> Bool {
   @label.region == area.region and (@districts >> area.district) & 1 == 1
 }
 
-pub fn Heading.piece_count(self) -> Int { (Int(@size) + piece_size - 1) / piece_size }
+pub fn Heading.piece_count(self) -> Int {
+  claim 12 * (result - 1) < @size <= 12 * result
+
+  (Int(@size) + piece_size - 1) / piece_size
+}
 
 // Returns the character at a position in the whole text, if it's in this piece.
 pub spec fn Piece.character(self, at: Int) -> Ascii? {
   if at >= 0 and at / piece_size == @index { @text[at % piece_size] } else { none }
 }
 
+pub spec fn Piece.is_cut_from(self, text: [u8]) -> Bool {
+  text.size == @heading.size and every at in 0..text.size {
+    if @character(at) is some(character) { character == text[at] }
+  }
+}
+
 pub fn is_printable(byte: u8) -> Bool { byte is ' '..='~' }
 
 pub fn encode(block: Block) -> Frame {
+  claim spells(result, block) and check.is_sound(result)
+
   var frame = [u8(0); frame_size]
   match block {
     :cancellation(label) => frame.store_be64(0, label.bits())
@@ -97,6 +109,11 @@ pub fn encode(block: Block) -> Frame {
 // the check once in 2^32 bits, which is every six weeks at 1,200 bits a second, so this has to be
 // strict: a false revision would hide the real ones.
 pub fn decode(frame: Frame) -> Block? {
+  claim if result is some(block) { block.is_well_formed() and spells(frame, block) }
+  claim every block: Block {
+    if block.is_well_formed() and spells(frame, block) { result == block }
+  }
+
   bits = frame.load_be64(0)
   body = frame[text_start..check_start]
   label = Label.from_bits(bits)
@@ -116,6 +133,8 @@ pub fn decode(frame: Frame) -> Block? {
 }
 
 fn Label.bits(self) -> u64 {
+  claim result == @as_number()
+
   (u64(@region) << 53) | (u64(@number) << 47) | (u64(@revision) << 31)
 }
 
@@ -124,6 +143,8 @@ fn Label.from_bits(bits: u64) -> Label {
 }
 
 fn Heading.bits(self) -> u64 {
+  claim result == @as_number()
+
   @label.bits() | (u64(@districts) << 15) | (u64(@urgency.level) << 13) | (u64(@size) << 5)
 }
 
@@ -141,4 +162,32 @@ table urgency_at(level: u64) -> Urgency? {
   2    => :watch_and_act
   3    => :emergency
   else => none
+}
+
+// The claims use this definition of the format, which follows the table at the top.
+
+pub spec fn spells(frame: Frame, block: Block) -> Bool {
+  match block {
+    :cancellation(label) => frame.load_be64(0) == label.as_number()
+      and every at in 8..20 { frame[at] == 0 }
+    :piece(piece) => frame.load_be64(0) == piece.heading.as_number() + piece.index
+      and every at in 0..12 { frame[8 + at] == piece.text[at] }
+  }
+}
+
+pub spec fn Block.is_well_formed(self) -> Bool {
+  :piece(piece) = self else return true
+  12 * piece.index < piece.heading.size and every character in piece.text { 32 <= character <= 126 }
+}
+
+spec fn Label.as_number(self) -> Int { (@region << 53) + (@number << 47) + (@revision << 31) }
+
+spec fn Heading.as_number(self) -> Int {
+  level = match @urgency {
+    :advice => 1
+    :watch_and_act => 2
+    :emergency => 3
+  }
+
+  @label.as_number() + (@districts << 15) + (level << 13) + (@size << 5)
 }

@@ -1,12 +1,16 @@
 // The rules that span many calls, each as a function that makes those calls. They're only here for
 // their proofs, and the package's users can't import them.
 
-import ./block { Area, Block, Label, Piece }
+import ./block { Area, Block, Label, decode, encode }
 import ./board { Board, SlotIndex, ends, slot_count }
 import ./slot { Slot }
 import ./warncast { Receiver }
 
 pub type Step = hear(Block) | drop_if_stale(SlotIndex, u32)
+
+pub proof fn reads_back(block: Block) {
+  claim if block.is_well_formed() { decode(encode(block)) == block }
+}
 
 // If the pieces of a revision were all cut from one text, then that whole text is all that it can
 // show, whatever pieces of other revisions and warnings come between them.
@@ -125,15 +129,9 @@ spec fn is_shown(board: Board, label: Label) -> Bool {
 
 spec fn is_faithful(step: Step, label: Label, text: [u8]) -> Bool {
   if step is :hear(:piece(piece)) and piece.heading.label == label {
-    is_cut_from(piece, text)
+    piece.is_cut_from(text)
   } else {
     true
-  }
-}
-
-spec fn is_cut_from(piece: Piece, text: [u8]) -> Bool {
-  text.size == piece.heading.size and every at in 0..text.size {
-    if piece.character(at) is some(character) { character == text[at] }
   }
 }
 
