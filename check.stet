@@ -6,6 +6,8 @@
 
 part proofs/check
 
+import ./stream { byte_at, frame_of, precedes }
+
 must not panic
 
 pub const window_bits = 192
@@ -145,6 +147,12 @@ pub spec fn is_sound(frame: [u8]) -> Bool {
 pub spec fn register_after(bytes: [u8]) -> u32 {
   last = bytes.last() else return 0xffff_ffff
   times_power(register_after(bytes[..bytes.size - 1]) ^ (u32(last) << 24), 8)
+}
+
+// Returns the remainder of some bits, by long division.
+pub spec fn remainder_of(bits: [Bool]) -> u32 {
+  last = bits.last() else return 0
+  times_x(remainder_of(bits[..bits.size - 1])) ^ u32(last)
 }
 
 spec fn times_power(value: u32, power: Int) -> u32 {

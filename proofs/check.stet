@@ -10,7 +10,7 @@ spec fn slide_bit(remainder: u32, entering: Bool, leaving: Bool) -> u32 {
 }
 
 // Slides the window over the low `count` bits of two bytes, one bit at a time.
-spec fn plain_slide(remainder: u32, entering: u8, leaving: u8, count: Int) -> u32 {
+pub spec fn plain_slide(remainder: u32, entering: u8, leaving: u8, count: Int) -> u32 {
   var value = remainder
   for lag in reverse 0..8 {
     if lag < count {
@@ -100,7 +100,7 @@ proof fn register_takes_byte(remainder: u32, start: u32, byte: u8) {
 }
 
 // This is what lets the receiver watch for one value.
-pub proof fn sound_has_one_remainder(frame: [u8]) {
+proof fn sound_has_one_remainder(frame: [u8]) {
   require frame.size == 24
   claim is_sound(frame) == (remainder_of_bytes(frame) == sound)
 
@@ -138,4 +138,124 @@ proof fn bytes_slide_in(frame: [u8], count: Int) {
     power_is_shift(earlier, 8)
     prove (earlier <<% 8) ^ u32(byte) == 256 * earlier + byte
   }
+}
+
+pub proof fn silence_has_no_remainder(bits: [Bool]) {
+  require every bit in bits { not bit }
+  claim remainder_of(bits) == 0
+
+  if bits.size > 0 { silence_has_no_remainder(bits[..bits.size - 1]) }
+}
+
+proof fn first_bit_splits(bits: [Bool]) {
+  require bits.size > 0
+  claim remainder_of(bits)
+    == remainder_of(bits[1..]) ^ (if bits[0] { times_power(1, bits.size - 1) } else { 0 })
+
+  if bits.size > 1 {
+    earlier = bits[..bits.size - 1]
+    first_bit_splits(earlier)
+    prove earlier[1..] == bits[1..][..bits.size - 2]
+    first = if bits[0] { times_power(1, bits.size - 2) } else { 0 }
+    prove times_x(first) == if bits[0] { times_power(1, bits.size - 1) } else { 0 }
+    x_is_linear(remainder_of(earlier[1..]), first)
+    terms_swap(times_x(remainder_of(earlier[1..])), times_x(first), u32(bits[bits.size - 1]))
+  }
+}
+
+proof fn terms_swap(a: u32, b: u32, c: u32) { claim a ^ b ^ c == a ^ c ^ b by bits }
+
+proof fn term_cancels(a: u32, b: u32) { claim a ^ b ^ b == a by bits }
+
+// Returns the remainder of the 192 bits before `end`.
+pub spec fn window_remainder(bits: [Bool], end: Int) -> u32 {
+  require 192 <= end <= bits.size
+
+  remainder_of(bits[end - 192..end])
+}
+
+proof fn window_takes_bit(bits: [Bool], end: Int) {
+  require 192 <= end < bits.size
+  claim window_remainder(bits, end + 1)
+    == slide_bit(window_remainder(bits, end), bits[end], bits[end - 192])
+
+  both = bits[end - 192..end + 1]
+  prove both[1..] == bits[end - 191..end + 1] and both[..192] == bits[end - 192..end]
+  first_bit_splits(both)
+  prove remainder_of(both) == times_x(window_remainder(bits, end)) ^ u32(bits[end])
+  term_cancels(window_remainder(bits, end + 1), if bits[end - 192] { departed_bit } else { 0 })
+  constants_are_right()
+}
+
+proof fn slide_takes_first_bit(remainder: u32, entering: u8, leaving: u8, lag: Lag) {
+  claim plain_slide(remainder, entering, leaving, lag + 1) == plain_slide(
+    slide_bit(remainder, has_bit(entering, lag), has_bit(leaving, lag)),
+    entering,
+    leaving,
+    lag,
+  ) by bits
+}
+
+pub proof fn window_slides(bits: [Bool], end: Int, entering: u8, leaving: u8, count: Int) {
+  require count <= 8,
+    precedes(entering, count, bits, end),
+    precedes(leaving, count, bits, end - 192)
+  claim window_remainder(bits, end)
+    == plain_slide(window_remainder(bits, end - count), entering, leaving, count)
+
+  if count > 0 {
+    window_slides(bits, end, entering, leaving, count - 1)
+    window_takes_bit(bits, end - count)
+    slide_takes_first_bit(window_remainder(bits, end - count), entering, leaving, count - 1)
+  }
+}
+
+proof fn bits_slide_in(bits: [Bool], end: Int, byte: u8, count: Int) {
+  require count <= 8, precedes(byte, count, bits, end)
+  claim remainder_of(bits[..end]) == plain_slide(remainder_of(bits[..end - count]), byte, 0, count)
+
+  if count > 0 {
+    bits_slide_in(bits, end, byte, count - 1)
+    prove bits[..end - count + 1][..end - count] == bits[..end - count]
+    slide_takes_first_bit(remainder_of(bits[..end - count]), byte, 0, count - 1)
+  }
+}
+
+proof fn bytes_have_same_remainder(bits: [Bool], size: Int) {
+  require bits.size == 192, 0 <= size <= 24
+  claim remainder_of(bits[..8 * size]) == remainder_of_bytes(frame_of(bits)[..size])
+
+  if size > 0 {
+    bytes_have_same_remainder(bits, size - 1)
+    bits_slide_in(bits, 8 * size, byte_at(bits, 8 * size - 8), 8)
+  }
+}
+
+proof fn sliding_is_undone(remainder: u32, entering: u8, leaving: u8, lag: Lag) {
+  claim passed(plain_slide(remainder, entering, leaving, lag), entering, leaving, lag)
+    == (remainder == sound) by bits
+}
+
+pub proof fn passed_is_right(bits: [Bool], entering: u8, leaving: u8, lag: Lag) {
+  require precedes(entering, lag, bits, bits.size), precedes(leaving, lag, bits, bits.size - 192)
+  claim passed(window_remainder(bits, bits.size), entering, leaving, lag)
+    == is_sound(frame_of(bits[bits.size - lag - 192..bits.size - lag]))
+
+  window = bits[bits.size - lag - 192..bits.size - lag]
+  window_slides(bits, bits.size, entering, leaving, lag)
+  sliding_is_undone(remainder_of(window), entering, leaving, lag)
+  bytes_have_same_remainder(window, 24)
+  sound_has_one_remainder(frame_of(window))
+}
+
+pub proof fn sieve_keeps_blocks(remainder: u32, entering: u8, leaving: u8, lag: Lag) {
+  claim if passed(remainder, entering, leaving, lag) { may_have_passed(remainder, leaving) } by bits
+}
+
+// This is why a step never has two frames to return.
+pub proof fn only_one_lag_passes(remainder: u32, entering: u8, leaving: u8, lag: Lag, other: Lag) {
+  claim if passed(remainder, entering, leaving, lag)
+      and passed(remainder, entering, leaving, other) {
+    lag == other
+  } by bits
 }

@@ -1,0 +1,52 @@
+// Words for claims about a stream of bits. Nothing here is compiled.
+
+// Returns the low `count` bits of a byte, in the order that they're sent.
+pub spec fn low_bits(byte: u8, count: Int) -> [Bool] {
+  range_list(0, count).map(at => has_bit(byte, count - 1 - at))
+}
+
+// Whether the low `count` bits of a word are those that come just before `end`.
+pub spec fn precedes(word: u64, count: Int, bits: [Bool], end: Int) -> Bool {
+  0 <= count <= end <= bits.size
+    and every age in 0..count { has_bit(word, age) == bits[end - 1 - age] }
+}
+
+pub spec fn byte_at(bits: [Bool], start: Int) -> u8 {
+  opaque
+
+  require 0 <= start, start + 8 <= bits.size
+  claim precedes(result, 8, bits, start + 8)
+
+  (u8(bits[start]) << 7)
+    | (u8(bits[start + 1]) << 6)
+    | (u8(bits[start + 2]) << 5)
+    | (u8(bits[start + 3]) << 4)
+    | (u8(bits[start + 4]) << 3)
+    | (u8(bits[start + 5]) << 2)
+    | (u8(bits[start + 6]) << 1)
+    | u8(bits[start + 7])
+}
+
+pub spec fn frame_of(bits: [Bool]) -> [u8; 24] {
+  opaque
+
+  require bits.size == 192
+  claim every at in 0..24 { result[at] == byte_at(bits, 8 * at) }
+
+  var frame = [u8(0); 24]
+  for at in 0..24 {
+    invariant every done in 0..at { frame[done] == byte_at(bits, 8 * done) }
+
+    frame[at] = byte_at(bits, 8 * at)
+  }
+
+  frame
+}
+
+pub proof fn only_one_byte_precedes(byte: u8, bits: [Bool], start: Int) {
+  require precedes(byte, 8, bits, start + 8)
+  claim byte == byte_at(bits, start)
+
+  other = byte_at(bits, start)
+  prove if every age in 0..8 { has_bit(byte, age) == has_bit(other, age) } { byte == other } by bits
+}
