@@ -1,7 +1,7 @@
 // Decides what each block means for one listener: which messages get slots, when one is announced,
 // and when it's withdrawn.
 
-import ./block { Area, Block, Heading, Label, Number, Piece, number_count }
+import ./block { Area, Block, Heading, Label, Number, Piece, PieceIndex, number_count }
 import ./slot { Slot }
 
 must not panic
@@ -95,6 +95,76 @@ pub fn Board.accept(edit self, block: Block) -> Outcome {
     if @slots[at] is some(slot) { is_made_from(slot, old @slots[at], block) }
   }
 
+  // A message that keeps its slot keeps its pieces, and a complete one stays just as it is.
+  claim if (old self).is_valid() {
+    every at in 0..slot_count {
+      if old @slots[at] is some(held)
+          and @slots[at] is some(slot)
+          and slot.heading == held.heading {
+        if held.is_complete() { identical(slot, held) } else { has_pieces_of(slot, held) }
+      }
+    }
+  }
+
+  // A piece is stored if its message has a slot.
+  claim if (old self).is_valid() and block is :piece(piece) {
+    every at in 0..slot_count {
+      if @slots[at] is some(slot) and slot.heading == piece.heading { not slot.lacks(piece.index) }
+    }
+  }
+
+  // Until it has been announced, a message doesn't even give way to an equally urgent one.
+  claim if (old self).is_valid() {
+    every at in 0..slot_count {
+      if old @slots[at] is some(held) and (old self).awaits(held.heading.label) {
+        @slots[at]?.heading == held.heading or overrules(block, held.heading, @area)
+      }
+    }
+  }
+
+  // A message is only displaced if no slot is free, and none holds anything less urgent.
+  claim if (old self).is_valid() {
+    every at in 0..slot_count {
+      if old @slots[at] is some(held)
+          and @slots[at]?.heading != held.heading
+          and not ends(block, held.heading.label) {
+        every other in 0..slot_count {
+          (old @slots[other]?.heading.urgency.level else 0) >= held.heading.urgency.level
+        }
+      }
+    }
+  }
+
+  // A complete message that loses its slot is withdrawn, with the true reason, and nothing else is.
+  claim if (old self).is_valid() {
+    every at in 0..slot_count {
+      if @has_lost(old self, at) and old @slots[at] is some(held) {
+        result.withdrawn == Withdrawal {
+          number: held.heading.label.number,
+          reason: reason_for(block, held.heading.label),
+        }
+      }
+    }
+  }
+
+  claim if (old self).is_valid() and result.withdrawn is not none {
+    any at in 0..slot_count { @has_lost(old self, at) }
+  }
+
+  // A message's silence is the number of blocks since a piece with its own heading.
+  claim if (old self).is_valid() {
+    every at in 0..slot_count {
+      if @slots[at] is some(slot) {
+        @silence(at)
+          == if block is :piece(piece) and piece.heading == slot.heading {
+            0
+          } else {
+            (old self).silence(at) +% 1
+          }
+      }
+    }
+  }
+
   @clock = @clock +% 1
   if not @is_relevant(block.label()) { return Outcome {} }
   match block {
@@ -111,6 +181,20 @@ pub fn Board.accept(edit self, block: Block) -> Outcome {
 
 // Empties a slot if more than `patience` blocks have been heard since its message was.
 pub fn Board.drop_if_stale(edit self, at: SlotIndex, patience: u32) -> Withdrawal? {
+  spec is_stale = (old self).silence(at) > patience
+
+  claim every other in 0..slot_count {
+    identical(@slots[other], if other == at and is_stale { none } else { old @slots[other] })
+      and @silence(other) == (old self).silence(other)
+  }
+
+  claim result
+    == if is_stale and old @slots[at] is some(held) and held.is_complete() {
+      some(Withdrawal { number: held.heading.label.number, reason: :stale })
+    } else {
+      none
+    }
+
   if @silence(at) > patience { @vacate(at, :stale) } else { none }
 }
 
@@ -169,7 +253,7 @@ fn Board.rank_at(self, at: SlotIndex) -> Int {
 }
 
 // Returns how many blocks have been heard since the last one for this slot.
-fn Board.silence(self, at: SlotIndex) -> u32 { @clock -% @heard_at[at] }
+pub fn Board.silence(self, at: SlotIndex) -> u32 { @clock -% @heard_at[at] }
 
 // Adds a piece to its message, if that has a slot.
 fn Board.store(edit self, piece: Piece) -> Completion? {
@@ -221,6 +305,30 @@ pub spec fn ends(block: Block, label: Label) -> Bool {
   sent.region == label.region
     and sent.number == label.number
     and (sent.revision > label.revision or (sent == label and block is :cancellation(_)))
+}
+
+// Whether a block ends a message, or is more urgent and for the same listener.
+pub spec fn overrules(block: Block, heading: Heading, area: Area) -> Bool {
+  ends(block, heading.label)
+    or (block is :piece(piece)
+      and piece.heading.covers(area)
+      and piece.heading.urgency.level > heading.urgency.level)
+}
+
+pub spec fn reason_for(block: Block, label: Label) -> Reason {
+  if not ends(block, label) { return :displaced }
+  if block is :cancellation(_) { :cancelled } else { :revised }
+}
+
+// Whether a slot had a complete message, and no longer has it.
+spec fn Board.has_lost(self, earlier: Board, at: SlotIndex) -> Bool {
+  earlier.slots[at] is some(held) and held.is_complete() and @slots[at]?.heading != held.heading
+}
+
+spec fn has_pieces_of(slot: Slot, earlier: Slot) -> Bool {
+  every index: PieceIndex {
+    if slot.lacks(index) { earlier.lacks(index) }
+  }
 }
 
 pub spec fn Board.has_ended(self, label: Label) -> Bool {

@@ -13,6 +13,8 @@ pub type Slot {
   missing: u32,
   characters: [Ascii; capacity],
 }
+  // It only waits for pieces that its text has.
+  claim @missing < 1 << @heading.piece_count()
 
 pub fn Slot.new(heading: Heading) -> Slot {
   claim result.heading == heading and not result.is_complete()
@@ -46,7 +48,11 @@ pub fn Slot.add(edit self, piece: Piece) {
   @missing &= ~(u32(1) << piece.index)
 }
 
-pub fn Slot.is_complete(self) -> Bool { @missing == 0 }
+pub fn Slot.is_complete(self) -> Bool {
+  claim result == every index: PieceIndex { not (12 * index < @heading.size and @lacks(index)) }
+
+  @missing == 0
+}
 
 // Returns the text, or none while any of it is missing.
 pub fn Slot.text(self) -> Str? {
@@ -58,7 +64,7 @@ pub fn Slot.text(self) -> Str? {
   if @is_complete() { @characters[..@heading.size].as_str() } else { none }
 }
 
-fn Slot.lacks(self, index: PieceIndex) -> Bool { (@missing >> index) & 1 == 1 }
+pub fn Slot.lacks(self, index: PieceIndex) -> Bool { (@missing >> index) & 1 == 1 }
 
 // Returns the character at a position in the text, if its piece has arrived.
 pub spec fn Slot.character(self, at: Int) -> Ascii? {
