@@ -1,10 +1,10 @@
 // The rules that span many calls, each as a function that makes those calls. They're only here for
 // their proofs, and the package's users can't import them.
 
-import ./block { Area, Block, Label, decode, encode }
+import ./block { Area, Block, Label, Number, decode, encode }
 import ./board { Board, SlotIndex, ends, slot_count }
 import ./slot { Slot }
-import ./warncast { Receiver }
+import ./warncast { Event, Receiver, Warning, shown }
 
 pub type Step = hear(Block) | drop_if_stale(SlotIndex, u32)
 
@@ -88,6 +88,41 @@ pub fn hear_between(
   board
 }
 
+pub type Call = feed(List<u8>) | feed_bit(Bool) | drop_stale(u32)
+
+// The Receiver's claims speak of its `events`. Those are exactly what its caller is given.
+pub fn collect_events(edit receiver: Receiver, call: Call) -> ProofOnly<List<Event>> {
+  claim receiver.events() == (old receiver).events() + result
+
+  var reported: ProofOnly<List<Event>> = proof_only([])
+  match call {
+    :feed(bytes) => receiver.feed(bytes, event => record(edit reported, event))
+    :feed_bit(bit) => receiver.feed_bit(bit, event => record(edit reported, event))
+    :drop_stale(patience) => receiver.drop_stale(event => record(edit reported, event), patience)
+  }
+
+  reported
+}
+
+// `each_warning` visits just what the events have left on the display, the most urgent first.
+pub fn list_warnings(receiver: Receiver) -> ProofOnly<List<Warning>> {
+  claim every warning in result { shown(receiver.events(), warning.number) == warning }
+  claim every number: Number {
+    if shown(receiver.events(), number) is some(warning) { result.has(warning) }
+  }
+
+  claim every later in 0..result.size {
+    every earlier in 0..later {
+      result[earlier].number != result[later].number
+        and result[earlier].urgency.level >= result[later].urgency.level
+    }
+  }
+
+  var visited: ProofOnly<List<Warning>> = proof_only([])
+  receiver.each_warning(warning => record(edit visited, warning))
+  visited
+}
+
 // A receiver needs no heap, and no signal can crash or hang it. The claims are here and not on its
 // methods, so that they don't bind a caller's closures.
 pub fn use_every_method(
@@ -108,6 +143,8 @@ pub fn use_every_method(
   _ = receiver.is_assembling()
   receiver = Receiver.new(area)
 }
+
+fn record<T: Copy>(edit list: ProofOnly<List<T>>, item: T) { list = proof_only(list + [item]) }
 
 // Returns the revision that the step announces.
 fn take_step(edit board: Board, step: Step) -> Label? {

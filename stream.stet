@@ -5,6 +5,8 @@ pub spec fn low_bits(byte: u8, count: Int) -> [Bool] {
   range_list(0, count).map(at => has_bit(byte, count - 1 - at))
 }
 
+pub spec fn bits_of(bytes: [u8]) -> [Bool] { bytes.flat_map(byte => low_bits(byte, 8)) }
+
 // Whether the low `count` bits of a word are those that come just before `end`.
 pub spec fn precedes(word: u64, count: Int, bits: [Bool], end: Int) -> Bool {
   0 <= count <= end <= bits.size

@@ -6,9 +6,13 @@
 
 pub module
 
-import ./block { Frame, Label }
+part rules, proofs/warncast
+
+import ./block { Block, Frame, Label }
 import ./board { Board, SlotIndex, slot_count }
-import ./scanner { Scanner }
+import ./scanner { Scanner, listed }
+import ./slot { Slot }
+import ./stream { bits_of }
 
 must not panic
 
@@ -35,31 +39,56 @@ pub type Event =
   // Stop showing a warning.
   | withdrawn(Withdrawal)
 
-pub type Receiver { scanner: Scanner, board: Board }
+pub type Receiver { scanner: Scanner, board: Board, log: Log }
+  // It has acted on every block that's in the signal, and on no other.
+  claim @log.blocks == blocks_in(@scanner.heard())
+  claim @board.is_valid()
+  claim shows_events(@board, @log.events)
+
+// What has been received and reported so far. Only proofs read it, and it takes no memory.
+type Log {
+  blocks: ProofOnly<List<Block>> = proof_only([]),
+  events: ProofOnly<List<Event>> = proof_only([]),
+}
 
 pub fn Receiver.new(area: Area) -> Receiver {
-  Receiver { scanner: Scanner.new(), board: Board.new(area) }
+  claim result.area() == area and result.heard().is_empty() and result.events().is_empty()
+
+  Receiver { scanner: Scanner.new(), board: Board.new(area), log: Log {} }
 }
 
 // Takes the next bits, eight to a byte with the earliest highest. Blocks needn't line up with the
 // bytes, or with the calls.
 pub fn Receiver.feed(edit self, bytes: [u8], report: fn(Event)) {
-  for byte in bytes {
-    if @scanner.push(byte, 8) is some(frame) { deliver(edit @board, frame, report) }
+  claim @heard() == (old self).heard() + bits_of(bytes)
+
+  for at, byte in bytes {
+    invariant @scanner.heard() == (old self).heard() + bits_of(bytes[..at])
+    invariant @log.blocks == blocks_in(@scanner.heard())
+    invariant @board.is_valid() and shows_events(@board, @log.events)
+
+    if @scanner.push(byte, 8) is some(frame) { deliver(edit @board, edit @log, frame, report) }
   }
 }
 
 // Takes the next bit. It can be mixed freely with `feed`.
 pub fn Receiver.feed_bit(edit self, bit: Bool, report: fn(Event)) {
-  if @scanner.push(u8(bit), 1) is some(frame) { deliver(edit @board, frame, report) }
+  claim @heard() == (old self).heard() + [bit]
+
+  if @scanner.push(u8(bit), 1) is some(frame) { deliver(edit @board, edit @log, frame, report) }
 }
 
 // Drops each message that has gone unheard for more than `patience` blocks. Call it every minute or
 // so, or a warning whose cancellation was missed keeps its slot. Static doesn't count, so a radio
 // that has lost the station keeps its warnings.
 pub fn Receiver.drop_stale(edit self, report: fn(Event), patience: u32 = default_patience) {
+  claim @heard() == (old self).heard()
+
   for at in 0..slot_count {
-    if @board.drop_if_stale(at, patience) is some(withdrawal) { report(:withdrawn(withdrawal)) }
+    invariant @log.blocks == old @log.blocks
+    invariant @board.is_valid() and shows_events(@board, @log.events)
+
+    drop_if_stale(edit @board, edit @log, at, patience, report)
   }
 }
 
@@ -78,23 +107,61 @@ pub fn Receiver.is_assembling(self) -> Bool {
   @board.slots.any(held => held is some(slot) and not slot.is_complete())
 }
 
-fn deliver(edit board: Board, frame: Frame, report: fn(Event)) {
-  outcome = board.accept(block.decode(frame) else return)
-  if outcome.withdrawn is some(withdrawal) { report(:withdrawn(withdrawal)) }
+fn deliver(edit board: Board, edit log: Log, frame: Frame, report: fn(Event)) {
+  proved require board.is_valid() and shows_events(board, log.events)
+  claim log.blocks == old log.blocks + listed(block.decode(frame))
+  claim board.is_valid() and shows_events(board, log.events)
+
+  received = block.decode(frame) else return
+  outcome = board.accept(received)
+  prove every at in 0..slot_count {
+    slot_follows(old board.slots[at], board.slots[at], at, outcome)
+  }
+
+  log.blocks = proof_only(log.blocks + [received])
+  if outcome.withdrawn is some(withdrawal) { log.tell(:withdrawn(withdrawal), report) }
   match outcome.completed {
-    some(:announced(at)) => report(:announced(completed_at(board, at)))
-    some(:restored(at)) => report(:restored(completed_at(board, at)))
+    some(:announced(at)) => log.tell(:announced(completed_at(board, at)), report)
+    some(:restored(at)) => log.tell(:restored(completed_at(board, at)), report)
     none => {}
   }
 }
 
+fn drop_if_stale(
+  edit board: Board,
+  edit log: Log,
+  at: SlotIndex,
+  patience: u32,
+  report: fn(Event),
+) {
+  proved require board.is_valid() and shows_events(board, log.events)
+  claim log.blocks == old log.blocks
+  claim board.is_valid() and shows_events(board, log.events)
+
+  if board.drop_if_stale(at, patience) is some(withdrawal) {
+    log.tell(:withdrawn(withdrawal), report)
+  }
+}
+
+fn Log.tell(edit self, event: Event, report: fn(Event)) {
+  claim @events == old @events + [event] and @blocks == old @blocks
+  claim every number: Number {
+    shown(@events, number) == shown_after(event, number, shown(old @events, number))
+  }
+
+  report(event)
+  @events = proof_only(@events + [event])
+}
+
 fn completed_at(board: Board, at: SlotIndex) -> Warning {
-  require warning_at(board, at) is not none
+  proved require warning_at(board, at) is not none
 
   warning_at(board, at) else panic("a completed slot has a warning")
 }
 
 fn warning_at(board: Board, at: SlotIndex) -> Warning? {
+  claim result == warning_in(board.slots[at])
+
   slot = try board.slots[at]
   Label { number, revision, .. } = slot.heading.label
   Warning { number, revision, urgency: slot.heading.urgency, text: try slot.text() }
