@@ -47,6 +47,7 @@ pub type Board {
 
 pub fn Board.new(area: Area) -> Board {
   claim result.is_valid()
+  claim every label: Label { result.awaits(label) }
 
   Board { area, slots: [none; slot_count], latest: [Latest {}; number_count] }
 }
@@ -151,6 +152,17 @@ pub fn Board.accept(edit self, block: Block) -> Outcome {
     any at in 0..slot_count { @has_lost(old self, at) }
   }
 
+  // Only a block can end a revision, and only its announcement or its end stops the wait for it.
+  claim every label: Label {
+    if label.region == @area.region {
+      @has_ended(label) == ((old self).has_ended(label) or ends(block, label))
+        and @awaits(label)
+          == ((old self).awaits(label)
+            and not ends(block, label)
+            and not (label == block.label() and result.completed is some(:announced(_))))
+    }
+  }
+
   // A message's silence is the number of blocks since a piece with its own heading.
   claim if (old self).is_valid() {
     every at in 0..slot_count {
@@ -194,6 +206,8 @@ pub fn Board.drop_if_stale(edit self, at: SlotIndex, patience: u32) -> Withdrawa
     } else {
       none
     }
+
+  claim @latest == old @latest
 
   if @silence(at) > patience { @vacate(at, :stale) } else { none }
 }
@@ -366,7 +380,7 @@ spec fn Board.remembers(self, earlier: Board) -> Bool {
   }
 }
 
-spec fn is_made_from(slot: Slot, earlier: Slot?, block: Block) -> Bool {
+pub spec fn is_made_from(slot: Slot, earlier: Slot?, block: Block) -> Bool {
   every at in 0..slot.heading.size {
     slot.character(at) is none
       or (earlier is some(was)

@@ -30,3 +30,74 @@ spec fn shown_after(event: Event, number: Number, before: Warning?) -> Warning? 
     :withdrawn(gone) => if gone.number == number { none } else { before }
   }
 }
+
+// No warning stays on the display once a block has revised or cancelled it.
+internal proof fn nothing_outdated_is_shown(receiver: Receiver, number: Number) {
+  claim if shown(receiver.events(), number) is some(warning) {
+    not has_ended(warning.label(receiver.area()), blocks_in(receiver.heard()))
+  }
+}
+
+// Whether an event may be reported, after these blocks and these earlier events.
+spec fn is_justified(event: Event, area: Area, blocks: [Block], events: [Event]) -> Bool {
+  opaque
+
+  match event {
+    :announced(warning) | :restored(warning) => shown(events, warning.number) is none
+      and was_sent(warning, area, blocks)
+      and not has_ended(warning.label(area), blocks)
+      and was_announced(events, warning.number, warning.revision) == (event is :restored(_))
+    :withdrawn(gone) =>
+      shown(events, gone.number) is some(warning) and explains(gone.reason, warning, area, blocks)
+  }
+}
+
+spec fn Warning.label(self, area: Area) -> Label {
+  Label { region: area.region, number: @number, revision: @revision }
+}
+
+// Whether every character of a whole text came under one heading, which covers the listener.
+spec fn was_sent(warning: Warning, area: Area, blocks: [Block]) -> Bool {
+  any heading: Heading {
+    heading.label == warning.label(area)
+      and heading.covers(area)
+      and heading.urgency == warning.urgency
+      and heading.size == warning.text.size
+      and every at in 0..warning.text.size { has_character(blocks, heading, at, warning.text[at]) }
+  }
+}
+
+spec fn has_character(blocks: [Block], heading: Heading, at: Int, character: u8) -> Bool {
+  any sent in blocks {
+    sent is :piece(piece)
+      and piece.heading == heading
+      and piece.character(at) is some(found)
+      and found == character
+  }
+}
+
+spec fn has_ended(label: Label, blocks: [Block]) -> Bool {
+  any sent in blocks { ends(sent, label) }
+}
+
+spec fn was_announced(events: [Event], number: Number, revision: u16) -> Bool {
+  any event in events { announces(event, number, revision) }
+}
+
+spec fn announces(event: Event, number: Number, revision: u16) -> Bool {
+  event is :announced(warning) and warning.number == number and warning.revision == revision
+}
+
+// Whether the latest block gives a warning this reason to go. `drop_stale` has its own claim.
+spec fn explains(reason: Reason, warning: Warning, area: Area, blocks: [Block]) -> Bool {
+  match reason {
+    :revised =>
+      blocks.last() is some(sent) and sent is :piece(_) and ends(sent, warning.label(area))
+    :cancelled =>
+      blocks.last() is some(sent) and sent is :cancellation(_) and ends(sent, warning.label(area))
+    :displaced => blocks.last() is some(:piece(piece))
+      and piece.heading.covers(area)
+      and piece.heading.urgency.level >= warning.urgency.level
+    :stale => true
+  }
+}

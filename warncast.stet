@@ -8,8 +8,8 @@ pub module
 
 part rules, proofs/warncast
 
-import ./block { Block, Frame, Label }
-import ./board { Board, SlotIndex, slot_count }
+import ./block { Block, Frame, Heading, Label }
+import ./board { Board, Outcome, SlotIndex, ends, slot_count }
 import ./scanner { Scanner, listed }
 import ./slot { Slot }
 import ./stream { bits_of }
@@ -42,8 +42,8 @@ pub type Event =
 pub type Receiver { scanner: Scanner, board: Board, log: Log }
   // It has acted on every block that's in the signal, and on no other.
   claim @log.blocks == blocks_in(@scanner.heard())
-  claim @board.is_valid()
-  claim shows_events(@board, @log.events)
+  claim agrees(@board, @log.blocks, @log.events)
+  claim every pub method { @area() == (old self).area() }
 
 // What has been received and reported so far. Only proofs read it, and it takes no memory.
 type Log {
@@ -65,7 +65,7 @@ pub fn Receiver.feed(edit self, bytes: [u8], report: fn(Event)) {
   for at, byte in bytes {
     invariant @scanner.heard() == (old self).heard() + bits_of(bytes[..at])
     invariant @log.blocks == blocks_in(@scanner.heard())
-    invariant @board.is_valid() and shows_events(@board, @log.events)
+    invariant @board.area == old @board.area and agrees(@board, @log.blocks, @log.events)
 
     if @scanner.push(byte, 8) is some(frame) { deliver(edit @board, edit @log, frame, report) }
   }
@@ -86,9 +86,11 @@ pub fn Receiver.drop_stale(edit self, report: fn(Event), patience: u32 = default
 
   for at in 0..slot_count {
     invariant @log.blocks == old @log.blocks
-    invariant @board.is_valid() and shows_events(@board, @log.events)
+    invariant @board.area == old @board.area and agrees(@board, @log.blocks, @log.events)
 
-    drop_if_stale(edit @board, edit @log, at, patience, report)
+    if drop_if_stale(edit @board, @log, at, patience) is some(withdrawal) {
+      @log.tell(@board.area, :withdrawn(withdrawal), report)
+    }
   }
 }
 
@@ -108,46 +110,71 @@ pub fn Receiver.is_assembling(self) -> Bool {
 }
 
 fn deliver(edit board: Board, edit log: Log, frame: Frame, report: fn(Event)) {
-  proved require board.is_valid() and shows_events(board, log.events)
+  proved require agrees(board, log.blocks, log.events)
   claim log.blocks == old log.blocks + listed(block.decode(frame))
-  claim board.is_valid() and shows_events(board, log.events)
+  claim board.area == old board.area and agrees(board, log.blocks, log.events)
 
-  received = block.decode(frame) else return
-  outcome = board.accept(received)
-  prove every at in 0..slot_count {
-    slot_follows(old board.slots[at], board.slots[at], at, outcome)
-  }
-
-  log.blocks = proof_only(log.blocks + [received])
-  if outcome.withdrawn is some(withdrawal) { log.tell(:withdrawn(withdrawal), report) }
+  outcome = accept(edit board, edit log, block.decode(frame) else return)
+  if outcome.withdrawn is some(withdrawal) { log.tell(board.area, :withdrawn(withdrawal), report) }
   match outcome.completed {
-    some(:announced(at)) => log.tell(:announced(completed_at(board, at)), report)
-    some(:restored(at)) => log.tell(:restored(completed_at(board, at)), report)
+    some(:announced(at)) => log.tell(board.area, :announced(completed_at(board, at)), report)
+    some(:restored(at)) => log.tell(board.area, :restored(completed_at(board, at)), report)
     none => {}
   }
 }
 
-fn drop_if_stale(
-  edit board: Board,
-  edit log: Log,
-  at: SlotIndex,
-  patience: u32,
-  report: fn(Event),
-) {
-  proved require board.is_valid() and shows_events(board, log.events)
-  claim log.blocks == old log.blocks
-  claim board.is_valid() and shows_events(board, log.events)
+// This takes no closure, so that its proof needn't be repeated for each caller's.
+fn accept(edit board: Board, edit log: Log, received: Block) -> Outcome {
+  proved require agrees(board, log.blocks, log.events)
+  claim log.blocks == old log.blocks + [received] and log.events == old log.events
+  claim board.area == old board.area and is_due(result, board, log.blocks, log.events)
 
-  if board.drop_if_stale(at, patience) is some(withdrawal) {
-    log.tell(:withdrawn(withdrawal), report)
+  outcome = board.accept(received)
+  log.blocks = proof_only(log.blocks + [received])
+  spec was = old board
+  spec earlier = old log.blocks
+  spec withdrawn = followed_by(log.events, withdrawal_in(outcome))
+  spec events = followed_by(withdrawn, completion_in(outcome, board))
+  prove every at in 0..slot_count { slot_follows(was.slots[at], board.slots[at], at, outcome) }
+  prove shows_events(board, events)
+  prove has_true_texts(board, log.blocks) by { texts_stay_true(was, board, earlier, received) }
+  prove every label: Label {
+    has_ended(label, log.blocks) == (has_ended(label, earlier) or ends(received, label))
   }
+
+  prove remembers_alerts(board, log.blocks, events)
+  prove if withdrawal_in(outcome) is some(event) {
+    is_justified(event, board.area, log.blocks, log.events)
+  }
+
+  prove if outcome.completed is some(:announced(at) | :restored(at)) {
+    warning_in(board.slots[at]) is some(warning) and was_sent(warning, board.area, log.blocks)
+  }
+
+  prove if completion_in(outcome, board) is some(event) {
+    is_justified(event, board.area, log.blocks, withdrawn)
+  }
+
+  outcome
 }
 
-fn Log.tell(edit self, event: Event, report: fn(Event)) {
+fn drop_if_stale(edit board: Board, _log: Log, at: SlotIndex, patience: u32) -> Withdrawal? {
+  proved require agrees(board, _log.blocks, _log.events)
+  claim board.area == old board.area
+    and is_due(Outcome { withdrawn: result }, board, _log.blocks, _log.events)
+
+  withdrawn = board.drop_if_stale(at, patience)
+  spec events = followed_by(_log.events, withdrawal_in(Outcome { withdrawn }))
+  prove shows_events(board, events)
+  prove has_true_texts(board, _log.blocks)
+  prove remembers_alerts(board, _log.blocks, events)
+  withdrawn
+}
+
+// Every event goes through here, so each has to keep the rules.
+fn Log.tell(edit self, _area: Area, event: Event, report: fn(Event)) {
+  proved require is_justified(event, _area, @blocks, @events)
   claim @events == old @events + [event] and @blocks == old @blocks
-  claim every number: Number {
-    shown(@events, number) == shown_after(event, number, shown(old @events, number))
-  }
 
   report(event)
   @events = proof_only(@events + [event])

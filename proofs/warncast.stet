@@ -10,6 +10,8 @@ spec fn warning_in(held: Slot?) -> Warning? {
     warning.number == slot.heading.label.number
       and warning.revision == slot.heading.label.revision
       and warning.urgency == slot.heading.urgency
+      and warning.text.size == slot.heading.size
+      and every at in 0..warning.text.size { slot.character(at) == warning.text[at] }
   }
 
   slot = try held
@@ -17,7 +19,7 @@ spec fn warning_in(held: Slot?) -> Warning? {
   Warning { number, revision, urgency: slot.heading.urgency, text: try slot.text() }
 }
 
-spec fn slot_follows(was: Slot?, now: Slot?, at: SlotIndex, outcome: board.Outcome) -> Bool {
+spec fn slot_follows(was: Slot?, now: Slot?, at: SlotIndex, outcome: Outcome) -> Bool {
   is_completed = outcome.completed == :announced(at) or outcome.completed == :restored(at)
   if warning_in(was) is some(warning) and outcome.withdrawn?.number != warning.number {
     identical(now, was) and not is_completed
@@ -34,4 +36,83 @@ spec fn shows_events(board: Board, events: [Event]) -> Bool {
       shown(events, number) is none
         or any at in 0..slot_count { warning_in(board.slots[at])?.number == number }
     }
+}
+
+spec fn agrees(board: Board, blocks: [Block], events: [Event]) -> Bool {
+  opaque
+
+  board.is_valid()
+    and shows_events(board, events)
+    and remembers_alerts(board, blocks, events)
+    and has_true_texts(board, blocks)
+}
+
+spec fn remembers_alerts(board: Board, blocks: [Block], events: [Event]) -> Bool {
+  every label: Label {
+    if label.region == board.area.region {
+      board.has_ended(label) == has_ended(label, blocks)
+        and board.awaits(label)
+          == not (has_ended(label, blocks) or was_announced(events, label.number, label.revision))
+    }
+  }
+}
+
+spec fn has_true_texts(board: Board, blocks: [Block]) -> Bool {
+  every at in 0..slot_count {
+    if board.slots[at] is some(slot) { is_true(slot, blocks) }
+  }
+}
+
+spec fn is_true(slot: Slot, blocks: [Block]) -> Bool {
+  every at in 0..slot.heading.size {
+    if slot.character(at) is some(character) { has_character(blocks, slot.heading, at, character) }
+  }
+}
+
+proof fn texts_stay_true(was: Board, now: Board, blocks: [Block], received: Block) {
+  require has_true_texts(was, blocks)
+  require every at in 0..slot_count {
+    if now.slots[at] is some(slot) { board.is_made_from(slot, was.slots[at], received) }
+  }
+
+  claim has_true_texts(now, blocks + [received])
+}
+
+spec fn withdrawal_in(outcome: Outcome) -> Event? { :withdrawn(try outcome.withdrawn) }
+
+spec fn completion_in(outcome: Outcome, board: Board) -> Event? {
+  match try outcome.completed {
+    :announced(at) => :announced(try warning_in(board.slots[at]))
+    :restored(at) => :restored(try warning_in(board.slots[at]))
+  }
+}
+
+spec fn followed_by(events: [Event], next: Event?) -> [Event] {
+  claim every number: Number {
+    shown(result, number)
+      == if next is some(event) {
+        shown_after(event, number, shown(events, number))
+      } else {
+        shown(events, number)
+      }
+  }
+
+  claim every label: Label {
+    was_announced(result, label.number, label.revision)
+      == (was_announced(events, label.number, label.revision)
+        or (next is some(event) and announces(event, label.number, label.revision)))
+  }
+
+  if next is some(event) { events + [event] } else { events }
+}
+
+// Whether an outcome's events may be reported, and will bring the display into step with the board.
+spec fn is_due(outcome: Outcome, board: Board, blocks: [Block], events: [Event]) -> Bool {
+  (first, second) = (withdrawal_in(outcome), completion_in(outcome, board))
+  (outcome.completed is none) == (second is none)
+    and (if first is some(event) { is_justified(event, board.area, blocks, events) })
+    and (if second is some(event) {
+      is_justified(event, board.area, blocks, followed_by(events, first))
+    })
+    and agrees(board, blocks, followed_by(followed_by(events, first), second))
 }
