@@ -10,6 +10,8 @@ internal spec fn Receiver.heard(self) -> [Bool] { @scanner.heard() }
 // Returns every event that has been reported.
 internal spec fn Receiver.events(self) -> [Event] { @log.events }
 
+internal spec fn Receiver.slot(self, at: SlotIndex) -> Slot? { @board.slots[at] }
+
 internal spec fn blocks_in(signal: [Bool]) -> [Block] {
   scanner.frames_in(signal).flat_map(frame => listed(block.decode(frame)))
 }
@@ -100,4 +102,52 @@ spec fn explains(reason: Reason, warning: Warning, area: Area, blocks: [Block]) 
       and piece.heading.urgency.level >= warning.urgency.level
     :stale => true
   }
+}
+
+// Whether each message that had a slot has been announced, or else is still waiting for a piece and
+// has all that have arrived. It leaves out one that a block has ended, or may have displaced.
+internal spec fn Receiver.has_collected(self, earlier: Receiver) -> Bool {
+  earlier.log.blocks.is_prefix_of(@log.blocks) and every at in 0..slot_count {
+    arrived = @log.blocks[earlier.log.blocks.size..]
+    if earlier.slot(at) is some(held) and not is_overruled(held.heading, @area(), arrived) {
+      was_announced(@events(), held.heading.label.number, held.heading.label.revision)
+        or (@slot(at) is some(slot) and is_still_collecting(slot, held, arrived))
+    }
+  }
+}
+
+spec fn is_overruled(heading: Heading, area: Area, blocks: [Block]) -> Bool {
+  any sent in blocks { overrules(sent, heading, area) }
+}
+
+spec fn is_still_collecting(slot: Slot, earlier: Slot, arrived: [Block]) -> Bool {
+  slot.heading == earlier.heading and not slot.is_complete() and every index: PieceIndex {
+    if slot.lacks(index) {
+      earlier.lacks(index) and not has_piece(arrived, slot.heading, index)
+    }
+  }
+}
+
+spec fn has_piece(blocks: [Block], heading: Heading, index: PieceIndex) -> Bool {
+  any sent in blocks {
+    sent is :piece(piece) and piece.heading == heading and piece.index == index
+  }
+}
+
+internal spec fn Receiver.slot_unless_stale(self, at: SlotIndex, patience: u32) -> Slot? {
+  unless_stale(@slot(at), @log.blocks, patience)
+}
+
+// The count of blocks wraps after 2^32, which is 21 years of clean signal.
+spec fn unless_stale(held: Slot?, blocks: [Block], patience: u32) -> Slot? {
+  slot = try held
+  if blocks_since(slot.heading, blocks) % (1 << 32) > patience { none } else { slot }
+}
+
+spec fn blocks_since(heading: Heading, blocks: [Block]) -> Int {
+  claim result >= 0
+
+  last = blocks.last() else return 0
+  if last is :piece(piece) and piece.heading == heading { return 0 }
+  blocks_since(heading, blocks[..blocks.size - 1]) + 1
 }

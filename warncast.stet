@@ -8,8 +8,8 @@ pub module
 
 part rules, proofs/warncast
 
-import ./block { Block, Frame, Heading, Label }
-import ./board { Board, Outcome, SlotIndex, ends, slot_count }
+import ./block { Block, Frame, Heading, Label, PieceIndex }
+import ./board { Board, Outcome, SlotIndex, ends, overrules, slot_count }
 import ./scanner { Scanner, listed }
 import ./slot { Slot }
 import ./stream { bits_of }
@@ -61,21 +61,32 @@ pub fn Receiver.new(area: Area) -> Receiver {
 // bytes, or with the calls.
 pub fn Receiver.feed(edit self, bytes: [u8], report: fn(Event)) {
   claim @heard() == (old self).heard() + bits_of(bytes)
+  claim @has_collected(old self)
 
+  proof progress_starts(@board, @log.blocks, @log.events)
   for at, byte in bytes {
     invariant @scanner.heard() == (old self).heard() + bits_of(bytes[..at])
     invariant @log.blocks == blocks_in(@scanner.heard())
     invariant @board.area == old @board.area and agrees(@board, @log.blocks, @log.events)
+    invariant progresses(old @board, old @log.blocks, @board, @log.blocks)
 
+    spec (board, blocks) = (@board, @log.blocks)
+    proof progress_starts(@board, @log.blocks, @log.events)
     if @scanner.push(byte, 8) is some(frame) { deliver(edit @board, edit @log, frame, report) }
+    proof progress_adds_up(old @board, old @log.blocks, board, blocks, @board, @log.blocks)
   }
+
+  proof progress_is_collected(old self, self)
 }
 
 // Takes the next bit. It can be mixed freely with `feed`.
 pub fn Receiver.feed_bit(edit self, bit: Bool, report: fn(Event)) {
   claim @heard() == (old self).heard() + [bit]
+  claim @has_collected(old self)
 
+  proof progress_starts(@board, @log.blocks, @log.events)
   if @scanner.push(u8(bit), 1) is some(frame) { deliver(edit @board, edit @log, frame, report) }
+  proof progress_is_collected(old self, self)
 }
 
 // Drops each message that has gone unheard for more than `patience` blocks. Call it every minute or
@@ -83,8 +94,22 @@ pub fn Receiver.feed_bit(edit self, bit: Bool, report: fn(Event)) {
 // that has lost the station keeps its warnings.
 pub fn Receiver.drop_stale(edit self, report: fn(Event), patience: u32 = default_patience) {
   claim @heard() == (old self).heard()
+  claim every at in 0..slot_count {
+    identical(@slot(at), (old self).slot_unless_stale(at, patience))
+  }
 
   for at in 0..slot_count {
+    invariant every other in 0..slot_count {
+      identical(
+        @board.slots[other],
+        if other < at {
+          (old self).slot_unless_stale(other, patience)
+        } else {
+          old @board.slots[other]
+        },
+      )
+    }
+
     invariant @log.blocks == old @log.blocks
     invariant @board.area == old @board.area and agrees(@board, @log.blocks, @log.events)
 
@@ -113,7 +138,9 @@ fn deliver(edit board: Board, edit log: Log, frame: Frame, report: fn(Event)) {
   proved require agrees(board, log.blocks, log.events)
   claim log.blocks == old log.blocks + listed(block.decode(frame))
   claim board.area == old board.area and agrees(board, log.blocks, log.events)
+  claim progresses(old board, old log.blocks, board, log.blocks)
 
+  proof progress_starts(board, log.blocks, log.events)
   outcome = accept(edit board, edit log, block.decode(frame) else return)
   if outcome.withdrawn is some(withdrawal) { log.tell(board.area, :withdrawn(withdrawal), report) }
   match outcome.completed {
@@ -128,6 +155,7 @@ fn accept(edit board: Board, edit log: Log, received: Block) -> Outcome {
   proved require agrees(board, log.blocks, log.events)
   claim log.blocks == old log.blocks + [received] and log.events == old log.events
   claim board.area == old board.area and is_due(result, board, log.blocks, log.events)
+  claim progresses(old board, old log.blocks, board, log.blocks)
 
   outcome = board.accept(received)
   log.blocks = proof_only(log.blocks + [received])
@@ -137,6 +165,9 @@ fn accept(edit board: Board, edit log: Log, received: Block) -> Outcome {
   spec events = followed_by(withdrawn, completion_in(outcome, board))
   prove every at in 0..slot_count { slot_follows(was.slots[at], board.slots[at], at, outcome) }
   prove shows_events(board, events)
+  prove is_timed(board, log.blocks)
+  prove has_announced_all(board)
+  prove log.blocks[earlier.size..] == [received]
   prove has_true_texts(board, log.blocks) by { texts_stay_true(was, board, earlier, received) }
   prove every label: Label {
     has_ended(label, log.blocks) == (has_ended(label, earlier) or ends(received, label))
@@ -162,6 +193,16 @@ fn drop_if_stale(edit board: Board, _log: Log, at: SlotIndex, patience: u32) -> 
   proved require agrees(board, _log.blocks, _log.events)
   claim board.area == old board.area
     and is_due(Outcome { withdrawn: result }, board, _log.blocks, _log.events)
+  claim every other in 0..slot_count {
+    identical(
+      board.slots[other],
+      if other == at {
+        unless_stale(old board.slots[at], _log.blocks, patience)
+      } else {
+        old board.slots[other]
+      },
+    )
+  }
 
   withdrawn = board.drop_if_stale(at, patience)
   spec events = followed_by(_log.events, withdrawal_in(Outcome { withdrawn }))

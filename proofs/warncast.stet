@@ -45,6 +45,8 @@ spec fn agrees(board: Board, blocks: [Block], events: [Event]) -> Bool {
     and shows_events(board, events)
     and remembers_alerts(board, blocks, events)
     and has_true_texts(board, blocks)
+    and has_announced_all(board)
+    and is_timed(board, blocks)
 }
 
 spec fn remembers_alerts(board: Board, blocks: [Block], events: [Event]) -> Bool {
@@ -115,4 +117,68 @@ spec fn is_due(outcome: Outcome, board: Board, blocks: [Block], events: [Event])
       is_justified(event, board.area, blocks, followed_by(events, first))
     })
     and agrees(board, blocks, followed_by(followed_by(events, first), second))
+}
+
+spec fn has_announced_all(board: Board) -> Bool {
+  every at in 0..slot_count {
+    if board.slots[at] is some(slot) and slot.is_complete() { not board.awaits(slot.heading.label) }
+  }
+}
+
+spec fn is_timed(board: Board, blocks: [Block]) -> Bool {
+  every at in 0..slot_count {
+    if board.slots[at] is some(slot) {
+      board.silence(at) == blocks_since(slot.heading, blocks) % (1 << 32)
+    }
+  }
+}
+
+// This is `has_collected`, in the board's terms.
+spec fn progresses(was: Board, earlier: [Block], now: Board, blocks: [Block]) -> Bool {
+  opaque
+
+  earlier.is_prefix_of(blocks)
+    and now.area == was.area
+    and every label: Label {
+      if label.region == was.area.region and is_announced(was, label) {
+        is_announced(now, label) or has_ended(label, blocks[earlier.size..])
+      }
+    }
+    and every at in 0..slot_count {
+      arrived = blocks[earlier.size..]
+      if was.slots[at] is some(held) and not is_overruled(held.heading, was.area, arrived) {
+        is_announced(now, held.heading.label)
+          or (now.slots[at] is some(slot) and is_still_collecting(slot, held, arrived))
+      }
+    }
+}
+
+spec fn is_announced(board: Board, label: Label) -> Bool {
+  not board.awaits(label) and not board.has_ended(label)
+}
+
+proof fn progress_starts(board: Board, blocks: [Block], events: [Event]) {
+  require agrees(board, blocks, events)
+  claim progresses(board, blocks, board, blocks) and board.is_valid()
+}
+
+proof fn progress_adds_up(
+  first: Board,
+  earliest: [Block],
+  second: Board,
+  earlier: [Block],
+  third: Board,
+  blocks: [Block],
+) {
+  require first.is_valid(),
+    progresses(first, earliest, second, earlier),
+    progresses(second, earlier, third, blocks)
+  claim progresses(first, earliest, third, blocks)
+
+  prove blocks[earliest.size..] == earlier[earliest.size..] + blocks[earlier.size..]
+}
+
+proof fn progress_is_collected(was: Receiver, now: Receiver) {
+  require progresses(was.board, was.log.blocks, now.board, now.log.blocks)
+  claim now.has_collected(was)
 }
