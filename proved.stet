@@ -3,13 +3,24 @@
 
 import ./block { Area, Block, Label, Number, decode, encode }
 import ./board { Board, SlotIndex, ends, slot_count }
+import ./scanner
 import ./slot { Slot }
-import ./warncast { Event, Receiver, Warning, shown }
+import ./stream { bits_of }
+import ./warncast { Event, Receiver, Warning, blocks_in, shown }
 
 pub type Step = hear(Block) | drop_if_stale(SlotIndex, u32)
 
 pub proof fn reads_back(block: Block) {
   claim if block.is_well_formed() { decode(encode(block)) == block }
+}
+
+// A block that survives is received, whatever bits come before and after it.
+pub proof fn finds_block(before: [Bool], block: Block, after: [Bool]) {
+  require block.is_well_formed()
+  claim blocks_in(before + bits_of(encode(block)) + after).has(block)
+
+  scanner.finds_frame(before, encode(block), after)
+  reads_back(block)
 }
 
 // If the pieces of a revision were all cut from one text, then that whole text is all that it can

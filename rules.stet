@@ -116,6 +116,25 @@ internal spec fn Receiver.has_collected(self, earlier: Receiver) -> Bool {
   }
 }
 
+// So a message is announced once the pieces that it lacked have arrived.
+internal proof fn last_piece_announces(
+  earlier: Receiver,
+  later: Receiver,
+  at: SlotIndex,
+  held: Slot,
+) {
+  require later.has_collected(earlier), identical(earlier.slot(at), some(held))
+
+  spec arrived = later.log.blocks[earlier.log.blocks.size..]
+
+  require not is_overruled(held.heading, later.area(), arrived)
+  require every index: PieceIndex {
+    if held.lacks(index) { has_piece(arrived, held.heading, index) }
+  }
+
+  claim was_announced(later.events(), held.heading.label.number, held.heading.label.revision)
+}
+
 spec fn is_overruled(heading: Heading, area: Area, blocks: [Block]) -> Bool {
   any sent in blocks { overrules(sent, heading, area) }
 }

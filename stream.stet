@@ -52,3 +52,23 @@ pub proof fn only_one_byte_precedes(byte: u8, bits: [Bool], start: Int) {
   other = byte_at(bits, start)
   prove if every age in 0..8 { has_bit(byte, age) == has_bit(other, age) } { byte == other } by bits
 }
+
+pub proof fn frame_reads_back(frame: [u8; 24]) {
+  claim bits_of(frame).size == 192 and frame_of(bits_of(frame)) == frame
+
+  bytes_are_in_order(frame)
+  prove every at in 0..24 { frame[at] == byte_at(bits_of(frame), 8 * at) } by {
+    only_one_byte_precedes(frame[at], bits_of(frame), 8 * at)
+  }
+}
+
+proof fn bytes_are_in_order(bytes: [u8]) {
+  claim bits_of(bytes).size == 8 * bytes.size
+  claim every at, byte in bytes { precedes(byte, 8, bits_of(bytes), 8 * at + 8) }
+
+  if bytes.last() is some(last) {
+    earlier = bytes[..bytes.size - 1]
+    bytes_are_in_order(earlier)
+    prove bits_of(bytes) == bits_of(earlier) + low_bits(last, 8)
+  }
+}

@@ -193,3 +193,18 @@ proof fn step_finds(line: [Bool], bits: u8, leaving: u8, count: Int) {
     }
   }
 }
+
+pub proof fn finds_frame(before: [Bool], frame: Frame, after: [Bool]) {
+  require check.is_sound(frame)
+  claim frames_in(before + stream.bits_of(frame) + after).has(frame)
+  decreases after.size
+
+  signal = before + stream.bits_of(frame) + after
+  if after.is_empty() {
+    stream.frame_reads_back(frame)
+    prove signal[signal.size - 192..signal.size] == stream.bits_of(frame)
+  } else {
+    finds_frame(before, frame, after[..after.size - 1])
+    prove signal[..signal.size - 1] == before + stream.bits_of(frame) + after[..after.size - 1]
+  }
+}
