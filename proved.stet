@@ -20,7 +20,6 @@ pub proof fn finds_block(before: [Bool], block: Block, after: [Bool]) {
   claim blocks_in(before + bits_of(encode(block)) + after).has(block)
 
   scanner.finds_frame(before, encode(block), after)
-  reads_back(block)
 }
 
 // If the pieces of a revision were all cut from one text, then that whole text is all that it can

@@ -33,7 +33,6 @@ pub fn Scanner.new() -> Scanner {
   claim result.heard().is_empty()
 
   spec silence = range_list(0, 192).map(_ => false)
-  proof check.silence_has_no_remainder(silence)
   Scanner { window: [0; 3], remainder: 0, awaited: window_bits, line: proof_only(silence) }
 }
 

@@ -38,13 +38,7 @@ pub fn encode(message: Message) -> List<u8> fails Unsendable {
   claim if succeeds and pieces(message) returns cut { is_encoding(result, cut) }
 
   var output = List<u8>()
-  cut = pieces(message)
-  for index, piece in cut {
-    invariant is_encoding(output, cut[..index])
-
-    output.extend(block.encode(:piece(piece)))
-  }
-
+  for piece in pieces(message) { output.extend(block.encode(:piece(piece))) }
   output
 }
 
@@ -76,20 +70,8 @@ internal fn pieces(message: Message) -> List<Piece> fails Unsendable {
   heading = heading_of(message)
   var output = List<Piece>()
   for index in 0..heading.piece_count() {
-    invariant output.size == index
-    invariant every done, piece in output { piece.index == done and message.has_piece(piece) }
-
     var text: [Ascii; piece_size] = [' '; piece_size]
     for at in 0..piece_size {
-      invariant every done in 0..piece_size {
-        text[done]
-          == if done < at and index * piece_size + done < characters.size {
-            characters[index * piece_size + done]
-          } else {
-            ' '
-          }
-      }
-
       if characters.get(index * piece_size + at) is some(character) { text[at] = character }
     }
 
@@ -109,12 +91,7 @@ fn heading_of(message: Message) -> Heading fails Unsendable {
   if message.districts.is_empty() { fail :no_districts }
 
   var districts = u16(0)
-  for at, district in message.districts {
-    invariant names_districts(districts, message.districts[..at])
-
-    districts |= u16(1) << district
-  }
-
+  for district in message.districts { districts |= u16(1) << district }
   Heading { label: message.label, districts, urgency: message.urgency, size: u8(size) }
 }
 

@@ -48,9 +48,6 @@ pub spec fn frame_of(bits: [Bool]) -> [u8; 24] {
 pub proof fn only_one_byte_precedes(byte: u8, bits: [Bool], start: Int) {
   require precedes(byte, 8, bits, start + 8)
   claim byte == byte_at(bits, start)
-
-  other = byte_at(bits, start)
-  prove if every age in 0..8 { has_bit(byte, age) == has_bit(other, age) } { byte == other } by bits
 }
 
 pub proof fn frame_reads_back(frame: [u8; 24]) {
@@ -69,6 +66,5 @@ proof fn bytes_are_in_order(bytes: [u8]) {
   if bytes.last() is some(last) {
     earlier = bytes[..bytes.size - 1]
     bytes_are_in_order(earlier)
-    prove bits_of(bytes) == bits_of(earlier) + low_bits(last, 8)
   }
 }

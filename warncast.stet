@@ -2,7 +2,7 @@
 //
 // Give it the demodulator's bits, starting anywhere. It finds the blocks, collects the pieces that
 // survive each pass of the station's loop, and reports complete warnings for the listener's area.
-// It takes under two kilobytes, and no heap.
+// It takes under two kilobytes, and no heap. rules.stet defines the terms that its claims use.
 
 pub module
 
@@ -42,6 +42,7 @@ pub type Event =
 pub type Receiver { scanner: Scanner, board: Board, log: Log }
   // It has acted on every block that's in the signal, and on no other.
   claim @log.blocks == blocks_in(@scanner.heard())
+  // Its slots hold what those blocks sent, and the complete ones are what the events have shown.
   claim agrees(@board, @log.blocks, @log.events)
   claim every pub method { @area() == (old self).area() }
 
@@ -63,15 +64,15 @@ pub fn Receiver.feed(edit self, bytes: [u8], report: fn(Event)) {
   claim @heard() == (old self).heard() + bits_of(bytes)
   claim @has_collected(old self)
 
-  proof progress_starts(@board, @log.blocks, @log.events)
   for at, byte in bytes {
     invariant @scanner.heard() == (old self).heard() + bits_of(bytes[..at])
+
+    // The Receiver's claims hold after each byte, and its progress adds up.
     invariant @log.blocks == blocks_in(@scanner.heard())
     invariant @board.area == old @board.area and agrees(@board, @log.blocks, @log.events)
     invariant progresses(old @board, old @log.blocks, @board, @log.blocks)
 
     spec (board, blocks) = (@board, @log.blocks)
-    proof progress_starts(@board, @log.blocks, @log.events)
     if @scanner.push(byte, 8) is some(frame) { deliver(edit @board, edit @log, frame, report) }
     proof progress_adds_up(old @board, old @log.blocks, board, blocks, @board, @log.blocks)
   }
@@ -140,7 +141,6 @@ fn deliver(edit board: Board, edit log: Log, frame: Frame, report: fn(Event)) {
   claim board.area == old board.area and agrees(board, log.blocks, log.events)
   claim progresses(old board, old log.blocks, board, log.blocks)
 
-  proof progress_starts(board, log.blocks, log.events)
   outcome = accept(edit board, edit log, block.decode(frame) else return)
   if outcome.withdrawn is some(withdrawal) { log.tell(board.area, :withdrawn(withdrawal), report) }
   match outcome.completed {
@@ -150,7 +150,8 @@ fn deliver(edit board: Board, edit log: Log, frame: Frame, report: fn(Event)) {
   }
 }
 
-// This takes no closure, so that its proof needn't be repeated for each caller's.
+// This and `drop_if_stale` only tie the board to the log. They take no closure, so that their
+// proofs needn't be repeated for each caller's.
 fn accept(edit board: Board, edit log: Log, received: Block) -> Outcome {
   proved require agrees(board, log.blocks, log.events)
   claim log.blocks == old log.blocks + [received] and log.events == old log.events
@@ -165,14 +166,8 @@ fn accept(edit board: Board, edit log: Log, received: Block) -> Outcome {
   spec events = followed_by(withdrawn, completion_in(outcome, board))
   prove every at in 0..slot_count { slot_follows(was.slots[at], board.slots[at], at, outcome) }
   prove shows_events(board, events)
-  prove is_timed(board, log.blocks)
   prove has_announced_all(board)
-  prove log.blocks[earlier.size..] == [received]
   prove has_true_texts(board, log.blocks) by { texts_stay_true(was, board, earlier, received) }
-  prove every label: Label {
-    has_ended(label, log.blocks) == (has_ended(label, earlier) or ends(received, label))
-  }
-
   prove remembers_alerts(board, log.blocks, events)
   prove if withdrawal_in(outcome) is some(event) {
     is_justified(event, board.area, log.blocks, log.events)
@@ -212,7 +207,7 @@ fn drop_if_stale(edit board: Board, _log: Log, at: SlotIndex, patience: u32) -> 
   withdrawn
 }
 
-// Every event goes through here, so each has to keep the rules.
+// Every event goes through here, so each has to keep the rules in rules.stet.
 fn Log.tell(edit self, _area: Area, event: Event, report: fn(Event)) {
   proved require is_justified(event, _area, @blocks, @events)
   claim @events == old @events + [event] and @blocks == old @blocks

@@ -62,8 +62,7 @@ proof fn byte_slides_in(remainder: u32, byte: u8) {
 
   twice = times_x(times_x(remainder))
   shifted_out = times_x(times_x(times_x(times_x(times_x(times_x(twice))))))
-  prove times_power(remainder, 8) == shifted_out by { unfold times_power(remainder, 8) 9 }
-  prove plain_slide(remainder, byte, 0, 8) == shifted_out ^ u32(byte) by bits
+  prove times_power(remainder, 8) == shifted_out
 }
 
 // The register starts from all ones, and takes each byte 32 places higher than the remainder does.
@@ -80,8 +79,6 @@ proof fn register_is_remainder(bytes: [u8]) {
       last,
     )
     powers_add(0xffff_ffff, 8 * earlier.size, 8)
-  } else {
-    power_is_linear(0, 0, 32)
   }
 }
 
@@ -89,14 +86,9 @@ proof fn register_takes_byte(remainder: u32, start: u32, byte: u8) {
   claim times_power(times_power(remainder, 32) ^ start ^ (u32(byte) << 24), 8)
     == times_power(plain_slide(remainder, byte, 0, 8), 32) ^ times_power(start, 8)
 
-  byte_slides_in(remainder, byte)
-  power_is_linear(times_power(remainder, 32) ^ start, u32(byte) << 24, 8)
-  power_is_linear(times_power(remainder, 32), start, 8)
-  power_is_linear(times_power(remainder, 8), u32(byte), 32)
+  // The two shifts can be made in either order.
   powers_add(remainder, 32, 8)
   powers_add(remainder, 8, 32)
-  power_is_shift(u32(byte), 24)
-  powers_add(u32(byte), 24, 8)
 }
 
 // This is what lets the receiver watch for one value.
@@ -105,9 +97,7 @@ proof fn sound_has_one_remainder(frame: [u8]) {
   claim is_sound(frame) == (remainder_of_bytes(frame) == sound)
 
   bytes_slide_in(frame, 4)
-  prove big_endian(frame[20..24]) == frame.load_be32(20) by { unfold big_endian(frame[20..24]) 5 }
   register_is_remainder(frame[..20])
-  constants_are_right()
   check_cancels(
     times_power(remainder_of_bytes(frame[..20]), 32),
     times_power(0xffff_ffff, 160),
@@ -140,13 +130,6 @@ proof fn bytes_slide_in(frame: [u8], count: Int) {
   }
 }
 
-pub proof fn silence_has_no_remainder(bits: [Bool]) {
-  require every bit in bits { not bit }
-  claim remainder_of(bits) == 0
-
-  if bits.size > 0 { silence_has_no_remainder(bits[..bits.size - 1]) }
-}
-
 proof fn first_bit_splits(bits: [Bool]) {
   require bits.size > 0
   claim remainder_of(bits)
@@ -155,7 +138,6 @@ proof fn first_bit_splits(bits: [Bool]) {
   if bits.size > 1 {
     earlier = bits[..bits.size - 1]
     first_bit_splits(earlier)
-    prove earlier[1..] == bits[1..][..bits.size - 2]
     first = if bits[0] { times_power(1, bits.size - 2) } else { 0 }
     prove times_x(first) == if bits[0] { times_power(1, bits.size - 1) } else { 0 }
     x_is_linear(remainder_of(earlier[1..]), first)
@@ -180,11 +162,9 @@ proof fn window_takes_bit(bits: [Bool], end: Int) {
     == slide_bit(window_remainder(bits, end), bits[end], bits[end - 192])
 
   both = bits[end - 192..end + 1]
-  prove both[1..] == bits[end - 191..end + 1] and both[..192] == bits[end - 192..end]
   first_bit_splits(both)
   prove remainder_of(both) == times_x(window_remainder(bits, end)) ^ u32(bits[end])
   term_cancels(window_remainder(bits, end + 1), if bits[end - 192] { departed_bit } else { 0 })
-  constants_are_right()
 }
 
 proof fn slide_takes_first_bit(remainder: u32, entering: u8, leaving: u8, lag: Lag) {

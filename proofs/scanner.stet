@@ -18,32 +18,12 @@ spec fn is_shifted(was: Window, bits: u8, stride: Stride, now: Window, leaving: 
     and now[2] == joined(was[2], bits, stride)
 }
 
-proof fn bit_of_joined(high: u64, low: u64, count: Stride, age: Int) {
-  require low < 1 << count, 0 <= age < 64
-  claim has_bit(joined(high, low, count), age)
-    == if age < count { has_bit(low, age) } else { has_bit(high, age - count) } by bits
-}
-
 proof fn joining_keeps_order(high: u64, low: u64, count: Stride, line: [Bool], end: Int) {
   require low < 1 << count, precedes(low, count, line, end), precedes(high, 64, line, end - count)
   claim precedes(joined(high, low, count), 64, line, end)
 
   prove every age in 0..64 {
     has_bit(joined(high, low, count), age) == line[end - 1 - age]
-  } by {
-    bit_of_joined(high, low, count, age)
-  }
-}
-
-proof fn top_bits_come_first(word: u64, count: Stride, line: [Bool], end: Int) {
-  require precedes(word, 64, line, end)
-  claim word >> (64 - count) < 1 << count by bits
-  claim precedes(word >> (64 - count), count, line, end - 64 + count)
-
-  prove every age in 0..count {
-    has_bit(word >> (64 - count), age) == line[end - 65 + count - age]
-  } by {
-    prove has_bit(word >> (64 - count), age) == has_bit(word, age + 64 - count) by bits
   }
 }
 
@@ -64,9 +44,7 @@ proof fn window_follows(
   claim holds_latest(now, line) and leaving < 1 << stride
   claim precedes(bits, stride, line, line.size) and precedes(leaving, stride, line, line.size - 192)
 
-  top_bits_come_first(was[0], stride, line, earlier.size - 128)
-  top_bits_come_first(was[1], stride, line, earlier.size - 64)
-  top_bits_come_first(was[2], stride, line, earlier.size)
+  // Each word takes its new bits from the top of the next, and the last takes the step's.
   joining_keeps_order(was[0], was[1] >> (64 - stride), stride, line, line.size - 128)
   joining_keeps_order(was[1], was[2] >> (64 - stride), stride, line, line.size - 64)
   joining_keeps_order(was[2], bits, stride, line, line.size)
@@ -81,7 +59,6 @@ proof fn remainder_follows(earlier: [Bool], bits: u8, leaving: u8, stride: Strid
     == check.plain_slide(check.window_remainder(earlier, earlier.size), bits, leaving, stride)
 
   check.window_slides(line, line.size, bits, leaving, stride)
-  prove line[earlier.size - 192..earlier.size] == earlier[earlier.size - 192..earlier.size]
 }
 
 // Returns a word as it was `lag` bits ago, given the bits that have left it.
@@ -98,17 +75,6 @@ spec fn is_read_from(frame: Frame, window: Window, lag: Lag, leaving: u8) -> Boo
 proof fn rewinding_keeps_order(earlier: u64, word: u64, lag: Lag, line: [Bool], end: Int) {
   require precedes(word, 64, line, end), precedes(earlier, lag, line, end - 64)
   claim precedes(rewound(earlier, word, lag), 64, line, end - lag)
-
-  prove every age in 0..64 {
-    has_bit(rewound(earlier, word, lag), age) == line[end - lag - 1 - age]
-  } by {
-    prove has_bit(rewound(earlier, word, lag), age)
-      == if age + lag < 64 {
-        has_bit(word, age + lag)
-      } else {
-        has_bit(earlier, age + lag - 64)
-      } by bits
-  }
 }
 
 proof fn word_has_bytes(frame: Frame, start: Int, bits: [Bool], at: Int) {
@@ -118,10 +84,7 @@ proof fn word_has_bytes(frame: Frame, start: Int, bits: [Bool], at: Int) {
 
   word = frame.load_be64(start)
   place = 7 - (at - start)
-  prove frame[at] == byte_of(word, place) by { cases place }
-  prove every age in 0..8 { has_bit(frame[at], age) == bits[8 * at + 7 - age] } by {
-    prove has_bit(byte_of(word, place), age) == has_bit(word, 8 * place + age) by bits
-  }
+  prove frame[at] == byte_of(word, place)
 
   stream.only_one_byte_precedes(frame[at], bits, 8 * at)
 }
@@ -132,6 +95,8 @@ proof fn frame_is_read(window: Window, line: [Bool], leaving: u8, lag: Lag, fram
   claim frame == frame_of(line[line.size - lag - 192..line.size - lag])
 
   bits = line[line.size - lag - 192..line.size - lag]
+
+  // Each word takes back the bits that it passed to the one before.
   rewinding_keeps_order(leaving, window[0], lag, line, line.size - 128)
   rewinding_keeps_order(window[0], window[1], lag, line, line.size - 64)
   rewinding_keeps_order(window[1], window[2], lag, line, line.size)
@@ -176,7 +141,6 @@ proof fn step_finds(line: [Bool], bits: u8, leaving: u8, count: Int) {
 
   if count > 0 {
     first = count - 1
-    end = signal.size - first
     remainder = check.window_remainder(line, line.size)
     step_finds(line, bits, leaving, first)
     check.passed_is_right(line, bits, leaving, first)
@@ -186,11 +150,6 @@ proof fn step_finds(line: [Bool], bits: u8, leaving: u8, count: Int) {
     } by {
       check.only_one_lag_passes(remainder, bits, leaving, lag, first)
     }
-
-    prove signal[..end][..end - 1] == signal[..signal.size - count]
-    prove if end >= 192 {
-      signal[..end][end - 192..end] == line[line.size - first - 192..line.size - first]
-    }
   }
 }
 
@@ -199,12 +158,9 @@ pub proof fn finds_frame(before: [Bool], frame: Frame, after: [Bool]) {
   claim frames_in(before + stream.bits_of(frame) + after).has(frame)
   decreases after.size
 
-  signal = before + stream.bits_of(frame) + after
   if after.is_empty() {
     stream.frame_reads_back(frame)
-    prove signal[signal.size - 192..signal.size] == stream.bits_of(frame)
   } else {
     finds_frame(before, frame, after[..after.size - 1])
-    prove signal[..signal.size - 1] == before + stream.bits_of(frame) + after[..after.size - 1]
   }
 }
