@@ -132,6 +132,8 @@ pub fn Receiver.each_warning(self, visit: fn(Warning)) {
 // Whether a message for this area has partly arrived. A display should say so, or the gap between
 // two revisions could look like an all clear.
 pub fn Receiver.is_assembling(self) -> Bool {
+  claim result == any at in 0..slot_count { @slot(at) is some(slot) and not slot.is_complete() }
+
   @board.slots.any(held => held is some(slot) and not slot.is_complete())
 }
 
