@@ -19,5 +19,6 @@
 
 ## Other rules
 - A cancellation covers its own revision and all earlier ones.
-- If a station sends two different messages under one revision, which it mustn't, a slot keeps the first heading and the first copy of each piece.
+- If a station sends two different messages under one revision, which it mustn't, a slot keeps the first heading and the first copy of each piece. A piece with another heading doesn't keep that message from going stale.
+- `drop_stale` also drops a partly heard message, with no event.
 - Of the warnings that could give up a slot, the least urgent goes. Among those, one that's being collected again goes before one that's on the display, and then the one that was heard longest ago.

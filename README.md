@@ -48,23 +48,44 @@ Each block is 192 bits, and carries 12 characters. The top of block.stet has its
 - A station should loop its cancellations too, even when it has nothing else to send.
 
 ## What's proved
-For any series of decoded blocks, in any order:
-- No piece of another revision or warning gets into a text. If the station sends one text for each revision, what's shown is the whole of that text.
-- A revision is announced at most once, only when it's complete and covers the listener's area, and none is shown without having been announced.
-- A message loses its slot to a block only if that block revises it, cancels it, or is at least as urgent. A current message for the listener's area does get a slot if one is free or holds something less urgent.
-- Once a revision has been heard to be replaced or cancelled, it's never shown again.
+These hold for any bits, and any mixture of calls to a `Receiver`. rules.stet has their exact terms.
 
-For any bits at all, the receiver never panics, allocates or hangs. That doesn't cover the closures that you pass it.
+**Finding blocks**
+- The receiver acts on exactly the blocks that a plain search would find, which works out CRC-32/BZIP2 afresh at every bit.
+- A block that survives is received, whatever comes before or after it.
+- `station.encode` accepts just the messages that fit the format and name a district. Its blocks carry the whole text and the right heading, and each reads back as it was sent.
+
+**What the display is told**
+- A warning that's announced or restored is complete and covers the listener's area. Every character came in a block with the same heading, so revisions are never mixed.
+- A revision is announced at most once, and only restored after that.
+- Once a block has revised or cancelled a warning, its old text is off the display, and never returns.
+- A warning that leaves the display is reported as withdrawn, and no other is. So following the events gives just what `each_warning` visits, which is each warning once, the most urgent first.
+- A warning is only reported as revised, cancelled or displaced just after a block that revises it, cancels it, or is at least as urgent.
+
+**Collecting pieces**
+- A message with a slot keeps every piece that arrives, and is announced when it has them all. That's unless it's revised, cancelled or dropped as stale, or a more urgent message for the area is heard.
+- `drop_stale` empties exactly the slots whose messages have gone unheard for too long, even if they're only partly heard. It counts blocks modulo 2^32, which is 21 years of signal.
+- `is_assembling` is true just when a slot's message is incomplete.
+
+The receiver never panics, allocates or hangs.
+
+These are proved of the board that holds the slots, for any series of decoded blocks. The receiver gives it each block, but has no such claims of its own.
+- A current message for the listener's area gets a slot if one is free or holds something less urgent.
+- A message is only displaced by one that's at least as urgent, and only if no slot is free or holds something less urgent. While it keeps its slot, it keeps its pieces.
+- If the station sends one text for each revision, what's shown is the whole of that text.
+
+The proofs don't cover what your own closures do. No rule is left to a check at run time.
 
 ## What's only tested
-- Finding the blocks, against a plain search that works out the CRC afresh at each bit.
-- Encoding and decoding them, reporting withdrawals, and passing the slots' contents on as events and lists.
-- That a message does become complete once all of its pieces have arrived.
-- That equally urgent warnings each get their turn, which of them gives way, and when one is stale.
+- That equally urgent warnings each get their turn, and which of them gives way.
+- That `feed` and `feed_bit` never give `stale` as a reason, and that `drop_stale` gives no other.
+- That the default patience is an hour of clean signal.
+- Which reason `station.encode` gives for a refusal, and that it pads with spaces.
 - That a receiver and its tables take under 2,000 bytes. That leaves out the code and the stack.
-- The rules from end to end, on random broadcasts with flipped, lost and extra bits.
+- That the claims' definitions of the CRC and the format match bytes that were worked out elsewhere.
+- That the most urgent warnings end up on the display once a bad signal clears. That's tried on random broadcasts with flipped, lost and extra bits, and texts of any size.
 
-The CRC guards against noise, and not against someone who forges a broadcast.
+The proofs take any 192 bits that pass the CRC and fit the format for a block. The CRC makes that unlikely for noise, but doesn't stop someone who forges a broadcast.
 
 ## Speed
 bench/main.stet feeds a receiver a week of signal at 1,200 bits a second. On one x86-64 core, a clean loop of 64 of the longest warnings takes about 0.5 s, and pure static about 0.3 s. That's under 1 ns a bit.
