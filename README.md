@@ -1,7 +1,7 @@
 # warncast
 A Stet package for battery radios, which assembles fire and flood warnings from the data bits that are carried beside the sound. The bits have no start markers, so it slides a table-driven CRC along them until a block lines up. It collects whichever pieces survive each pass of the station's loop in four fixed slots, and gives the display the complete warnings for the listener's area.
 
-A receiver takes 1,456 bytes, and its tables 480 more. It uses no heap, clock or other port.
+A receiver takes 1,472 bytes, and its tables 480 more. It uses no heap, clock or other port.
 
 ## Using it
 Add it to your project with `stet add PATH/TO/THIS/FOLDER radio/warncast`.

@@ -1,4 +1,4 @@
-// The rules as a listener would put them, in terms of the signal and the events alone.
+// The terms that the Receiver's claims use, which put the rules as a listener would.
 
 part of warncast
 

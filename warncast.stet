@@ -46,7 +46,7 @@ pub type Receiver { scanner: Scanner, board: Board, log: Log }
   claim agrees(@board, @log.blocks, @log.events)
   claim every pub method { @area() == (old self).area() }
 
-// What has been received and reported so far. Only proofs read it, and it takes no memory.
+// What has been received and reported so far. Only proofs keep it, so it never grows.
 type Log {
   blocks: ProofOnly<List<Block>> = proof_only([]),
   events: ProofOnly<List<Event>> = proof_only([]),
