@@ -1,7 +1,7 @@
-// The least that a radio's firmware would do with a receiver. memory.sh builds it as a C library,
-// since that kind of build says how much stack it needs.
+// Makes every call that a radio's firmware can make to a receiver. memory.sh builds it as a C
+// library, since that kind of build says how much stack it needs.
 
-import warncast { Area, Event, Receiver }
+import warncast { Area, Event, Receiver, Warning }
 
 const home = Area { region: 305, district: 3 }
 
@@ -10,6 +10,7 @@ pub type Radio { receiver: Receiver }
 // The display is left to C, so that the compiler can't skip the work of making its events.
 pub port Display {
   update(event: Event)
+  show(warning: Warning)
 }
 
 export fn Radio.new() -> Radio { Radio { receiver: Receiver.new(home) } }
@@ -17,3 +18,13 @@ export fn Radio.new() -> Radio { Radio { receiver: Receiver.new(home) } }
 export fn Radio.feed(edit self, bytes: [u8]) {
   @receiver.feed(bytes, event => Display.update(event))
 }
+
+export fn Radio.feed_bit(edit self, bit: Bool) {
+  @receiver.feed_bit(bit, event => Display.update(event))
+}
+
+export fn Radio.drop_stale(edit self) { @receiver.drop_stale(event => Display.update(event)) }
+
+export fn Radio.each_warning(self) { @receiver.each_warning(warning => Display.show(warning)) }
+
+export fn Radio.is_assembling(self) -> Bool { @receiver.is_assembling() }

@@ -1,6 +1,13 @@
 #!/bin/sh
-# Checks that a receiver, together with the stack that it needs, takes under two kilobytes of RAM.
+# Checks that a receiver, together with the stack of any call to it, takes under two kilobytes of RAM.
 set -eu
+
+for method in $(sed -n 's/^pub fn Receiver\.\([a-z_]*\).*/\1/p' warncast.stet); do
+  grep -q "^export fn Radio\.$method(" test/firmware.stet || {
+    echo "test/firmware.stet has to call $method, so that its stack is counted."
+    exit 1
+  }
+done
 
 stet build test/firmware.stet --lib c -o tmp/firmware
 header=tmp/firmware/firmware.h
