@@ -2,7 +2,7 @@
 
 ## Open questions
 - SPEC.md gives no wire format, so this package defines its own.
-- "In under two kilobytes" is read strictly: the receiver's state and the check's tables together.
+- What does "in under two kilobytes" count? Here the receiver's state fits together with its stack, and also together with the check's read-only tables. All three take 2,400 bytes. Fitting those too would cost a slot and the tables that make the search fast.
 - Should an outdated text stay up while its revision is still arriving? Here it's withdrawn at the revision's first piece, since its advice may now be dangerous. On a weak signal, that leaves a gap with no text, during which `is_assembling` is true.
 - May a message push out an equally urgent one? Here it may if it hasn't been announced and the other has, so that a fifth emergency is still heard. The other may have been on the display for only a moment.
 - SPEC.md doesn't say what ends a warning whose cancellation was missed. Here nothing does until the radio calls `drop_stale`, so that rule 4 has no exception.
@@ -15,7 +15,7 @@
 4. A less urgent message never pushes a more urgent one out of its slot.
 5. Once my radio has heard that a warning was revised or cancelled, the old text never comes back.
 6. Wherever I tune in, and whatever noise came before, my radio finds the blocks that survive.
-7. No signal crashes the receiver, or makes it use two kilobytes.
+7. No signal crashes the receiver, or makes it use two kilobytes of RAM.
 
 ## Other rules
 - A cancellation covers its own revision and all earlier ones.

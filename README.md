@@ -1,7 +1,7 @@
 # warncast
 A Stet package for battery radios, which assembles fire and flood warnings from the data bits that are carried beside the sound. The bits have no start markers, so it slides a table-driven CRC along them until a block lines up. It collects whichever pieces survive each pass of the station's loop in four fixed slots, and gives the display the complete warnings for the listener's area.
 
-A receiver takes 1,472 bytes, and its tables 480 more. It uses no heap, clock or other port.
+A receiver takes 1,456 bytes, and a call to it needs about 460 bytes of stack on x86-64, so it fits in two kilobytes of RAM. Its tables take 480 read-only bytes. It uses no heap, clock or other port.
 
 ## Using it
 Add it to your project with `stet add PATH/TO/THIS/FOLDER radio/warncast`.
@@ -81,7 +81,7 @@ The proofs don't cover what your own closures do. No rule is left to a check at 
 - That `feed` and `feed_bit` never give `stale` as a reason, and that `drop_stale` gives no other.
 - That the default patience is an hour of clean signal.
 - Which reason `station.encode` gives for a refusal, and that it pads with spaces.
-- That a receiver and its tables take under 2,000 bytes. That leaves out the code and the stack.
+- That a receiver takes under 2,000 bytes with its stack, and also with its tables. All three together take 2,400. test/memory.sh checks the stack of an optimized build, apart from what your closures use.
 - That the claims' definitions of the CRC and the format match bytes that were worked out elsewhere.
 - That the most urgent warnings end up on the display once a bad signal clears. That's tried on random broadcasts with flipped, lost and extra bits, and texts of any size.
 

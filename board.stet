@@ -29,7 +29,9 @@ type Latest { revision: u16 = 0, stage: Stage = :awaited }
 
 pub type Board {
   pub readonly area: Area,
-  pub readonly slots: [Slot?; slot_count],
+  // These aren't optionals, since filling one of those builds a whole Slot on the stack first.
+  slots: [Slot; slot_count],
+  is_taken: [Bool; slot_count] = [false; slot_count],
   // Every number in the region has an entry, so nothing is forgotten when a warning leaves its
   // slot.
   latest: [Latest; number_count],
@@ -49,15 +51,20 @@ pub fn Board.new(area: Area) -> Board {
   claim result.is_valid()
   claim every label: Label { result.awaits(label) }
 
-  Board { area, slots: [none; slot_count], latest: [Latest {}; number_count] }
+  Board { area, slots: [Slot.unused(); slot_count], latest: [Latest {}; number_count] }
+}
+
+// Returns a slot's message, or none if it's free.
+pub fn Board.slot(self, at: SlotIndex) -> read Slot? {
+  if @is_taken[at] { @slots[at] } else { none }
 }
 
 pub fn Board.accept(edit self, block: Block) -> Outcome {
   // A message keeps its slot, unless the block replaces it or is at least as urgent.
   claim if (old self).is_valid() {
     every at in 0..slot_count {
-      if old @slots[at] is some(held) {
-        @slots[at]?.heading == held.heading
+      if (old self).slot(at) is some(held) {
+        @slot(at)?.heading == held.heading
           or ends(block, held.heading.label)
           or (block is :piece(piece)
             and piece.heading.covers(@area)
@@ -70,7 +77,7 @@ pub fn Board.accept(edit self, block: Block) -> Outcome {
   claim if (old self).is_valid()
       and block is :piece(piece)
       and (old self).has_room_for(piece.heading) {
-    any at in 0..slot_count { @slots[at]?.heading.label == piece.heading.label }
+    any at in 0..slot_count { @slot(at)?.heading.label == piece.heading.label }
   }
 
   // Only a complete message for this area is reported, and it's announced just the first time.
@@ -83,7 +90,7 @@ pub fn Board.accept(edit self, block: Block) -> Outcome {
   // No message becomes complete without being reported.
   claim if (old self).is_valid() {
     every at in 0..slot_count {
-      if @slots[at] is some(slot) and slot.is_complete() {
+      if @slot(at) is some(slot) and slot.is_complete() {
         (old self).shows(at, slot.heading.label)
           or result.completed == :announced(at)
           or result.completed == :restored(at)
@@ -93,14 +100,14 @@ pub fn Board.accept(edit self, block: Block) -> Outcome {
 
   // Each character in a slot was there already, or has just come in a piece with the same heading.
   claim every at in 0..slot_count {
-    if @slots[at] is some(slot) { is_made_from(slot, old @slots[at], block) }
+    if @slot(at) is some(slot) { is_made_from(slot, (old self).slot(at), block) }
   }
 
   // A message that keeps its slot keeps its pieces, and a complete one stays just as it is.
   claim if (old self).is_valid() {
     every at in 0..slot_count {
-      if old @slots[at] is some(held)
-          and @slots[at] is some(slot)
+      if (old self).slot(at) is some(held)
+          and @slot(at) is some(slot)
           and slot.heading == held.heading {
         if held.is_complete() { identical(slot, held) } else { has_pieces_of(slot, held) }
       }
@@ -110,15 +117,15 @@ pub fn Board.accept(edit self, block: Block) -> Outcome {
   // A piece is stored if its message has a slot.
   claim if (old self).is_valid() and block is :piece(piece) {
     every at in 0..slot_count {
-      if @slots[at] is some(slot) and slot.heading == piece.heading { not slot.lacks(piece.index) }
+      if @slot(at) is some(slot) and slot.heading == piece.heading { not slot.lacks(piece.index) }
     }
   }
 
   // Until it has been announced, a message doesn't even give way to an equally urgent one.
   claim if (old self).is_valid() {
     every at in 0..slot_count {
-      if old @slots[at] is some(held) and (old self).awaits(held.heading.label) {
-        @slots[at]?.heading == held.heading or overrules(block, held.heading, @area)
+      if (old self).slot(at) is some(held) and (old self).awaits(held.heading.label) {
+        @slot(at)?.heading == held.heading or overrules(block, held.heading, @area)
       }
     }
   }
@@ -126,11 +133,11 @@ pub fn Board.accept(edit self, block: Block) -> Outcome {
   // A message is only displaced if no slot is free, and none holds anything less urgent.
   claim if (old self).is_valid() {
     every at in 0..slot_count {
-      if old @slots[at] is some(held)
-          and @slots[at]?.heading != held.heading
+      if (old self).slot(at) is some(held)
+          and @slot(at)?.heading != held.heading
           and not ends(block, held.heading.label) {
         every other in 0..slot_count {
-          (old @slots[other]?.heading.urgency.level else 0) >= held.heading.urgency.level
+          ((old self).slot(other)?.heading.urgency.level else 0) >= held.heading.urgency.level
         }
       }
     }
@@ -139,7 +146,7 @@ pub fn Board.accept(edit self, block: Block) -> Outcome {
   // A complete message that loses its slot is withdrawn, with the true reason, and nothing else is.
   claim if (old self).is_valid() {
     every at in 0..slot_count {
-      if @has_lost(old self, at) and old @slots[at] is some(held) {
+      if @has_lost(old self, at) and (old self).slot(at) is some(held) {
         result.withdrawn == Withdrawal {
           number: held.heading.label.number,
           reason: reason_for(block, held.heading.label),
@@ -166,7 +173,7 @@ pub fn Board.accept(edit self, block: Block) -> Outcome {
   // A message's silence is the number of blocks since a piece with its own heading.
   claim if (old self).is_valid() {
     every at in 0..slot_count {
-      if @slots[at] is some(slot) {
+      if @slot(at) is some(slot) {
         @silence(at)
           == if block is :piece(piece) and piece.heading == slot.heading {
             0
@@ -196,12 +203,12 @@ pub fn Board.drop_if_stale(edit self, at: SlotIndex, patience: u32) -> Withdrawa
   spec is_stale = (old self).silence(at) > patience
 
   claim every other in 0..slot_count {
-    identical(@slots[other], if other == at and is_stale { none } else { old @slots[other] })
+    identical(@slot(other), if other == at and is_stale { none } else { (old self).slot(other) })
       and @silence(other) == (old self).silence(other)
   }
 
   claim result
-    == if is_stale and old @slots[at] is some(held) and held.is_complete() {
+    == if is_stale and (old self).slot(at) is some(held) and held.is_complete() {
       some(Withdrawal { number: held.heading.label.number, reason: :stale })
     } else {
       none
@@ -238,7 +245,8 @@ fn Board.admit(edit self, heading: Heading) -> Withdrawal? {
   at = @weakest()
   if @rank(heading, is_complete: false) <= @rank_at(at) { return none }
   displaced = @vacate(at, :displaced)
-  @slots[at] = Slot.new(heading)
+  @slots[at].restart(heading)
+  @is_taken[at] = true
   displaced
 }
 
@@ -262,7 +270,7 @@ fn Board.rank(self, heading: Heading, is_complete: Bool) -> Int {
 }
 
 fn Board.rank_at(self, at: SlotIndex) -> Int {
-  slot = @slots[at] else return 0
+  slot = @slot(at) else return 0
   @rank(slot.heading, slot.is_complete())
 }
 
@@ -273,7 +281,7 @@ pub fn Board.silence(self, at: SlotIndex) -> u32 { @clock -% @heard_at[at] }
 fn Board.store(edit self, piece: Piece) -> Completion? {
   number = piece.heading.label.number
   at = try @find(number)
-  edit slot = try @slots[at]
+  edit slot = @slots[at]
   if slot.heading == piece.heading { @heard_at[at] = @clock }
   if slot.is_complete() { return none }
 
@@ -286,13 +294,14 @@ fn Board.store(edit self, piece: Piece) -> Completion? {
 
 // Empties a slot. Only a complete warning needs a withdrawal, since the display has seen no other.
 fn Board.vacate(edit self, at: SlotIndex, reason: Reason) -> Withdrawal? {
-  slot = try @slots[at].take()
+  if not replace(edit @is_taken[at], false) { return none }
+  slot = @slots[at]
   if slot.is_complete() { Withdrawal { number: slot.heading.label.number, reason } } else { none }
 }
 
 fn Board.find(self, number: Number) -> SlotIndex? {
   for at in 0..slot_count {
-    if @slots[at] is some(slot) and slot.heading.label.number == number { return at }
+    if @slot(at) is some(slot) and slot.heading.label.number == number { return at }
   }
 
   none
@@ -303,12 +312,12 @@ fn Board.find(self, number: Number) -> SlotIndex? {
 // Each slot holds a different warning, which covers the listener, at its latest revision.
 pub spec fn Board.is_valid(self) -> Bool {
   every at in 0..slot_count {
-    if @slots[at] is some(slot) {
+    if @slot(at) is some(slot) {
       label = slot.heading.label
       slot.heading.covers(@area)
         and @latest[label.number].revision == label.revision
         and @latest[label.number].stage is not :cancelled
-        and every other in 0..at { @slots[other]?.heading.label.number != label.number }
+        and every other in 0..at { @slot(other)?.heading.label.number != label.number }
     }
   }
 }
@@ -336,7 +345,7 @@ pub spec fn reason_for(block: Block, label: Label) -> Reason {
 
 // Whether a slot had a complete message, and no longer has it.
 spec fn Board.has_lost(self, earlier: Board, at: SlotIndex) -> Bool {
-  earlier.slots[at] is some(held) and held.is_complete() and @slots[at]?.heading != held.heading
+  earlier.slot(at) is some(held) and held.is_complete() and @slot(at)?.heading != held.heading
 }
 
 spec fn has_pieces_of(slot: Slot, earlier: Slot) -> Bool {
@@ -353,7 +362,7 @@ pub spec fn Board.has_ended(self, label: Label) -> Bool {
 
 spec fn Board.has_room_for(self, heading: Heading) -> Bool {
   heading.covers(@area) and not @has_ended(heading.label) and any at in 0..slot_count {
-    (@slots[at]?.heading.urgency.level else 0) < heading.urgency.level
+    (@slot(at)?.heading.urgency.level else 0) < heading.urgency.level
   }
 }
 
@@ -365,7 +374,7 @@ pub spec fn Board.awaits(self, label: Label) -> Bool {
 }
 
 pub spec fn Board.shows(self, at: SlotIndex, label: Label) -> Bool {
-  @slots[at] is some(slot)
+  @slot(at) is some(slot)
     and slot.heading.label == label
     and slot.is_complete()
     and slot.heading.covers(@area)

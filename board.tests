@@ -31,7 +31,7 @@ fn Board.hear(edit self, blocks: [Block]) -> List<Text> {
   lines
 }
 
-fn Board.text_at(self, at: SlotIndex) -> Str { @slots[at]?.text() else panic("it isn't complete") }
+fn Board.text_at(self, at: SlotIndex) -> Str { @slot(at)?.text() else panic("it isn't complete") }
 
 test "pieces from different passes make a warning, which is announced once" {
   var board = Board.new(home)
@@ -49,7 +49,7 @@ test "a warning for somewhere else takes no slot" {
   )
 
   expect board.hear(elsewhere.blocks()).is_empty()
-  expect board.slots.all(slot => slot is none)
+  expect every at in 0..slot_count { board.slot(at) is none }
 }
 
 test "revisions aren't mixed, and a late piece of the old one is ignored" {

@@ -28,7 +28,7 @@ pub fn assemble(area: Area, steps: [Step], label: Label, text: [u8]) -> Board {
   proved require every step in steps { is_faithful(step, label, text) }
 
   claim every at in 0..slot_count {
-    if result.slots[at] is some(slot)
+    if result.slot(at) is some(slot)
         and slot.heading.label == label
         and slot.text() is some(shown) {
       shown.bytes == text and slot.heading.covers(area)
@@ -39,7 +39,7 @@ pub fn assemble(area: Area, steps: [Step], label: Label, text: [u8]) -> Board {
   for step in steps {
     invariant board.is_valid() and board.area == area
     invariant every at in 0..slot_count {
-      if board.slots[at] is some(slot) and slot.heading.label == label { agrees_with(slot, text) }
+      if board.slot(at) is some(slot) and slot.heading.label == label { agrees_with(slot, text) }
     }
 
     _ = take_step(edit board, step)
@@ -160,7 +160,7 @@ fn record<T: Copy>(edit list: ProofOnly<List<T>>, item: T) { list = proof_only(l
 fn take_step(edit board: Board, step: Step) -> Label? {
   match step {
     :hear(block) => if board.accept(block).completed is some(:announced(at)) {
-      return board.slots[at]?.heading.label
+      return board.slot(at)?.heading.label
     }
     :drop_if_stale(at, patience) => _ = board.drop_if_stale(at, patience)
   }
@@ -170,7 +170,7 @@ fn take_step(edit board: Board, step: Step) -> Label? {
 
 spec fn is_shown(board: Board, label: Label) -> Bool {
   any at in 0..slot_count {
-    board.slots[at] is some(slot) and slot.heading.label == label and slot.is_complete()
+    board.slot(at) is some(slot) and slot.heading.label == label and slot.is_complete()
   }
 }
 

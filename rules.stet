@@ -10,7 +10,7 @@ internal spec fn Receiver.heard(self) -> [Bool] { @scanner.heard() }
 // Returns every event that has been reported.
 internal spec fn Receiver.events(self) -> [Event] { @log.events }
 
-internal spec fn Receiver.slot(self, at: SlotIndex) -> Slot? { @board.slots[at] }
+internal spec fn Receiver.slot(self, at: SlotIndex) -> Slot? { @board.slot(at) }
 
 internal spec fn blocks_in(signal: [Bool]) -> [Block] {
   scanner.frames_in(signal).flat_map(frame => listed(block.decode(frame)))

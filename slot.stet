@@ -1,12 +1,12 @@
 // Assembles one message from its pieces, in whatever order they arrive.
 
-import ./block { Heading, Piece, PieceIndex, max_pieces, piece_size }
+import ./block { Heading, Label, Piece, PieceIndex, max_pieces, piece_size }
 
 must not panic
 
 const capacity = max_pieces * piece_size
 
-// The heading never changes, so another revision needs a new Slot.
+// Only `restart` changes the heading, and it forgets every piece.
 pub type Slot {
   pub readonly heading: Heading,
   // A bit for each piece that hasn't arrived.
@@ -20,8 +20,25 @@ pub fn Slot.new(heading: Heading) -> Slot {
   claim result.heading == heading and not result.is_complete()
   claim every index: PieceIndex { result.lacks(index) == (index < heading.piece_count()) }
 
-  Slot { heading, missing: (u32(1) << heading.piece_count()) - 1, characters: [' '; capacity] }
+  Slot { heading, missing: all_pieces(heading), characters: [' '; capacity] }
 }
+
+// Returns a slot to restart later. Its heading covers no district.
+pub fn Slot.unused() -> Slot {
+  label = Label { region: 0, number: 0, revision: 0 }
+  Slot.new(Heading { label, districts: 0, urgency: :advice, size: 1 })
+}
+
+// Starts on another message, with no second Slot on the stack.
+pub fn Slot.restart(edit self, heading: Heading) {
+  claim identical(self, Slot.new(heading))
+
+  @heading = heading
+  @missing = all_pieces(heading)
+  @characters.fill(' ')
+}
+
+fn all_pieces(heading: Heading) -> u32 { (u32(1) << heading.piece_count()) - 1 }
 
 // Stores a piece if it's one that this message lacks. So a complete text never changes.
 pub fn Slot.add(edit self, piece: Piece) {

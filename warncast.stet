@@ -102,11 +102,11 @@ pub fn Receiver.drop_stale(edit self, report: fn(Event), patience: u32 = default
   for at in 0..slot_count {
     invariant every other in 0..slot_count {
       identical(
-        @board.slots[other],
+        @board.slot(other),
         if other < at {
           (old self).slot_unless_stale(other, patience)
         } else {
-          old @board.slots[other]
+          (old self).slot(other)
         },
       )
     }
@@ -134,10 +134,11 @@ pub fn Receiver.each_warning(self, visit: fn(Warning)) {
 pub fn Receiver.is_assembling(self) -> Bool {
   claim result == any at in 0..slot_count { @slot(at) is some(slot) and not slot.is_complete() }
 
-  @board.slots.any(held => held is some(slot) and not slot.is_complete())
+  any at in 0..slot_count { @board.slot(at) is some(slot) and not slot.is_complete() }
 }
 
-fn deliver(edit board: Board, edit log: Log, frame: Frame, report: fn(Event)) {
+// Inlining this saves `feed` about 100 bytes of stack.
+inline fn deliver(edit board: Board, edit log: Log, frame: Frame, report: fn(Event)) {
   proved require agrees(board, log.blocks, log.events)
   claim log.blocks == old log.blocks + listed(block.decode(frame))
   claim board.area == old board.area and agrees(board, log.blocks, log.events)
@@ -166,7 +167,7 @@ fn accept(edit board: Board, edit log: Log, received: Block) -> Outcome {
   spec earlier = old log.blocks
   spec withdrawn = followed_by(log.events, withdrawal_in(outcome))
   spec events = followed_by(withdrawn, completion_in(outcome, board))
-  prove every at in 0..slot_count { slot_follows(was.slots[at], board.slots[at], at, outcome) }
+  prove every at in 0..slot_count { slot_follows(was.slot(at), board.slot(at), at, outcome) }
   prove shows_events(board, events)
   prove has_announced_all(board)
   prove has_true_texts(board, log.blocks) by { texts_stay_true(was, board, earlier, received) }
@@ -176,7 +177,7 @@ fn accept(edit board: Board, edit log: Log, received: Block) -> Outcome {
   }
 
   prove if outcome.completed is some(:announced(at) | :restored(at)) {
-    warning_in(board.slots[at]) is some(warning) and was_sent(warning, board.area, log.blocks)
+    warning_in(board.slot(at)) is some(warning) and was_sent(warning, board.area, log.blocks)
   }
 
   prove if completion_in(outcome, board) is some(event) {
@@ -192,11 +193,11 @@ fn drop_if_stale(edit board: Board, _log: Log, at: SlotIndex, patience: u32) -> 
     and is_due(Outcome { withdrawn: result }, board, _log.blocks, _log.events)
   claim every other in 0..slot_count {
     identical(
-      board.slots[other],
+      board.slot(other),
       if other == at {
-        unless_stale(old board.slots[at], _log.blocks, patience)
+        unless_stale((old board).slot(at), _log.blocks, patience)
       } else {
-        old board.slots[other]
+        (old board).slot(other)
       },
     )
   }
@@ -225,9 +226,9 @@ fn completed_at(board: Board, at: SlotIndex) -> Warning {
 }
 
 fn warning_at(board: Board, at: SlotIndex) -> Warning? {
-  claim result == warning_in(board.slots[at])
+  claim result == warning_in(board.slot(at))
 
-  slot = try board.slots[at]
+  slot = try board.slot(at)
   Label { number, revision, .. } = slot.heading.label
   Warning { number, revision, urgency: slot.heading.urgency, text: try slot.text() }
 }

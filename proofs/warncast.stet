@@ -30,11 +30,11 @@ spec fn slot_follows(was: Slot?, now: Slot?, at: SlotIndex, outcome: Outcome) ->
 
 spec fn shows_events(board: Board, events: [Event]) -> Bool {
   (every at in 0..slot_count {
-    if warning_in(board.slots[at]) is some(warning) { shown(events, warning.number) == warning }
+    if warning_in(board.slot(at)) is some(warning) { shown(events, warning.number) == warning }
   })
     and every number: Number {
       shown(events, number) is none
-        or any at in 0..slot_count { warning_in(board.slots[at])?.number == number }
+        or any at in 0..slot_count { warning_in(board.slot(at))?.number == number }
     }
 }
 
@@ -61,7 +61,7 @@ spec fn remembers_alerts(board: Board, blocks: [Block], events: [Event]) -> Bool
 
 spec fn has_true_texts(board: Board, blocks: [Block]) -> Bool {
   every at in 0..slot_count {
-    if board.slots[at] is some(slot) { is_true(slot, blocks) }
+    if board.slot(at) is some(slot) { is_true(slot, blocks) }
   }
 }
 
@@ -74,7 +74,7 @@ spec fn is_true(slot: Slot, blocks: [Block]) -> Bool {
 proof fn texts_stay_true(was: Board, now: Board, blocks: [Block], received: Block) {
   require has_true_texts(was, blocks)
   require every at in 0..slot_count {
-    if now.slots[at] is some(slot) { board.is_made_from(slot, was.slots[at], received) }
+    if now.slot(at) is some(slot) { board.is_made_from(slot, was.slot(at), received) }
   }
 
   claim has_true_texts(now, blocks + [received])
@@ -84,8 +84,8 @@ spec fn withdrawal_in(outcome: Outcome) -> Event? { :withdrawn(try outcome.withd
 
 spec fn completion_in(outcome: Outcome, board: Board) -> Event? {
   match try outcome.completed {
-    :announced(at) => :announced(try warning_in(board.slots[at]))
-    :restored(at) => :restored(try warning_in(board.slots[at]))
+    :announced(at) => :announced(try warning_in(board.slot(at)))
+    :restored(at) => :restored(try warning_in(board.slot(at)))
   }
 }
 
@@ -121,13 +121,13 @@ spec fn is_due(outcome: Outcome, board: Board, blocks: [Block], events: [Event])
 
 spec fn has_announced_all(board: Board) -> Bool {
   every at in 0..slot_count {
-    if board.slots[at] is some(slot) and slot.is_complete() { not board.awaits(slot.heading.label) }
+    if board.slot(at) is some(slot) and slot.is_complete() { not board.awaits(slot.heading.label) }
   }
 }
 
 spec fn is_timed(board: Board, blocks: [Block]) -> Bool {
   every at in 0..slot_count {
-    if board.slots[at] is some(slot) {
+    if board.slot(at) is some(slot) {
       board.silence(at) == blocks_since(slot.heading, blocks) % (1 << 32)
     }
   }
@@ -146,9 +146,9 @@ spec fn progresses(was: Board, earlier: [Block], now: Board, blocks: [Block]) ->
     }
     and every at in 0..slot_count {
       arrived = blocks[earlier.size..]
-      if was.slots[at] is some(held) and not is_overruled(held.heading, was.area, arrived) {
+      if was.slot(at) is some(held) and not is_overruled(held.heading, was.area, arrived) {
         is_announced(now, held.heading.label)
-          or (now.slots[at] is some(slot) and is_still_collecting(slot, held, arrived))
+          or (now.slot(at) is some(slot) and is_still_collecting(slot, held, arrived))
       }
     }
 }
