@@ -71,7 +71,7 @@ The receiver never panics, allocates or hangs.
 
 These are proved of the board that holds the slots, for any series of decoded blocks. The receiver gives it each block, but has no such claims of its own.
 - A current message for the listener's area gets a slot if one is free or holds something less urgent.
-- A message is only displaced by one that's at least as urgent, and only if no slot is free or holds something less urgent. While it keeps its slot, it keeps its pieces.
+- A message is only displaced by a current one that's at least as urgent and takes its slot, and only if no slot is free or holds something less urgent. While it keeps its slot, it keeps its pieces.
 - If the station sends one text for each revision, what's shown is the whole of that text.
 
 The proofs don't cover what your own closures do. No rule is left to a check at run time.

@@ -143,6 +143,19 @@ pub fn Board.accept(edit self, block: Block) -> Outcome {
     }
   }
 
+  // It's only displaced by a message that had no slot, and that takes this one.
+  claim if (old self).is_valid() {
+    every at in 0..slot_count {
+      if (old self).slot(at) is some(held)
+          and @slot(at)?.heading != held.heading
+          and not ends(block, held.heading.label) {
+        block is :piece(piece)
+          and @slot(at)?.heading == piece.heading
+          and every other in 0..slot_count { (old self).slot(other)?.heading != piece.heading }
+      }
+    }
+  }
+
   // A complete message that loses its slot is withdrawn, with the true reason, and nothing else is.
   claim if (old self).is_valid() {
     every at in 0..slot_count {

@@ -126,6 +126,14 @@ test "a newcomer displaces a least urgent warning, unless all are more urgent th
   }
 }
 
+test "an emergency that needs no slot displaces nothing" {
+  var board = full_board([:advice, :advice, :advice, :emergency])
+  moved = Message { ..message(8, 2, "Fire"), districts: [4] }
+  _ = board.hear(moved.blocks() + [:cancellation(label(9, 1))])
+  (outdated, cancelled) = (message(8, 1, "Fire"), message(9, 1, "Fire"))
+  expect board.hear(each(outdated, cancelled, moved, message(3, 1, "Held")).blocks()).is_empty()
+}
+
 test "an unfinished emergency keeps its slot against advice" {
   var board = Board.new(home)
   for number in 0..4 {
