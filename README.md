@@ -70,14 +70,14 @@ These hold for any bits, and any mixture of calls to a `Receiver`. rules.stet ha
 The receiver never panics, allocates or hangs.
 
 These are proved of the board that holds the slots, for any series of decoded blocks. The receiver gives it each block, but has no such claims of its own.
-- A current message for the listener's area gets a slot if one is free or holds something less urgent.
+- A current message for the listener's area gets a slot if one is free or holds something less urgent. It takes the slot of an equally urgent one just when that has been announced and it hasn't.
 - A message is only displaced by a current one that's at least as urgent and takes its slot, and only if no slot is free or holds something less urgent. While it keeps its slot, it keeps its pieces.
 - If the station sends one text for each revision, what's shown is the whole of that text.
 
 The proofs don't cover what your own closures do. No rule is left to a check at run time.
 
 ## What's only tested
-- That equally urgent warnings each get their turn, and which of them gives way.
+- That a loop of equally urgent warnings ends with all of them announced, and which of the announced ones gives way.
 - That `feed` and `feed_bit` never give `stale` as a reason, and that `drop_stale` gives no other.
 - That the default patience is an hour of clean signal.
 - Which reason `station.encode` gives for a refusal, and that it pads with spaces.

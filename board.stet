@@ -74,6 +74,7 @@ pub fn Board.accept(edit self, block: Block) -> Outcome {
   }
 
   // A current message for this area does get a slot, if one is free or holds something less urgent.
+  // Until it's announced, it can also take the slot of an equally urgent one that has been.
   claim if (old self).is_valid()
       and block is :piece(piece)
       and (old self).has_room_for(piece.heading) {
@@ -143,13 +144,15 @@ pub fn Board.accept(edit self, block: Block) -> Outcome {
     }
   }
 
-  // It's only displaced by a message that had no slot, and that takes this one.
+  // It's only displaced by a message that it has to give way to, which had no slot and takes this
+  // one. So two that have been announced never take turns on the display.
   claim if (old self).is_valid() {
     every at in 0..slot_count {
       if (old self).slot(at) is some(held)
           and @slot(at)?.heading != held.heading
           and not ends(block, held.heading.label) {
         block is :piece(piece)
+          and (old self).gives_way(held.heading, piece.heading)
           and @slot(at)?.heading == piece.heading
           and every other in 0..slot_count { (old self).slot(other)?.heading != piece.heading }
       }
@@ -374,9 +377,18 @@ pub spec fn Board.has_ended(self, label: Label) -> Bool {
 }
 
 spec fn Board.has_room_for(self, heading: Heading) -> Bool {
+  opaque
+
   heading.covers(@area) and not @has_ended(heading.label) and any at in 0..slot_count {
-    (@slot(at)?.heading.urgency.level else 0) < heading.urgency.level
+    if @slot(at) is some(held) { @gives_way(held.heading, heading) }
   }
+}
+
+spec fn Board.gives_way(self, held: Heading, newcomer: Heading) -> Bool {
+  opaque
+
+  held.urgency.level < newcomer.urgency.level
+    or (held.urgency == newcomer.urgency and @awaits(newcomer.label) and not @awaits(held.label))
 }
 
 // Whether a revision could still be announced.
