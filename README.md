@@ -56,7 +56,7 @@ These hold for any bits, and any mixture of calls to a `Receiver`. rules.stet ha
 - `station.encode` accepts just the messages that fit the format and name a district. Its blocks carry the whole text and the right heading, and each reads back as it was sent.
 
 **What the display is told**
-- A warning that's announced or restored is complete and covers the listener's area. Every character came in a block with the same heading, so revisions are never mixed.
+- A warning that's announced or restored is complete and covers the listener's area. Every character came in a block with the same heading, so revisions are never mixed. If the station sends one text for each revision, what's shown is the whole of that text.
 - A revision is announced at most once, and only restored after that.
 - Once a block has revised or cancelled a warning, its old text is off the display, and never returns.
 - A warning that leaves the display is reported as withdrawn, and no other is. So following the events gives just what `each_warning` visits, which is each warning once, the most urgent first.
@@ -67,12 +67,11 @@ These hold for any bits, and any mixture of calls to a `Receiver`. rules.stet ha
 - `drop_stale` empties exactly the slots whose messages have gone unheard for too long, even if they're only partly heard. It counts blocks modulo 2^32, which is 21 years of signal.
 - `is_assembling` is true just when a slot's message is incomplete.
 
-The receiver never panics, allocates or hangs.
-
-These are proved of the board that holds the slots, for any series of decoded blocks. The receiver gives it each block, but has no such claims of its own.
-- A current message for the listener's area gets a slot if one is free or holds something less urgent. It takes the slot of an equally urgent one just when that has been announced and it hasn't.
+**Sharing the slots**
+- A current message for the listener's area gets a slot if one is free or holds something less urgent. Failing that, it takes the slot of an equally urgent one just when that has been announced and it hasn't.
 - A message is only displaced by a current one that's at least as urgent and takes its slot, and only if no slot is free or holds something less urgent. While it keeps its slot, it keeps its pieces.
-- If the station sends one text for each revision, what's shown is the whole of that text.
+
+The receiver never panics, allocates or hangs.
 
 The proofs don't cover what your own closures do. No rule is left to a check at run time.
 

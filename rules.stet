@@ -104,6 +104,31 @@ spec fn explains(reason: Reason, warning: Warning, area: Area, blocks: [Block]) 
   }
 }
 
+// Whether the board is just what `Board.accept` makes of the blocks that have arrived. So all that
+// board.stet claims about who gets a slot, and who keeps one, holds for a Receiver too.
+internal spec fn Receiver.has_only_accepted(self, earlier: Receiver) -> Bool {
+  replays(earlier.board, earlier.log.blocks, @board, @log.blocks)
+}
+
+spec fn replays(was: Board, earlier: [Block], now: Board, blocks: [Block]) -> Bool {
+  opaque
+
+  earlier.is_prefix_of(blocks) and identical(now, after_blocks(was, blocks[earlier.size..]))
+}
+
+spec fn after_blocks(board: Board, blocks: [Block]) -> Board {
+  last = blocks.last() else return board
+  after_block(after_blocks(board, blocks[..blocks.size - 1]), last)
+}
+
+spec fn after_block(board: Board, received: Block) -> Board {
+  opaque
+
+  var next = board
+  _ = next.accept(received)
+  next
+}
+
 // Whether each message that had a slot has been announced, or else is still waiting for a piece and
 // has all that have arrived. It leaves out one that a block has ended, or may have displaced.
 internal spec fn Receiver.has_collected(self, earlier: Receiver) -> Bool {

@@ -54,6 +54,7 @@ type Log {
 
 pub fn Receiver.new(area: Area) -> Receiver {
   claim result.area() == area and result.heard().is_empty() and result.events().is_empty()
+  claim every at in 0..slot_count { result.slot(at) is none }
 
   Receiver { scanner: Scanner.new(), board: Board.new(area), log: Log {} }
 }
@@ -63,6 +64,7 @@ pub fn Receiver.new(area: Area) -> Receiver {
 pub fn Receiver.feed(edit self, bytes: [u8], report: fn(Event)) {
   claim @heard() == (old self).heard() + bits_of(bytes)
   claim @has_collected(old self)
+  claim @has_only_accepted(old self)
 
   for at, byte in bytes {
     invariant @scanner.heard() == (old self).heard() + bits_of(bytes[..at])
@@ -71,10 +73,12 @@ pub fn Receiver.feed(edit self, bytes: [u8], report: fn(Event)) {
     invariant @log.blocks == blocks_in(@scanner.heard())
     invariant @board.area == old @board.area and agrees(@board, @log.blocks, @log.events)
     invariant progresses(old @board, old @log.blocks, @board, @log.blocks)
+    invariant replays(old @board, old @log.blocks, @board, @log.blocks)
 
     spec (board, blocks) = (@board, @log.blocks)
     if @scanner.push(byte, 8) is some(frame) { deliver(edit @board, edit @log, frame, report) }
     proof progress_adds_up(old @board, old @log.blocks, board, blocks, @board, @log.blocks)
+    proof replays_add_up(old @board, old @log.blocks, board, blocks, @board, @log.blocks)
   }
 
   proof progress_is_collected(old self, self)
@@ -84,6 +88,7 @@ pub fn Receiver.feed(edit self, bytes: [u8], report: fn(Event)) {
 pub fn Receiver.feed_bit(edit self, bit: Bool, report: fn(Event)) {
   claim @heard() == (old self).heard() + [bit]
   claim @has_collected(old self)
+  claim @has_only_accepted(old self)
 
   proof progress_starts(@board, @log.blocks, @log.events)
   if @scanner.push(u8(bit), 1) is some(frame) { deliver(edit @board, edit @log, frame, report) }
@@ -143,6 +148,7 @@ inline fn deliver(edit board: Board, edit log: Log, frame: Frame, report: fn(Eve
   claim log.blocks == old log.blocks + listed(block.decode(frame))
   claim board.area == old board.area and agrees(board, log.blocks, log.events)
   claim progresses(old board, old log.blocks, board, log.blocks)
+  claim replays(old board, old log.blocks, board, log.blocks)
 
   outcome = accept(edit board, edit log, block.decode(frame) else return)
   if outcome.withdrawn is some(withdrawal) { log.tell(board.area, :withdrawn(withdrawal), report) }
@@ -160,6 +166,7 @@ fn accept(edit board: Board, edit log: Log, received: Block) -> Outcome {
   claim log.blocks == old log.blocks + [received] and log.events == old log.events
   claim board.area == old board.area and is_due(result, board, log.blocks, log.events)
   claim progresses(old board, old log.blocks, board, log.blocks)
+  claim replays(old board, old log.blocks, board, log.blocks)
 
   outcome = board.accept(received)
   log.blocks = proof_only(log.blocks + [received])

@@ -182,3 +182,28 @@ proof fn progress_is_collected(was: Receiver, now: Receiver) {
   require progresses(was.board, was.log.blocks, now.board, now.log.blocks)
   claim now.has_collected(was)
 }
+
+proof fn replays_add_up(
+  first: Board,
+  earliest: [Block],
+  second: Board,
+  earlier: [Block],
+  third: Board,
+  blocks: [Block],
+) {
+  require replays(first, earliest, second, earlier), replays(second, earlier, third, blocks)
+  claim replays(first, earliest, third, blocks)
+
+  prove blocks[earliest.size..] == earlier[earliest.size..] + blocks[earlier.size..]
+
+  blocks_add_up(first, earlier[earliest.size..], blocks[earlier.size..])
+}
+
+proof fn blocks_add_up(board: Board, first: [Block], second: [Block]) {
+  claim identical(
+    after_blocks(board, first + second),
+    after_blocks(after_blocks(board, first), second),
+  )
+
+  if not second.is_empty() { blocks_add_up(board, first, second[..second.size - 1]) }
+}
