@@ -60,7 +60,7 @@ These hold for any bits, and any mixture of calls to a `Receiver`. rules.stet ha
 - A revision is announced at most once, and only restored after that.
 - Once a block has revised or cancelled a warning, its old text is off the display, and never returns.
 - A warning that leaves the display is reported as withdrawn, and no other is. So following the events gives just what `each_warning` visits, which is each warning once, the most urgent first.
-- A warning is only reported as revised, cancelled or displaced just after a block that revises it, cancels it, or is at least as urgent.
+- A warning is only reported as revised, cancelled or displaced just after a block that revises it, cancels it, or is at least as urgent. Only `drop_stale` reports one as stale, and it reports nothing else.
 
 **Collecting pieces**
 - A message with a slot keeps every piece that arrives, and is announced when it has them all. That's unless it's revised, cancelled or dropped as stale, or a more urgent message for the area is heard.
@@ -77,7 +77,6 @@ The proofs don't cover what your own closures do. No rule is left to a check at 
 
 ## What's only tested
 - That a loop of equally urgent warnings ends with all of them announced, and which of the announced ones gives way.
-- That `feed` and `feed_bit` never give `stale` as a reason, and that `drop_stale` gives no other.
 - That the default patience is an hour of clean signal.
 - Which reason `station.encode` gives for a refusal, and that it pads with spaces.
 - That a receiver takes under 2,000 bytes with its stack, and also with its tables. All three together take 2,400. test/memory.sh checks the stack of an optimized build, apart from what your closures use.

@@ -6,7 +6,7 @@ import ./board { Board, SlotIndex, ends, slot_count }
 import ./scanner
 import ./slot { Slot }
 import ./stream { bits_of }
-import ./warncast { Event, Receiver, Warning, blocks_in, shown }
+import ./warncast { Event, Receiver, Warning, blocks_in, is_stale, shown }
 
 pub type Step = hear(Block) | drop_if_stale(SlotIndex, u32)
 
@@ -101,8 +101,10 @@ pub fn hear_between(
 pub type Call = feed(List<u8>) | feed_bit(Bool) | drop_stale(u32)
 
 // The Receiver's claims speak of its `events`. Those are exactly what its caller is given.
+// Only `drop_stale` says that a warning is stale, and it says nothing else.
 pub fn collect_events(edit receiver: Receiver, call: Call) -> ProofOnly<List<Event>> {
   claim receiver.events() == (old receiver).events() + result
+  claim every event in result { is_stale(event) == (call is :drop_stale(_)) }
 
   var reported: ProofOnly<List<Event>> = proof_only([])
   match call {

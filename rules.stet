@@ -90,6 +90,10 @@ spec fn announces(event: Event, number: Number, revision: u16) -> Bool {
   event is :announced(warning) and warning.number == number and warning.revision == revision
 }
 
+internal spec fn is_stale(event: Event) -> Bool {
+  event is :withdrawn(gone) and gone.reason is :stale
+}
+
 // Whether the latest block gives a warning this reason to go. `drop_stale` has its own claim.
 spec fn explains(reason: Reason, warning: Warning, area: Area, blocks: [Block]) -> Bool {
   match reason {

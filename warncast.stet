@@ -165,6 +165,7 @@ fn accept(edit board: Board, edit log: Log, received: Block) -> Outcome {
   proved require agrees(board, log.blocks, log.events)
   claim log.blocks == old log.blocks + [received] and log.events == old log.events
   claim board.area == old board.area and is_due(result, board, log.blocks, log.events)
+  claim result.withdrawn?.reason != :stale
   claim progresses(old board, old log.blocks, board, log.blocks)
   claim replays(old board, old log.blocks, board, log.blocks)
 
@@ -198,6 +199,7 @@ fn drop_if_stale(edit board: Board, _log: Log, at: SlotIndex, patience: u32) -> 
   proved require agrees(board, _log.blocks, _log.events)
   claim board.area == old board.area
     and is_due(Outcome { withdrawn: result }, board, _log.blocks, _log.events)
+  claim if result is some(gone) { gone.reason is :stale }
   claim every other in 0..slot_count {
     identical(
       board.slot(other),
