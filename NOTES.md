@@ -7,6 +7,7 @@
 - May a message push out an equally urgent one? Here it may if it hasn't been announced and the other has, so that a fifth emergency is still heard. The other may have been on the display for only a moment.
 - SPEC.md doesn't say what ends a warning whose cancellation was missed. Here nothing does until the radio calls `drop_stale`, so that rule 4 has no exception.
 - Two blocks that overlap are both accepted, since rule 6 lets neither hide the other. So bits that straddle two real blocks are taken for a third if they pass the CRC and fit the format. By chance, that's rarer than once in 2^32 positions of a loop, but it would repeat on every pass. Should a station check its loop for that?
+- Should the format reserve region 2047? One dropout pattern is a valid cancellation of its number 63, and radios there then ignore that number until they restart. Here README.md tells stations to avoid that number. Refusing the region would be safer, but takes it from anyone who uses it.
 
 ## Rules that must always hold
 1. I never read a warning that mixes pieces from different revisions.

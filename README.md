@@ -43,6 +43,7 @@ When the slots are full, a new message displaces a less urgent one, or an equall
 ## The broadcast
 Each block is 192 bits, and carries 12 characters. The top of block.stet has its layout.
 - There are 2,048 regions, each with 16 districts and 64 warning numbers. A warning covers any districts of one region, so send one for each region that a fire reaches.
+- Leave number 63 in region 2047 unused. A line that idles at 1 and drops to 0 for exactly 128 bits reads as its cancellation, up to revision 65,534.
 - A text is 1 to 255 characters of printable ASCII.
 - Every change to a warning, and every reuse of its number, needs a higher revision. Revisions run to 65,535 and don't wrap, so a station has to keep its counts across restarts.
 - A station should loop its cancellations too, even when it has nothing else to send.

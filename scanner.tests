@@ -106,6 +106,19 @@ test "the empty window isn't taken for the start of a block" {
   expect scan(to_bits(starts_with_zeros)[each(1, 8, 160)..], 8).is_empty()
 }
 
+// That one reads as a cancellation of number 63 in region 2047, which README.md says not to use.
+test "of all the dropouts and bursts on a steady line, just one passes the check" {
+  var frames = List<List<u8>>()
+  for level in [false, true] {
+    for size in 0..=192 {
+      steady = List.filled(192, level)
+      frames += scan(steady + List.filled(size, not level) + steady, 8)
+    }
+  }
+
+  expect frames == [concat([[u8(255); 4], [u8(0); 16], [u8(255); 4]])]
+}
+
 // The loop repeats, so a block that was hidden in this way would be hidden on every pass.
 test "bits that pass the check across two blocks don't hide the second" {
   straddling = framed(concat([first[12..], "8 others"]))
