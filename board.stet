@@ -377,8 +377,6 @@ pub spec fn Board.has_ended(self, label: Label) -> Bool {
 }
 
 spec fn Board.has_room_for(self, heading: Heading) -> Bool {
-  opaque
-
   heading.covers(@area) and not @has_ended(heading.label) and any at in 0..slot_count {
     if @slot(at) is some(held) { @gives_way(held.heading, heading) }
   }

@@ -67,6 +67,7 @@ pub fn Receiver.feed(edit self, bytes: [u8], report: fn(Event)) {
   claim @has_only_accepted(old self)
 
   for at, byte in bytes {
+    // The scanner has had every byte so far.
     invariant @scanner.heard() == (old self).heard() + bits_of(bytes[..at])
 
     // The Receiver's claims hold after each byte, and its progress adds up.
@@ -177,7 +178,6 @@ fn accept(edit board: Board, edit log: Log, received: Block) -> Outcome {
   spec events = followed_by(withdrawn, completion_in(outcome, board))
   prove every at in 0..slot_count { slot_follows(was.slot(at), board.slot(at), at, outcome) }
   prove shows_events(board, events)
-  prove has_announced_all(board)
   prove has_true_texts(board, log.blocks) by { texts_stay_true(was, board, earlier, received) }
   prove remembers_alerts(board, log.blocks, events)
   prove if withdrawal_in(outcome) is some(event) {

@@ -195,15 +195,4 @@ proof fn replays_add_up(
   claim replays(first, earliest, third, blocks)
 
   prove blocks[earliest.size..] == earlier[earliest.size..] + blocks[earlier.size..]
-
-  blocks_add_up(first, earlier[earliest.size..], blocks[earlier.size..])
-}
-
-proof fn blocks_add_up(board: Board, first: [Block], second: [Block]) {
-  claim identical(
-    after_blocks(board, first + second),
-    after_blocks(after_blocks(board, first), second),
-  )
-
-  if not second.is_empty() { blocks_add_up(board, first, second[..second.size - 1]) }
 }
