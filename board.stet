@@ -268,6 +268,8 @@ fn Board.admit(edit self, heading: Heading) -> Withdrawal? {
 
 // Returns the slot with the lowest rank, and among those the one that was heard longest ago.
 fn Board.weakest(self) -> SlotIndex {
+  claim every at in 0..slot_count { @rank_at(result) <= @rank_at(at) }
+
   var weakest: SlotIndex = 0
   for at in 1..slot_count {
     (rank, lowest) = (@rank_at(at), @rank_at(weakest))
@@ -378,7 +380,7 @@ pub spec fn Board.has_ended(self, label: Label) -> Bool {
 
 spec fn Board.has_room_for(self, heading: Heading) -> Bool {
   heading.covers(@area) and not @has_ended(heading.label) and any at in 0..slot_count {
-    if @slot(at) is some(held) { @gives_way(held.heading, heading) }
+    @slot(at) is none or (@slot(at) is some(held) and @gives_way(held.heading, heading))
   }
 }
 

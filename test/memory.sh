@@ -1,5 +1,5 @@
 #!/bin/sh
-# Checks that a receiver, together with the stack of any call to it, takes under two kilobytes of RAM.
+# Checks that a receiver and the stack of any call to it take under two kilobytes of RAM.
 set -eu
 
 for method in $(sed -n 's/^pub fn Receiver\.\([a-z_]*\).*/\1/p' warncast.stet); do
