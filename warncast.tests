@@ -171,6 +171,65 @@ test "the gap between two revisions can be told from an all clear" {
   expect not receiver.is_assembling()
 }
 
+const dargo = "Fire near Dargo. Leave."
+
+// Returns both pieces of each of these warnings.
+fn whole(numbers: [Number], urgency: Urgency = :emergency) -> List<u8> {
+  numbers.flat_map(number => sent(number, 1, urgency, dargo))
+}
+
+fn first_pieces(numbers: [Number]) -> List<u8> {
+  numbers.flat_map(number => copy whole([number])[..24])
+}
+
+// Returns blocks for another region.
+fn fillers(count: Size) -> List<u8> {
+  station.encode_cancellation(Label { region: 306, number: 0, revision: 0 }).repeat(count)
+}
+
+fn alert(number: Number, urgency: Urgency = :emergency) -> Text {
+  "{number}.1 {urgency.name} {dargo}"
+}
+
+fn Receiver.numbers(self) -> List<Number> {
+  var numbers = List<Number>()
+  @each_warning(warning => numbers.push(warning.number))
+  numbers.sorted()
+}
+
+test "a partly heard emergency gives way to another after five minutes of quiet" {
+  var receiver = Receiver.new(home)
+  expect receiver.hear(first_pieces([1, 2, 3, 4]) + fillers(1872) + whole([5])) == [alert(5)]
+}
+
+test "a partly heard emergency doesn't give way a block sooner" {
+  var receiver = Receiver.new(home)
+  expect receiver.hear(first_pieces([1, 2, 3, 4]) + fillers(1871) + whole([5])).is_empty()
+  expect receiver.hear(first_pieces([5])) == [alert(5)]
+}
+
+test "a quiet emergency keeps its slot and its pieces against a less urgent warning" {
+  var receiver = Receiver.new(home)
+  expect receiver.hear(first_pieces([1, 2, 3, 4]) + fillers(3000)).is_empty()
+  expect receiver.hear(whole([5], :watch_and_act)).is_empty()
+  expect receiver.hear(whole([1])[24..]) == [alert(1)]
+}
+
+test "a quiet message gives way before a warning on the display" {
+  var receiver = Receiver.new(home)
+  expect receiver.hear(whole([1]) + first_pieces([2, 3, 4]) + fillers(2000) + whole([5]))
+    == [alert(1), alert(5)]
+  expect receiver.numbers() == [1, 5]
+}
+
+test "a quiet message gives way to a warning that has been announced before" {
+  var receiver = Receiver.new(home)
+  expect receiver.hear(whole([1]) + first_pieces([2, 3, 4]) + fillers(300) + whole([5, 1]))
+    == [alert(1), "displaced 1", alert(5)]
+  expect receiver.hear(fillers(2000) + whole([1])) == ["restored 1"]
+  expect receiver.numbers() == [1, 5]
+}
+
 test "a receiver and the check's tables take under two kilobytes" {
   table_size = 480  // check.tests measures this.
   expect size_of(Receiver.new(home)) + table_size < 2000
