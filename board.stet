@@ -81,6 +81,21 @@ pub fn Board.accept(edit self, block: Block) -> Outcome {
     any at in 0..slot_count { @slot(at)?.heading.label == piece.heading.label }
   }
 
+  // A quiet message never keeps out a current one that's at least as urgent. That gets a slot,
+  // unless its revision has one already.
+  claim if (old self).is_valid() and block is :piece(piece) and (old self).wants(piece.heading) {
+    every at in 0..slot_count {
+      if (old self).slot(at) is some(held)
+          and (old self).is_quiet_at_next_block(at)
+          and held.heading.urgency.level <= piece.heading.urgency.level {
+        any other in 0..slot_count {
+          @slot(other)?.heading == piece.heading
+            or (old self).slot(other)?.heading.label == piece.heading.label
+        }
+      }
+    }
+  }
+
   // Only a complete message for this area is reported, and it's announced just the first time.
   claim if (old self).is_valid() and result.completed is some(:announced(at) | :restored(at)) {
     @shows(at, block.label())
@@ -378,8 +393,17 @@ pub spec fn Board.has_ended(self, label: Label) -> Bool {
     or (latest.revision == label.revision and latest.stage is :cancelled)
 }
 
+// Whether a message is current, and for this area.
+spec fn Board.wants(self, heading: Heading) -> Bool {
+  heading.covers(@area) and not @has_ended(heading.label)
+}
+
+spec fn Board.is_quiet_at_next_block(self, at: SlotIndex) -> Bool {
+  @slot(at) is some(held) and not held.is_complete() and @silence(at) +% 1 > 1875
+}
+
 spec fn Board.has_room_for(self, heading: Heading) -> Bool {
-  heading.covers(@area) and not @has_ended(heading.label) and any at in 0..slot_count {
+  @wants(heading) and any at in 0..slot_count {
     @slot(at) is none or (@slot(at) is some(held) and @gives_way(held.heading, heading))
   }
 }
