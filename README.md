@@ -38,7 +38,7 @@ That tunes in partway through a block, and prints `BEEP Emergency Warning: Grass
 | `is_assembling()` | Says whether a message has partly arrived. Show that, so that the gap between two revisions doesn't look like an all clear. |
 | `drop_stale(report)` | Drops the warnings that have gone unheard for over 22,500 blocks, or a number that you give. Call it every minute or so, in case a cancellation was missed. |
 
-When the slots are full, a new message displaces a less urgent one, or an equally urgent one that has already been announced. A warning that gets its slot back is `restored`, with no second alert. One that's `displaced` or `stale` may still be in force, so don't show that as an all clear. `is_assembling` doesn't count it.
+When the slots are full, a new message displaces a less urgent one, or an equally urgent one that has already been announced. It also displaces an equally urgent one that's *quiet*: incomplete, with more than 1,875 blocks heard since its last piece. A warning that gets its slot back is `restored`, with no second alert. One that's `displaced` or `stale` may still be in force, so don't show that as an all clear. `is_assembling` doesn't count it.
 
 ## The broadcast
 Each block is 192 bits, and carries 12 characters. The top of block.stet has its layout.
@@ -64,12 +64,12 @@ These hold for any bits, and any mixture of calls to a `Receiver`. rules.stet ha
 - A warning is only reported as revised, cancelled or displaced just after a block that revises it, cancels it, or is at least as urgent. Only `drop_stale` reports one as stale, and it reports nothing else.
 
 **Collecting pieces**
-- A message with a slot keeps every piece that arrives, and is announced or restored when it has them all. That's unless it's revised, cancelled, displaced or dropped as stale. Until it has been announced, only a more urgent message can displace it.
+- A message with a slot keeps every piece that arrives, and is announced or restored when it has them all. That's unless it's revised, cancelled, displaced or dropped as stale. Until it has been announced, only a more urgent message can displace it, or an equally urgent one while it's quiet.
 - `drop_stale` empties exactly the slots whose messages have gone unheard for too long, even if they're only partly heard. It counts blocks modulo 2^32, which is 21 years of signal.
 - `is_assembling` is true just when a slot's message is incomplete.
 
 **Sharing the slots**
-- A current message for the listener's area gets a slot if one is free or holds something less urgent. Failing that, it takes the slot of an equally urgent one just when that has been announced and it hasn't.
+- A current message for the listener's area gets a slot if one is free or holds something less urgent. Failing that, it takes the slot of an equally urgent one just when that's quiet, or has been announced while the newcomer hasn't.
 - A message is only displaced by a current one that's at least as urgent and takes its slot, and only if no slot is free or holds something less urgent. While it keeps its slot, it keeps its pieces.
 
 The receiver never panics, allocates or hangs.

@@ -1,12 +1,15 @@
 // Decides what each block means for one listener: which messages get slots, when one is announced,
 // and when it's withdrawn.
 
-import ./block { Area, Block, Heading, Label, Number, Piece, PieceIndex, number_count }
+import ./block { Area, Block, Heading, Label, Number, Piece, PieceIndex, Urgency, number_count }
 import ./slot { Slot }
 
 must not panic
 
 pub const slot_count = 4
+
+// Five minutes of clean signal, at 1,200 bits a second.
+const quiet_after: u32 = 1875
 
 pub type SlotIndex = Int where 0 <= it < slot_count
 
@@ -26,6 +29,9 @@ type Stage = awaited | announced | cancelled
 
 // The highest revision of a warning that has been heard, and how far it has got.
 type Latest { revision: u16 = 0, stage: Stage = :awaited }
+
+// Among equally urgent messages, these give way in this order.
+type Standing = quiet | collected_again | shown | unannounced
 
 pub type Board {
   pub readonly area: Area,
@@ -74,7 +80,8 @@ pub fn Board.accept(edit self, block: Block) -> Outcome {
   }
 
   // A current message for this area does get a slot, if one is free or holds something less urgent.
-  // Until it's announced, it can also take the slot of an equally urgent one that has been.
+  // It can also take the slot of an equally urgent one that's quiet, or until it's announced, of
+  // one that has been.
   claim if (old self).is_valid()
       and block is :piece(piece)
       and (old self).has_room_for(piece.heading) {
@@ -137,11 +144,13 @@ pub fn Board.accept(edit self, block: Block) -> Outcome {
     }
   }
 
-  // Until it has been announced, a message doesn't even give way to an equally urgent one.
+  // Until it has been announced, a message only gives way to an equally urgent one if it's quiet.
   claim if (old self).is_valid() {
     every at in 0..slot_count {
       if (old self).slot(at) is some(held) and (old self).awaits(held.heading.label) {
-        @slot(at)?.heading == held.heading or overrules(block, held.heading, @area)
+        @slot(at)?.heading == held.heading
+          or overrules(block, held.heading, @area)
+          or (rivals(block, held.heading, @area) and (old self).is_quiet_at_next_block(at))
       }
     }
   }
@@ -167,7 +176,7 @@ pub fn Board.accept(edit self, block: Block) -> Outcome {
           and @slot(at)?.heading != held.heading
           and not ends(block, held.heading.label) {
         block is :piece(piece)
-          and (old self).gives_way(held.heading, piece.heading)
+          and (old self).gives_way(at, piece.heading)
           and @slot(at)?.heading == piece.heading
           and every other in 0..slot_count { (old self).slot(other)?.heading != piece.heading }
       }
@@ -270,11 +279,11 @@ fn Board.note_revision(edit self, label: Label) -> Withdrawal? {
   @vacate(try @find(label.number), :revised)
 }
 
-// Gives a message a slot, if it needs one and outranks the weakest.
+// Gives a message a slot, if it needs one and can displace the weakest.
 fn Board.admit(edit self, heading: Heading) -> Withdrawal? {
   if not heading.covers(@area) or @find(heading.label.number) is not none { return none }
   at = @weakest()
-  if @rank(heading, is_complete: false) <= @rank_at(at) { return none }
+  if @rank_at(at) > @reach(heading) { return none }
   displaced = @vacate(at, :displaced)
   @slots[at].restart(heading)
   @is_taken[at] = true
@@ -294,18 +303,31 @@ fn Board.weakest(self) -> SlotIndex {
   weakest
 }
 
-// How strong a message's right to a slot is. Urgency decides. Among equals, one that the listener
-// hasn't been told of comes first, so that each gets its turn, and then one that's on the display.
-// Equal ranks never displace each other, or a long loop could keep them all from finishing.
-fn Board.rank(self, heading: Heading, is_complete: Bool) -> Int {
-  is_news = @latest[heading.label.number].stage is :awaited
-  3 * Int(heading.urgency.level) + (if is_news { 2 } else { Int(is_complete) })
+// How strong a message's right to its slot is. Urgency decides, and then standing.
+fn rank(urgency: Urgency, standing: Standing) -> Int {
+  Standing.all.size * Int(urgency.level) + Int(standing)
+}
+
+// Returns the highest rank that a newcomer can displace. One that the listener hasn't been told of
+// can displace those that have had their turn. Otherwise it waits for an equal to go quiet, or they
+// could keep each other from finishing.
+fn Board.reach(self, heading: Heading) -> Int {
+  rank(heading.urgency, if @is_news(heading) { :shown } else { :quiet })
 }
 
 fn Board.rank_at(self, at: SlotIndex) -> Int {
   slot = @slot(at) else return 0
-  @rank(slot.heading, slot.is_complete())
+  rank(slot.heading.urgency, @standing(at))
 }
+
+fn Board.standing(self, at: SlotIndex) -> Standing {
+  slot = @slots[at]
+  if slot.is_complete() { return :shown }
+  if @silence(at) > quiet_after { return :quiet }
+  if @is_news(slot.heading) { :unannounced } else { :collected_again }
+}
+
+fn Board.is_news(self, heading: Heading) -> Bool { @latest[heading.label.number].stage is :awaited }
 
 // Returns how many blocks have been heard since the last one for this slot.
 pub fn Board.silence(self, at: SlotIndex) -> u32 { @clock -% @heard_at[at] }
@@ -342,7 +364,8 @@ fn Board.find(self, number: Number) -> SlotIndex? {
 
 // The claims here and in proved.stet use these definitions.
 
-// Each slot holds a different warning, which covers the listener, at its latest revision.
+// Each slot holds a different warning, which covers the listener, at its latest revision. A
+// complete one has been announced.
 pub spec fn Board.is_valid(self) -> Bool {
   every at in 0..slot_count {
     if @slot(at) is some(slot) {
@@ -350,6 +373,7 @@ pub spec fn Board.is_valid(self) -> Bool {
       slot.heading.covers(@area)
         and @latest[label.number].revision == label.revision
         and @latest[label.number].stage is not :cancelled
+        and not (slot.is_complete() and @awaits(label))
         and every other in 0..at { @slot(other)?.heading.label.number != label.number }
     }
   }
@@ -369,6 +393,14 @@ pub spec fn overrules(block: Block, heading: Heading, area: Area) -> Bool {
     or (block is :piece(piece)
       and piece.heading.covers(area)
       and piece.heading.urgency.level > heading.urgency.level)
+}
+
+// Whether a block is part of another warning that's just as urgent, for the same listener.
+pub spec fn rivals(block: Block, heading: Heading, area: Area) -> Bool {
+  block is :piece(piece)
+    and piece.heading.covers(area)
+    and piece.heading.urgency == heading.urgency
+    and piece.heading.label.number != heading.label.number
 }
 
 pub spec fn reason_for(block: Block, label: Label) -> Reason {
@@ -403,16 +435,16 @@ spec fn Board.is_quiet_at_next_block(self, at: SlotIndex) -> Bool {
 }
 
 spec fn Board.has_room_for(self, heading: Heading) -> Bool {
-  @wants(heading) and any at in 0..slot_count {
-    @slot(at) is none or (@slot(at) is some(held) and @gives_way(held.heading, heading))
-  }
+  @wants(heading) and any at in 0..slot_count { @slot(at) is none or @gives_way(at, heading) }
 }
 
-spec fn Board.gives_way(self, held: Heading, newcomer: Heading) -> Bool {
+// Whether a slot's message may be displaced by one whose piece is the next block.
+spec fn Board.gives_way(self, at: SlotIndex, newcomer: Heading) -> Bool {
   opaque
 
-  held.urgency.level < newcomer.urgency.level
-    or (held.urgency == newcomer.urgency and @awaits(newcomer.label) and not @awaits(held.label))
+  held = @slot(at)?.heading else return false
+  if held.urgency != newcomer.urgency { return held.urgency.level < newcomer.urgency.level }
+  @is_quiet_at_next_block(at) or (@awaits(newcomer.label) and not @awaits(held.label))
 }
 
 // Whether a revision could still be announced.

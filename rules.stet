@@ -137,10 +137,11 @@ spec fn after_block(board: Board, received: Block) -> Board {
 // has all that have arrived. It leaves out one that a block has ended, or may have displaced.
 internal spec fn Receiver.has_collected(self, earlier: Receiver) -> Bool {
   earlier.log.blocks.is_prefix_of(@log.blocks) and every at in 0..slot_count {
-    arrived = @log.blocks[earlier.log.blocks.size..]
-    if earlier.slot(at) is some(held) and not is_overruled(held.heading, @area(), arrived) {
+    start = earlier.log.blocks.size
+    if earlier.slot(at) is some(held)
+        and not is_overruled(held.heading, @area(), @log.blocks, start) {
       was_announced(@events(), held.heading.label.number, held.heading.label.revision)
-        or (@slot(at) is some(slot) and is_still_collecting(slot, held, arrived))
+        or (@slot(at) is some(slot) and is_still_collecting(slot, held, @log.blocks[start..]))
     }
   }
 }
@@ -154,18 +155,24 @@ internal proof fn last_piece_announces(
 ) {
   require later.has_collected(earlier), identical(earlier.slot(at), some(held))
 
-  spec arrived = later.log.blocks[earlier.log.blocks.size..]
+  spec start = earlier.log.blocks.size
 
-  require not is_overruled(held.heading, later.area(), arrived)
+  require not is_overruled(held.heading, later.area(), later.log.blocks, start)
   require every index: PieceIndex {
-    if held.lacks(index) { has_piece(arrived, held.heading, index) }
+    if held.lacks(index) { has_piece(later.log.blocks[start..], held.heading, index) }
   }
 
   claim was_announced(later.events(), held.heading.label.number, held.heading.label.revision)
 }
 
-spec fn is_overruled(heading: Heading, area: Area, blocks: [Block]) -> Bool {
-  any sent in blocks { overrules(sent, heading, area) }
+// Whether a block from `start` on ends a message, or is more urgent, or is just as urgent and finds
+// it quiet.
+spec fn is_overruled(heading: Heading, area: Area, blocks: [Block], start: Int) -> Bool {
+  any at, sent in blocks {
+    at >= start
+      and (overrules(sent, heading, area)
+        or (rivals(sent, heading, area) and blocks_since(heading, blocks[..at]) + 1 > 1875))
+  }
 }
 
 spec fn is_still_collecting(slot: Slot, earlier: Slot, arrived: [Block]) -> Bool {

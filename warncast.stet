@@ -9,7 +9,7 @@ pub module
 part rules, proofs/warncast
 
 import ./block { Block, Frame, Heading, Label, PieceIndex }
-import ./board { Board, Outcome, SlotIndex, ends, overrules, slot_count }
+import ./board { Board, Outcome, SlotIndex, ends, overrules, rivals, slot_count }
 import ./scanner { Scanner, listed }
 import ./slot { Slot }
 import ./stream { bits_of }

@@ -45,7 +45,6 @@ spec fn agrees(board: Board, blocks: [Block], events: [Event]) -> Bool {
     and shows_events(board, events)
     and remembers_alerts(board, blocks, events)
     and has_true_texts(board, blocks)
-    and has_announced_all(board)
     and is_timed(board, blocks)
 }
 
@@ -119,12 +118,6 @@ spec fn is_due(outcome: Outcome, board: Board, blocks: [Block], events: [Event])
     and agrees(board, blocks, followed_by(followed_by(events, first), second))
 }
 
-spec fn has_announced_all(board: Board) -> Bool {
-  every at in 0..slot_count {
-    if board.slot(at) is some(slot) and slot.is_complete() { not board.awaits(slot.heading.label) }
-  }
-}
-
 spec fn is_timed(board: Board, blocks: [Block]) -> Bool {
   every at in 0..slot_count {
     if board.slot(at) is some(slot) {
@@ -146,7 +139,8 @@ spec fn progresses(was: Board, earlier: [Block], now: Board, blocks: [Block]) ->
     }
     and every at in 0..slot_count {
       arrived = blocks[earlier.size..]
-      if was.slot(at) is some(held) and not is_overruled(held.heading, was.area, arrived) {
+      if was.slot(at) is some(held)
+          and not is_overruled(held.heading, was.area, blocks, earlier.size) {
         is_announced(now, held.heading.label)
           or (now.slot(at) is some(slot) and is_still_collecting(slot, held, arrived))
       }
