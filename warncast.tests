@@ -230,6 +230,44 @@ test "a quiet message gives way to a warning that has been announced before" {
   expect receiver.numbers() == [1, 5]
 }
 
+test "an emergency on the display gives way to another after half a minute" {
+  var receiver = Receiver.new(home)
+  expect receiver.hear(whole([1, 2, 3, 4])) == [alert(1), alert(2), alert(3), alert(4)]
+  expect receiver.hear(fillers(194) + whole([5])) == ["displaced 1", alert(5)]
+}
+
+test "an emergency on the display doesn't give way a block sooner" {
+  var receiver = Receiver.new(home)
+  expect receiver.hear(whole([1, 2, 3, 4])) == [alert(1), alert(2), alert(3), alert(4)]
+  expect receiver.hear(fillers(193) + first_pieces([5])).is_empty()
+  expect receiver.hear(whole([5])[24..]) == ["displaced 1"]
+  expect receiver.hear(first_pieces([5])) == [alert(5)]
+}
+
+test "a warning that has had its time gives way before a fresh one, even if it has just repeated" {
+  var receiver = Receiver.new(home)
+  expect receiver.hear(whole([1]) + fillers(300) + whole([2, 3, 4]))
+    == [alert(1), alert(2), alert(3), alert(4)]
+  expect receiver.hear(whole([1, 5])) == ["displaced 1", alert(5)]
+}
+
+test "a fresh warning gives way to a more urgent one at once" {
+  var receiver = Receiver.new(home)
+  numbers: [Number; 4] = [1, 2, 3, 4]
+  expect receiver.hear(whole(numbers, :watch_and_act))
+    == numbers.map(number => alert(number, :watch_and_act))
+  expect receiver.hear(whole([5])) == ["displaced 1", alert(5)]
+}
+
+test "a restored warning gets its half a minute again" {
+  var receiver = Receiver.new(home)
+  _ = receiver.hear(whole([1]) + fillers(300))
+  expect receiver.tidy(0) == ["stale 1"]
+  expect receiver.hear(first_pieces([2, 3, 4]) + whole([1])) == ["restored 1"]
+  expect receiver.hear(fillers(199) + first_pieces([5])).is_empty()
+  expect receiver.hear(first_pieces([5])) == ["displaced 1"]
+}
+
 test "a receiver and the check's tables take under two kilobytes" {
   table_size = 480  // check.tests measures this.
   expect size_of(Receiver.new(home)) + table_size < 2000
