@@ -1,8 +1,8 @@
 // The rules that span many calls, each as a function that makes those calls. They're only here for
 // their proofs, and the package's users can't import them.
 
-import ./block { Area, Block, Label, Number, decode, encode }
-import ./board { Board, SlotIndex, ends, slot_count }
+import ./block { Area, Block, Label, Number, Piece, decode, encode }
+import ./board { Board, SlotIndex, ends, overrules, slot_count }
 import ./scanner
 import ./slot { Slot }
 import ./stream { bits_of }
@@ -96,6 +96,33 @@ pub fn hear_between(
   }
 
   board
+}
+
+// A warning that's announced or restored stays on the display for 200 more blocks, unless one of
+// them ends it or is more urgent. If `last` completes a warning, this returns the step that takes
+// it off the display, and how many blocks later that is.
+pub fn time_on_display(edit board: Board, last: Piece, steps: [Step]) -> (Step, Int)? {
+  proved require board.is_valid()
+  claim if result is some((:hear(block), blocks)) {
+    blocks > 200 or overrules(block, last.heading, board.area)
+  }
+
+  at = match try board.accept(:piece(last)).completed {
+    :announced(completed) | :restored(completed) => completed
+  }
+
+  var blocks = 0
+  for step in steps {
+    invariant board.is_valid()
+
+    _ = take_step(edit board, step)
+    if step is :hear(_) { blocks += 1 }
+    if not (board.slot(at) is some(slot) and slot.heading == last.heading and slot.is_complete()) {
+      return (step, blocks)
+    }
+  }
+
+  none
 }
 
 pub type Call = feed(List<u8>) | feed_bit(Bool) | drop_stale(u32)
