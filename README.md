@@ -1,7 +1,7 @@
 # warncast
 A Stet package for battery radios, which assembles fire and flood warnings from the data bits that are carried beside the sound. The bits have no start markers, so it slides a table-driven CRC along them until a block lines up. It collects whichever pieces survive each pass of the station's loop in four fixed slots, and gives the display the complete warnings for the listener's area.
 
-A receiver takes 1,456 bytes, and a call to it needs about 460 bytes of stack on x86-64, so it fits in two kilobytes of RAM. Its tables take 480 read-only bytes. It uses no heap, clock or other port.
+A receiver takes 1,472 bytes, and a call to it needs about 460 bytes of stack on x86-64, so it fits in two kilobytes of RAM. Its tables take 480 read-only bytes. It uses no heap, clock or other port.
 
 ## Using it
 Add it to your project with `stet add PATH/TO/THIS/FOLDER radio/warncast`.
@@ -38,7 +38,20 @@ That tunes in partway through a block, and prints `BEEP Emergency Warning: Grass
 | `is_assembling()` | Says whether a message has partly arrived. Show that, so that the gap between two revisions doesn't look like an all clear. |
 | `drop_stale(report)` | Drops the warnings that have gone unheard for over 22,500 blocks, or a number that you give. Call it every minute or so, in case a cancellation was missed. |
 
-When the slots are full, a new message displaces a less urgent one, or an equally urgent one that has already been announced. It also displaces an equally urgent one that's *quiet*: incomplete, with more than 1,875 blocks heard since its last piece. A warning that gets its slot back is `restored`, with no second alert. One that's `displaced` or `stale` may still be in force, so don't show that as an all clear. `is_assembling` doesn't count it.
+### When the slots are full
+A new message takes a free slot if there is one, and otherwise the least urgent message's. It never displaces a more urgent one. Equally urgent messages give way in this order, and within each kind, the one that was heard longest ago goes.
+
+| | Kind | Which equally urgent newcomer can displace it |
+|-|-|-|
+| 1 | *Quiet:* incomplete, with more than 1,875 blocks heard since its last piece | Any |
+| 2 | Announced before, and being collected again | One that hasn't been announced |
+| 3 | On the display, and not fresh | One that hasn't been announced |
+| 4 | *Fresh:* announced or restored at most 200 blocks ago. Repeats don't renew that | None |
+| 5 | Not yet announced | None |
+
+On a clean signal at 1,200 bits a second, 1,875 blocks take five minutes, and 200 take 32 seconds. Both counts take in every region's blocks, and the one that has just arrived, but no static. A piece that gets no slot is ignored, so its message has to wait for a later pass. A quiet message keeps its pieces until it loses its slot, which gives no event. A more urgent message, a revision, a cancellation and `drop_stale` all act on a fresh warning at once.
+
+A displaced warning doesn't take turns on the display. If it gets a slot back, it's `restored`, with no second alert. One that's `displaced` or `stale` may still be in force, so don't show that as an all clear. `is_assembling` doesn't count it.
 
 ## The broadcast
 Each block is 192 bits, and carries 12 characters. The top of block.stet has its layout.
@@ -46,6 +59,7 @@ Each block is 192 bits, and carries 12 characters. The top of block.stet has its
 - Leave number 63 in region 2047 unused. A line that idles at 1 and drops to 0 for exactly 128 bits reads as its cancellation, up to revision 65,534.
 - A text is 1 to 255 characters of printable ASCII.
 - Every change to a warning, and every reuse of its number, needs a higher revision. Revisions run to 65,535 and don't wrap, so a station has to keep its counts across restarts.
+- Keep the whole loop, for all regions, within 1,875 blocks. A longer one can make live messages quiet between passes, and so can a weak signal. If the slots are full, an equally urgent message can then displace a partly heard one, which loses its pieces. That can recur on every pass, so a warning that needs several passes may be announced late, or never.
 - A station should loop its cancellations too, even when it has nothing else to send.
 
 ## What's proved

@@ -8,8 +8,9 @@ must not panic
 
 pub const slot_count = 4
 
-// Five minutes of clean signal, at 1,200 bits a second.
-const quiet_after: u32 = 1875
+// These count blocks. The times are for a clean signal, at 1,200 bits a second.
+const quiet_after: u32 = 1875  // Five minutes.
+const fresh_for: u32 = 200     // 32 seconds.
 
 pub type SlotIndex = Int where 0 <= it < slot_count
 
@@ -31,7 +32,7 @@ type Stage = awaited | announced | cancelled
 type Latest { revision: u16 = 0, stage: Stage = :awaited }
 
 // Among equally urgent messages, these give way in this order.
-type Standing = quiet | collected_again | shown | unannounced
+type Standing = quiet | collected_again | shown | fresh | unannounced
 
 pub type Board {
   pub readonly area: Area,
@@ -45,6 +46,8 @@ pub type Board {
   clock: u32 = 0,
   // When a piece of each slot's message was last heard.
   heard_at: [u32; slot_count] = [0; slot_count],
+  // When each slot's message was announced or restored, if it's complete.
+  shown_at: [u32; slot_count] = [0; slot_count],
 }
   claim every pub method {
     if (old self).is_valid() { @is_valid() }
@@ -66,6 +69,9 @@ pub fn Board.slot(self, at: SlotIndex) -> read Slot? {
 }
 
 pub fn Board.accept(edit self, block: Block) -> Outcome {
+  // A block is counted before it's asked which messages are quiet or fresh.
+  spec on_arrival = Board { ..old self, clock: old @clock +% 1 }
+
   // A message keeps its slot, unless the block replaces it or is at least as urgent.
   claim if (old self).is_valid() {
     every at in 0..slot_count {
@@ -81,10 +87,11 @@ pub fn Board.accept(edit self, block: Block) -> Outcome {
 
   // A current message for this area does get a slot, if one is free or holds something less urgent.
   // It can also take the slot of an equally urgent one that's quiet, or until it's announced, of
-  // one that has been.
+  // one that has been and isn't fresh.
   claim if (old self).is_valid()
       and block is :piece(piece)
-      and (old self).has_room_for(piece.heading) {
+      and (old self).wants(piece.heading)
+      and on_arrival.has_room_for(piece.heading) {
     any at in 0..slot_count { @slot(at)?.heading.label == piece.heading.label }
   }
 
@@ -93,7 +100,7 @@ pub fn Board.accept(edit self, block: Block) -> Outcome {
   claim if (old self).is_valid() and block is :piece(piece) and (old self).wants(piece.heading) {
     every at in 0..slot_count {
       if (old self).slot(at) is some(held)
-          and (old self).is_quiet_at_next_block(at)
+          and on_arrival.is_quiet(at)
           and held.heading.urgency.level <= piece.heading.urgency.level {
         any other in 0..slot_count {
           @slot(other)?.heading == piece.heading
@@ -150,7 +157,7 @@ pub fn Board.accept(edit self, block: Block) -> Outcome {
       if (old self).slot(at) is some(held) and (old self).awaits(held.heading.label) {
         @slot(at)?.heading == held.heading
           or overrules(block, held.heading, @area)
-          or (rivals(block, held.heading, @area) and (old self).is_quiet_at_next_block(at))
+          or (rivals(block, held.heading, @area) and on_arrival.is_quiet(at))
       }
     }
   }
@@ -176,7 +183,7 @@ pub fn Board.accept(edit self, block: Block) -> Outcome {
           and @slot(at)?.heading != held.heading
           and not ends(block, held.heading.label) {
         block is :piece(piece)
-          and (old self).gives_way(at, piece.heading)
+          and on_arrival.gives_way(at, piece.heading)
           and @slot(at)?.heading == piece.heading
           and every other in 0..slot_count { (old self).slot(other)?.heading != piece.heading }
       }
@@ -224,6 +231,18 @@ pub fn Board.accept(edit self, block: Block) -> Outcome {
     }
   }
 
+  // A complete message's age is the number of blocks since it was announced or restored.
+  claim if (old self).is_valid() {
+    every at in 0..slot_count {
+      @age(at)
+        == if result.completed == :announced(at) or result.completed == :restored(at) {
+          0
+        } else {
+          (old self).age(at) +% 1
+        }
+    }
+  }
+
   @clock = @clock +% 1
   if not @is_relevant(block.label()) { return Outcome {} }
   match block {
@@ -245,6 +264,7 @@ pub fn Board.drop_if_stale(edit self, at: SlotIndex, patience: u32) -> Withdrawa
   claim every other in 0..slot_count {
     identical(@slot(other), if other == at and is_stale { none } else { (old self).slot(other) })
       and @silence(other) == (old self).silence(other)
+      and @age(other) == (old self).age(other)
   }
 
   claim result
@@ -279,15 +299,29 @@ fn Board.note_revision(edit self, label: Label) -> Withdrawal? {
   @vacate(try @find(label.number), :revised)
 }
 
-// Gives a message a slot, if it needs one and can displace the weakest.
+// Gives a message a slot, if it needs one and there's room.
 fn Board.admit(edit self, heading: Heading) -> Withdrawal? {
   if not heading.covers(@area) or @find(heading.label.number) is not none { return none }
-  at = @weakest()
-  if @rank_at(at) > @reach(heading) { return none }
+  at = try @slot_for(heading)
   displaced = @vacate(at, :displaced)
   @slots[at].restart(heading)
   @is_taken[at] = true
   displaced
+}
+
+// Returns the slot that a newcomer may take.
+fn Board.slot_for(self, heading: Heading) -> SlotIndex? {
+  spec is_current = @is_valid() and @latest[heading.label.number].revision == heading.label.revision
+
+  claim if is_current { (result is not none) == @has_room_for(heading) }
+  claim if is_current and result is some(at) and @slot(at) is some(held) {
+    @gives_way(at, heading) and every other in 0..slot_count {
+      (@slot(other)?.heading.urgency.level else 0) >= held.heading.urgency.level
+    }
+  }
+
+  at = @weakest()
+  if @rank_at(at) <= @reach(heading) { at } else { none }
 }
 
 // Returns the slot with the lowest rank, and among those the one that was heard longest ago.
@@ -322,7 +356,10 @@ fn Board.rank_at(self, at: SlotIndex) -> Int {
 
 fn Board.standing(self, at: SlotIndex) -> Standing {
   slot = @slots[at]
-  if slot.is_complete() { return :shown }
+  if slot.is_complete() {
+    return if @age(at) > fresh_for { :shown } else { :fresh }
+  }
+
   if @silence(at) > quiet_after { return :quiet }
   if @is_news(slot.heading) { :unannounced } else { :collected_again }
 }
@@ -331,6 +368,9 @@ fn Board.is_news(self, heading: Heading) -> Bool { @latest[heading.label.number]
 
 // Returns how many blocks have been heard since the last one for this slot.
 pub fn Board.silence(self, at: SlotIndex) -> u32 { @clock -% @heard_at[at] }
+
+// Returns how many blocks have been heard since this slot's message went on the display.
+pub fn Board.age(self, at: SlotIndex) -> u32 { @clock -% @shown_at[at] }
 
 // Adds a piece to its message, if that has a slot.
 fn Board.store(edit self, piece: Piece) -> Completion? {
@@ -342,6 +382,7 @@ fn Board.store(edit self, piece: Piece) -> Completion? {
 
   slot.add(piece)
   if not slot.is_complete() { return none }
+  @shown_at[at] = @clock
   if @latest[number].stage is not :awaited { return :restored(at) }
   @latest[number].stage = :announced
   :announced(at)
@@ -430,21 +471,25 @@ spec fn Board.wants(self, heading: Heading) -> Bool {
   heading.covers(@area) and not @has_ended(heading.label)
 }
 
-spec fn Board.is_quiet_at_next_block(self, at: SlotIndex) -> Bool {
-  @slot(at) is some(held) and not held.is_complete() and @silence(at) +% 1 > 1875
+spec fn Board.is_quiet(self, at: SlotIndex) -> Bool {
+  @slot(at) is some(held) and not held.is_complete() and @silence(at) > 1875
+}
+
+spec fn Board.is_fresh(self, at: SlotIndex) -> Bool {
+  @slot(at) is some(held) and held.is_complete() and @age(at) <= 200
 }
 
 spec fn Board.has_room_for(self, heading: Heading) -> Bool {
-  @wants(heading) and any at in 0..slot_count { @slot(at) is none or @gives_way(at, heading) }
+  any at in 0..slot_count { @slot(at) is none or @gives_way(at, heading) }
 }
 
-// Whether a slot's message may be displaced by one whose piece is the next block.
+// Whether a slot's message may be displaced by a newcomer.
 spec fn Board.gives_way(self, at: SlotIndex, newcomer: Heading) -> Bool {
   opaque
 
   held = @slot(at)?.heading else return false
   if held.urgency != newcomer.urgency { return held.urgency.level < newcomer.urgency.level }
-  @is_quiet_at_next_block(at) or (@awaits(newcomer.label) and not @awaits(held.label))
+  @is_quiet(at) or (@awaits(newcomer.label) and not @awaits(held.label) and not @is_fresh(at))
 }
 
 // Whether a revision could still be announced.

@@ -1,4 +1,3 @@
-import ./block { Urgency }
 import ./station { Message }
 
 const home = Area { region: 305, district: 3 }
@@ -103,6 +102,11 @@ test "revisions run from 0 to 65,535, may skip, and don't wrap" {
   expect board.hear(lowest + highest + lowest) == ["lowest", "revised 63", "highest"]
 }
 
+// Returns blocks for another region.
+fn fillers(count: Size) -> List<Block> {
+  List.filled(count, Block.cancellation(Label { region: 306, number: 0, revision: 0 }))
+}
+
 // Returns a board whose slots hold complete warnings 0 to 3.
 fn full_board(urgencies: [Urgency; slot_count]) -> Board {
   var board = Board.new(home)
@@ -113,13 +117,14 @@ fn full_board(urgencies: [Urgency; slot_count]) -> Board {
   board
 }
 
-test "a newcomer displaces a least urgent warning, unless all are more urgent than it" {
+test "a newcomer displaces a least urgent warning, unless that's more urgent, or equal and fresh" {
   held = [each(Urgency.all), each(Urgency.all), each(Urgency.all), each(Urgency.all)]
   urgency = each(Urgency.all)
   var board = full_board(held)
   least = try held.find_min_by(other => other.level)
-  lines = board.hear(message(9, 1, "New", urgency).blocks())
-  if held[least].level > urgency.level {
+  wait = each(0, 200)
+  lines = board.hear(fillers(wait) + message(9, 1, "New", urgency).blocks())
+  if held[least].level > urgency.level or (held[least] == urgency and wait == 0) {
     expect lines.is_empty()
   } else {
     expect lines == ["displaced {least}", "New"]
@@ -160,14 +165,17 @@ test "64 equally urgent warnings are each announced, and then the display settle
   messages = List.filled_by(64, number => message(u8(number), 1, texts[number]).blocks())
   interleaved = messages.map(blocks => blocks[0]) + messages.map(blocks => blocks[1])
   var board = Board.new(home), lines = List<Text>()
-  for _ in 0..16 { lines += board.hear(interleaved) }
+
+  // Four are announced at a time, and they stay fresh for two more passes if there's no wait.
+  (wait, passes) = each((200, 16), (0, 46))
+  for _ in 0..passes { lines += board.hear(interleaved + fillers(wait)) }
   expect lines.filter(line => not line.starts_with("displaced")).sorted() == texts.sorted()
-  expect board.hear(interleaved).is_empty()
+  expect board.hear(interleaved + fillers(200) + interleaved).is_empty()
 }
 
 test "among equals, the warning that was heard longest ago gives way" {
   var board = full_board([:emergency; 4])
-  _ = board.hear(message(0, 1, "Held").blocks())
+  _ = board.hear(fillers(200) + message(0, 1, "Held").blocks())
   expect board.hear(message(9, 1, "Fire").blocks()) == ["displaced 1", "Fire"]
 }
 
@@ -180,7 +188,7 @@ test "a warning is stale just after its patience runs out, even as the clock wra
   expect board.drop_if_stale(0, 2) == Withdrawal { number: 7, reason: :stale }
 }
 
-test "only a piece with the slot's own heading keeps its message fresh" {
+test "only a piece with the slot's own heading keeps its message from going stale" {
   var board = Board.new(home)
   _ = board.hear(first_revision().blocks())
   other = each(
@@ -201,5 +209,5 @@ test "among equals, a warning that's being collected again gives way before one 
   _ = board.hear(blocks)
   for number in 1..4 { _ = board.hear(message(u8(number), 1, "Held").blocks()) }
   _ = board.drop_if_stale(0, 0)
-  expect board.hear(blocks[..1] + message(9, 1, "Fire").blocks()) == ["Fire"]
+  expect board.hear(fillers(200) + blocks[..1] + message(9, 1, "Fire").blocks()) == ["Fire"]
 }

@@ -113,7 +113,8 @@ pub fn time_on_display(edit board: Board, last: Piece, steps: [Step]) -> (Step, 
 
   var blocks = 0
   for step in steps {
-    invariant board.is_valid()
+    invariant board.is_valid() and board.age(at) <= blocks
+    invariant board.slot(at) is some(held) and held.heading == last.heading and held.is_complete()
 
     _ = take_step(edit board, step)
     if step is :hear(_) { blocks += 1 }

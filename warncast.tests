@@ -271,5 +271,5 @@ test "a restored warning gets its half a minute again" {
 test "a receiver and the check's tables take under two kilobytes" {
   table_size = 480  // check.tests measures this.
   expect size_of(Receiver.new(home)) + table_size < 2000
-  expect size_of(Receiver.new(home)) == 1456  // README.md gives this figure.
+  expect size_of(Receiver.new(home)) == 1472  // README.md gives this figure.
 }

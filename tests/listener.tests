@@ -155,6 +155,12 @@ fn Listener.compare_display(self, receiver: Receiver) {
   expect listed == @display
 }
 
+// Sends 200 blocks for another region, so that no warning is fresh at the next.
+fn leave_time_to_read(edit receiver: Receiver) {
+  filler = station.encode_cancellation(Label { region: home.region + 1, number: 0, revision: 0 })
+  receiver.feed(filler.repeat(200), _ => panic("a filler changes nothing"))
+}
+
 // Flips, loses or adds one bit for every two blocks, on average.
 fn damaged(edit rng: random.Rng, take bits: List<Bool>) -> List<Bool> {
   for _ in 0..rng.below(bits.size / 192 + 1) {
@@ -208,7 +214,11 @@ fn listen_through_bad_day(seed: u64, longest: Int, tidiness: F64) {
 
   current = issues.filter(issue => issue.label.revision == revisions - 1)
   for _ in 0..3 {
-    for issue in current { listener.hear(edit receiver, issue, to_bits(issue.bytes())) }
+    for issue in current {
+      before = listener.display
+      listener.hear(edit receiver, issue, to_bits(issue.bytes()))
+      if listener.display != before { leave_time_to_read(edit receiver) }
+    }
   }
 
   expect listener.display.all((_, revision) => revision == revisions - 1)
