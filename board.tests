@@ -211,3 +211,22 @@ test "among equals, a warning that's being collected again gives way before one 
   _ = board.drop_if_stale(0, 0)
   expect board.hear(fillers(200) + blocks[..1] + message(9, 1, "Fire").blocks()) == ["Fire"]
 }
+
+test "a warning is fresh for 200 blocks, even as the clock wraps" {
+  var board = Board { ..Board.new(home), clock: each(0, 0xffff_fff0) }
+  for number in 0..4 { _ = board.hear(message(u8(number), 1, "Held").blocks()) }
+  fire = message(9, 1, "Fire").blocks()
+  expect board.hear(fillers(196) + fire).is_empty()
+  expect board.hear(fire) == ["displaced 0", "Fire"]
+}
+
+test "a message goes quiet despite pieces with another heading, even as the clock wraps" {
+  var board = Board { ..Board.new(home), clock: each(0, 0xffff_fff0) }
+  for number in 0..4 {
+    _ = board.hear(message(u8(number), 1, "In two pieces").blocks()[..1])
+  }
+
+  fire = message(9, 1, "Fire").blocks()
+  expect board.hear(fillers(1870) + message(0, 1, "Reused").blocks() + fire).is_empty()
+  expect board.hear(fire) == ["Fire"]
+}
