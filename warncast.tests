@@ -268,6 +268,34 @@ test "a restored warning gets its half a minute again" {
   expect receiver.hear(first_pieces([5])) == ["displaced 1"]
 }
 
+// Returns a line of ones that drops to 0 for 128 bits.
+fn dropout() -> List<u8> { concat([[u8(255); 24], [u8(0); 16], [u8(255); 24]]) }
+
+test "a dropout cancels nothing, in any region that a radio can be given" {
+  for candidate in 0..=2048 {
+    region = Region.of(candidate) else continue
+    var receiver = Receiver.new(Area { region, district: 3 })
+    var message = Message {
+      label: Label { region, number: 63, revision: 1 },
+      districts: [3],
+      urgency: :emergency,
+      text: "Go",
+    }
+
+    expect receiver.hear(station.encode(message) + dropout()) == ["63.1 emergency Go"]
+    message.label.revision = 2
+    expect receiver.hear(station.encode(message)) == ["revised 63", "63.2 emergency Go"]
+  }
+}
+
+test "a dropout doesn't count as a block" {
+  var receiver = Receiver.new(home)
+  expect receiver.hear(whole([1]) + dropout()) == [alert(1)]
+  expect receiver.tidy(0).is_empty()
+  expect receiver.hear(fillers(1)).is_empty()
+  expect receiver.tidy(0) == ["stale 1"]
+}
+
 test "a receiver and the check's tables take under two kilobytes" {
   table_size = 480  // check.tests measures this.
   expect size_of(Receiver.new(home)) + table_size < 2000
