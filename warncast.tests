@@ -296,6 +296,17 @@ test "a dropout doesn't count as a block" {
   expect receiver.tidy(0) == ["stale 1"]
 }
 
+// Any block, for any region, would make the warning stale. A longer fault than these never has both
+// of its ends in one block.
+test "no dropout or burst on a steady line is taken for a block" {
+  (level, size) = (each(false, true), each(0..=192))
+  steady = List.filled(192, level)
+  var receiver = Receiver.new(home)
+  _ = receiver.hear(whole([1]))
+  expect receiver.hear(to_bytes(steady + List.filled(size, not level) + steady)).is_empty()
+  expect receiver.tidy(0).is_empty()
+}
+
 test "a receiver and the check's tables take under two kilobytes" {
   table_size = 480  // check.tests measures this.
   expect size_of(Receiver.new(home)) + table_size < 2000
