@@ -7,7 +7,6 @@
 - SPEC.md doesn't say what ends a warning whose cancellation was missed. Here nothing does until the radio calls `drop_stale`, so that rule 4 has no exception.
 - Should a radio ever forget a revision? Here it doesn't, because of rules 2 and 5. So if a station loses its counts, radios ignore its lower revisions until they restart. A reused revision gets no second alert, and if its heading is the same too, its two texts can be mixed. Forgetting after a long silence would cure the first, and the last needs a check of the whole text in the format.
 - Two blocks that overlap are both accepted, since rule 6 lets neither hide the other. So bits that straddle two real blocks are taken for a third if they pass the CRC and fit the format. By chance, that's rarer than once in 2^32 positions of a loop, but it would repeat on every pass. Two valid blocks can be chosen so that they revise a third warning in this way, and hide its later revisions. Should a station check its loop for that?
-- Should the format reserve region 2047? One dropout pattern is a valid cancellation of its number 63, and radios there then ignore that number until they restart. Here README.md tells stations to avoid that number. Refusing the region would be safer, but takes it from anyone who uses it.
 
 ## Rules that must always hold
 1. I never read a warning that mixes pieces from different revisions.

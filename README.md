@@ -1,7 +1,7 @@
 # warncast
 A Stet package for battery radios, which assembles fire and flood warnings from the data bits that are carried beside the sound. The bits have no start markers, so it slides a table-driven CRC along them until a block lines up. It collects whichever pieces survive each pass of the station's loop in four fixed slots, and gives the display the complete warnings for the listener's area.
 
-A receiver takes 1,472 bytes, and a call to it needs about 460 bytes of stack on x86-64, so it fits in two kilobytes of RAM. Its tables take 480 read-only bytes. It uses no heap, clock or other port.
+A receiver takes 1,472 bytes, and a call to it needs about 480 bytes of stack on x86-64, so it fits in two kilobytes of RAM. Its tables take 480 read-only bytes. It uses no heap, clock or other port.
 
 ## Using it
 Add it to your project with `stet add PATH/TO/THIS/FOLDER radio/warncast`.
@@ -55,8 +55,8 @@ A displaced warning doesn't take turns on the display. If it gets a slot back, i
 
 ## The broadcast
 Each block is 192 bits, and carries 12 characters. The top of block.stet has its layout.
-- There are 2,048 regions, each with 16 districts and 64 warning numbers. A warning covers any districts of one region, so send one for each region that a fire reaches.
-- Leave number 63 in region 2047 unused. A line that idles at 1 and drops to 0 for exactly 128 bits reads as its cancellation, up to revision 65,534.
+- Regions run from 0 to 2,046, and each has 16 districts and 64 warning numbers. A warning covers any districts of one region, so send one for each region that a fire reaches.
+- Region 2047 is reserved, so that a dropout on an idle line can't pass for a cancellation. It isn't a `Region`, and bits that name it do nothing and don't count as a block.
 - A text is 1 to 255 characters of printable ASCII.
 - Every change to a warning, and every reuse of its number, needs a higher revision. Revisions run to 65,535 and don't wrap, so a station has to keep its counts across restarts.
 - Keep the whole loop, for all regions, within 1,875 blocks. A longer one can make live messages quiet between passes, and so can a weak signal. If the slots are full, an equally urgent message can then displace a partly heard one, which loses its pieces. That can recur on every pass, so a warning that needs several passes may be announced late, or never.

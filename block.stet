@@ -1,6 +1,6 @@
 // The format of a block: 24 bytes, sent highest bit first, with nothing to mark where it starts.
 //
-//   11 bits  region
+//   11 bits  region, from 0 to 2,046
 //    6 bits  the warning's number within that region
 //   16 bits  its revision
 //   16 bits  the districts that it covers, with district 0 in the lowest bit
@@ -31,7 +31,10 @@ const check_start = text_start + piece_size
 // A block as it's sent.
 pub type Frame = [u8; frame_size]
 
-pub type Region = u16 where it < 2048
+// Region 2047 is reserved, since a line of ones that drops to 0 for 128 bits passes the check, and
+// would be a cancellation there.
+pub type Region = u16 where it < 2047
+
 pub type District = u8 where it < 16
 pub type Number = u8 where it < number_count
 pub type TextSize = u8 where it >= 1
@@ -116,7 +119,7 @@ pub fn decode(frame: Frame) -> Block? {
 
   bits = frame.load_be64(0)
   body = frame[text_start..check_start]
-  label = Label.from_bits(bits)
+  label = try Label.from_bits(bits)
   if bits == label.bits() and body.all(byte => byte == 0) { return :cancellation(label) }
 
   heading = try Heading.from_bits(bits)
@@ -138,8 +141,12 @@ fn Label.bits(self) -> u64 {
   (u64(@region) << 53) | (u64(@number) << 47) | (u64(@revision) << 31)
 }
 
-fn Label.from_bits(bits: u64) -> Label {
-  Label { region: u16(bits >> 53), number: u8((bits >> 47) & 63), revision: u16.wrap(bits >> 31) }
+fn Label.from_bits(bits: u64) -> Label? {
+  Label {
+    region: try Region.of(bits >> 53),
+    number: u8((bits >> 47) & 63),
+    revision: u16.wrap(bits >> 31),
+  }
 }
 
 fn Heading.bits(self) -> u64 {
@@ -150,7 +157,7 @@ fn Heading.bits(self) -> u64 {
 
 fn Heading.from_bits(bits: u64) -> Heading? {
   Heading {
-    label: Label.from_bits(bits),
+    label: try Label.from_bits(bits),
     districts: u16.wrap(bits >> 15),
     urgency: try urgency_at((bits >> 13) & 3),
     size: try TextSize.of(u8.wrap(bits >> 5)),

@@ -42,6 +42,21 @@ test "a cancellation with any stray bit is refused" {
   }
 }
 
+expect Region.of(2046) == 2046 and Region.of(2047) is none
+
+test "a block for region 2046 is read, and one that names 2047 is refused" {
+  last = Label { ..label, region: 2046 }
+  block = each(
+    Block.cancellation(last),
+    Block.piece(Piece { ..piece, heading: Heading { ..heading, label: last } }),
+  )
+
+  var frame = encode(block)
+  expect decode(frame) == block
+  frame[1] |= 0b0010_0000
+  expect decode(frame) is none
+}
+
 test "a piece of an empty text is refused" {
   var frame = encode(:piece(piece))
   frame[6] &= 0b1110_0000

@@ -106,7 +106,7 @@ test "the empty window isn't taken for the start of a block" {
   expect scan(to_bits(starts_with_zeros)[each(1, 8, 160)..], 8).is_empty()
 }
 
-// That one reads as a cancellation of number 63 in region 2047, which README.md says not to use.
+// That one names region 2047, so it breaks the format.
 test "of all the dropouts and bursts on a steady line, just one passes the check" {
   var frames = List<List<u8>>()
   for level in [false, true] {
