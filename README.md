@@ -1,7 +1,7 @@
 # warncast
 A Stet package for battery radios, which assembles fire and flood warnings from the data bits that are carried beside the sound. The bits have no start markers, so it slides a table-driven CRC along them until a block lines up. It collects whichever pieces survive each pass of the station's loop in four fixed slots, and gives the display the complete warnings for the listener's area.
 
-A receiver takes 1,472 bytes, and a call to it needs about 480 bytes of stack on x86-64, so it fits in two kilobytes of RAM. Its tables take 480 read-only bytes. It uses no heap, clock or other port.
+A receiver takes 1,472 bytes, and a call to it needs about 480 bytes of stack on x86-64, so it fits in two kilobytes of RAM. Its tables take another 480 bytes, which are read-only and needn't be in RAM. It uses no heap, clock or other port.
 
 ## Using it
 Add it to your project with `stet add PATH/TO/THIS/FOLDER radio/warncast`.
@@ -36,7 +36,9 @@ That tunes in partway through a block, and prints `BEEP Emergency Warning: Grass
 | `feed(bytes, report)`, `feed_bit(bit, report)` | Take the next bits, and report each change to the display. |
 | `each_warning(visit)` | Visits the warnings to show now, the most urgent first. |
 | `is_assembling()` | Says whether a message has partly arrived. Show that, so that the gap between two revisions doesn't look like an all clear. |
-| `drop_stale(report)` | Drops the warnings that have gone unheard for over 22,500 blocks, or a number that you give. Call it every minute or so, in case a cancellation was missed. |
+| `drop_stale(report)` | Drops the warnings that have gone unheard for over 22,500 blocks, or a number that you give. Call it every minute or so, in case a cancellation was missed, since the receiver never calls it for you. |
+
+A warning's old text is withdrawn at the first piece of its revision, since its advice may now be dangerous. On a weak signal that can leave minutes with no text. With 1% of bits wrong and ten of the longest warnings in the loop, one such gap took 11 minutes.
 
 ### When the slots are full
 A new message takes a free slot if there is one, and otherwise the least urgent message's. It never displaces a more urgent one. Equally urgent messages give way in this order, and within each kind, the one that was heard longest ago goes.
@@ -58,12 +60,14 @@ Each block is 192 bits, and carries 12 characters. The top of block.stet has its
 - Regions run from 0 to 2,046, and each has 16 districts and 64 warning numbers. A warning covers any districts of one region, so send one for each region that a fire reaches.
 - Region 2047 is reserved, so that a dropout on an idle line can't pass for a cancellation. It isn't a `Region`, and bits that name it do nothing and don't count as a block.
 - A text is 1 to 255 characters of printable ASCII.
-- Every change to a warning, and every reuse of its number, needs a higher revision. Revisions run to 65,535 and don't wrap, so a station has to keep its counts across restarts.
+- Every change to a warning, and every reuse of its number, needs a higher revision. Revisions run to 65,535 and don't wrap. A radio never forgets one, so a station has to keep its counts across restarts.
+  - If it loses them, radios ignore its lower revisions and their cancellations until they restart.
+  - If it reuses a revision, radios that announced it give no second alert, and those that heard it cancelled ignore it. The new text isn't shown while the old one has a slot, even a quiet one. But if the two have the same districts, urgency and size, a radio can mix their pieces into a text that nobody sent.
 - Keep the whole loop, for all regions, within 1,875 blocks. A longer one can make live messages quiet between passes, and so can a weak signal. If the slots are full, an equally urgent message can then displace a partly heard one, which loses its pieces. That can recur on every pass, so a warning that needs several passes may be announced late, or never.
 - A station should loop its cancellations too, even when it has nothing else to send.
 
 ## What's proved
-These hold for any bits, and any mixture of calls to a `Receiver`. rules.stet has their exact terms.
+These hold for any bits, and any mixture of calls to a `Receiver`. rules.stet, board.stet and proved.stet have their exact terms. To tell what's quiet, fresh or stale, blocks are counted modulo 2^32, which is 21 years of signal.
 
 **Finding blocks**
 - The receiver acts on exactly the blocks that a plain search would find, which works out CRC-32/BZIP2 afresh at every bit.
@@ -79,11 +83,13 @@ These hold for any bits, and any mixture of calls to a `Receiver`. rules.stet ha
 
 **Collecting pieces**
 - A message with a slot keeps every piece that arrives, and is announced or restored when it has them all. That's unless it's revised, cancelled, displaced or dropped as stale. Until it has been announced, only a more urgent message can displace it, or an equally urgent one while it's quiet.
-- `drop_stale` empties exactly the slots whose messages have gone unheard for too long, even if they're only partly heard. It counts blocks modulo 2^32, which is 21 years of signal.
+- `drop_stale` empties exactly the slots whose messages have gone unheard for too long, even if they're only partly heard.
 - `is_assembling` is true just when a slot's message is incomplete.
 
 **Sharing the slots**
 - A current message for the listener's area gets a slot if one is free or holds something less urgent. Failing that, it takes the slot of an equally urgent one just when that's quiet, or has been announced while the newcomer hasn't.
+- So a quiet message never keeps out another warning that's at least as urgent.
+- A warning that's announced or restored stays on the display for the next 200 blocks, unless it's revised, cancelled, dropped as stale or displaced by a more urgent one.
 - A message is only displaced by a current one that's at least as urgent and takes its slot, and only if no slot is free or holds something less urgent. While it keeps its slot, it keeps its pieces.
 
 The receiver never panics, allocates or hangs.
@@ -91,14 +97,15 @@ The receiver never panics, allocates or hangs.
 The proofs don't cover what your own closures do. No rule is left to a check at run time.
 
 ## What's only tested
-- That a loop of equally urgent warnings ends with all of them announced, and which of the announced ones gives way.
+- That a loop of equally urgent warnings ends with all of them announced, and which of several equally urgent messages gives way, which is compared with a plain model.
+- That no single dropout or burst on a steady line is taken for a block.
 - That the default patience is an hour of clean signal.
 - Which reason `station.encode` gives for a refusal, and that it pads with spaces.
-- That a receiver takes under 2,000 bytes with its stack, and also with its tables. All three together take 2,400. test/memory.sh checks the stack of an optimized build, apart from what your closures use.
+- That a receiver takes under 2,000 bytes with its stack. test/memory.sh checks the stack of an optimized build, apart from what your closures use.
 - That the claims' definitions of the CRC and the format match bytes that were worked out elsewhere.
 - That the most urgent warnings end up on the display once a bad signal clears. That's tried on random broadcasts with flipped, lost and extra bits, and texts of any size.
 
-The proofs take any 192 bits that pass the CRC and fit the format for a block. The CRC makes that unlikely for noise, but doesn't stop someone who forges a broadcast.
+The proofs take any 192 bits that pass the CRC and fit the format for a block. The CRC makes that unlikely for noise, but doesn't stop someone who forges a broadcast. Blocks that overlap are both accepted, so bits that straddle two real blocks can be taken for a third, on every pass of the loop. Two blocks can be crafted to do that, but by chance it's rarer than once in 2^32 positions, so a station needn't check its loop.
 
 ## Speed
 bench/main.stet feeds a receiver a week of signal at 1,200 bits a second. On one x86-64 core, a clean loop of 64 of the longest warnings takes about 0.5 s, and pure static about 0.3 s. That's under 1 ns a bit.

@@ -69,7 +69,7 @@ pub fn Board.slot(self, at: SlotIndex) -> read Slot? {
 }
 
 pub fn Board.accept(edit self, block: Block) -> Outcome {
-  // A block is counted before it's asked which messages are quiet or fresh.
+  // The block that has just arrived counts toward what's quiet or fresh.
   spec on_arrival = Board { ..old self, clock: old @clock +% 1 }
 
   // A message keeps its slot, unless the block replaces it or is at least as urgent.

@@ -230,3 +230,10 @@ test "a message goes quiet despite pieces with another heading, even as the cloc
   expect board.hear(fillers(1870) + message(0, 1, "Reused").blocks() + fire).is_empty()
   expect board.hear(fire) == ["Fire"]
 }
+
+test "a quiet message keeps its heading if a station reuses its revision" {
+  var board = Board.new(home)
+  blocks = first_revision().blocks()
+  expect board.hear(blocks[..1] + fillers(2000) + message(7, 1, "Reused").blocks()).is_empty()
+  expect board.hear(blocks[1..]) == [first_revision().text]
+}
