@@ -515,7 +515,7 @@ spec fn Board.remembers(self, earlier: Board) -> Bool {
   }
 }
 
-pub spec fn is_made_from(slot: Slot, earlier: Slot?, block: Block) -> Bool {
+spec fn is_made_from(slot: Slot, earlier: Slot?, block: Block) -> Bool {
   every at in 0..slot.heading.size {
     slot.character(at) is none
       or (earlier is some(was)

@@ -173,12 +173,11 @@ fn accept(edit board: Board, edit log: Log, received: Block) -> Outcome {
   outcome = board.accept(received)
   log.blocks = proof_only(log.blocks + [received])
   spec was = old board
-  spec earlier = old log.blocks
   spec withdrawn = followed_by(log.events, withdrawal_in(outcome))
   spec events = followed_by(withdrawn, completion_in(outcome, board))
   prove every at in 0..slot_count { slot_follows(was.slot(at), board.slot(at), at, outcome) }
   prove shows_events(board, events)
-  prove has_true_texts(board, log.blocks) by { texts_stay_true(was, board, earlier, received) }
+  prove has_true_texts(board, log.blocks)
   prove remembers_alerts(board, log.blocks, events)
   prove if withdrawal_in(outcome) is some(event) {
     is_justified(event, board.area, log.blocks, log.events)

@@ -70,15 +70,6 @@ spec fn is_true(slot: Slot, blocks: [Block]) -> Bool {
   }
 }
 
-proof fn texts_stay_true(was: Board, now: Board, blocks: [Block], received: Block) {
-  require has_true_texts(was, blocks)
-  require every at in 0..slot_count {
-    if now.slot(at) is some(slot) { board.is_made_from(slot, was.slot(at), received) }
-  }
-
-  claim has_true_texts(now, blocks + [received])
-}
-
 spec fn withdrawal_in(outcome: Outcome) -> Event? { :withdrawn(try outcome.withdrawn) }
 
 spec fn completion_in(outcome: Outcome, board: Board) -> Event? {
@@ -168,8 +159,6 @@ proof fn progress_adds_up(
     progresses(first, earliest, second, earlier),
     progresses(second, earlier, third, blocks)
   claim progresses(first, earliest, third, blocks)
-
-  prove blocks[earliest.size..] == earlier[earliest.size..] + blocks[earlier.size..]
 }
 
 proof fn progress_is_collected(was: Receiver, now: Receiver) {
@@ -187,6 +176,4 @@ proof fn replays_add_up(
 ) {
   require replays(first, earliest, second, earlier), replays(second, earlier, third, blocks)
   claim replays(first, earliest, third, blocks)
-
-  prove blocks[earliest.size..] == earlier[earliest.size..] + blocks[earlier.size..]
 }
