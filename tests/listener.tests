@@ -192,6 +192,10 @@ test "the rules hold when the next message's first bit finishes a block" {
   listen_through_bad_day(6_291_492, longest: 36, tidiness: 0.0)
 }
 
+test "the rules hold when a warning is still fresh as the signal clears" {
+  listen_through_bad_day(1_200_497_726_074_745_375, longest: 36, tidiness: 0.0)
+}
+
 // `tidiness` is the chance that the radio drops stale warnings after each damaged message.
 fn listen_through_bad_day(seed: u64, longest: Int, tidiness: F64) {
   var rng = random.new(seed), receiver = Receiver.new(home), issues = List<Issue>()
@@ -214,10 +218,12 @@ fn listen_through_bad_day(seed: u64, longest: Int, tidiness: F64) {
 
   current = issues.filter(issue => issue.label.revision == revisions - 1)
   for _ in 0..3 {
-    for issue in current {
+    for at, issue in current {
       before = listener.display
       listener.hear(edit receiver, issue, to_bits(issue.bytes()))
-      if listener.display != before { leave_time_to_read(edit receiver) }
+
+      // At first, a warning may still be fresh from before the signal cleared.
+      if at == 0 or listener.display != before { leave_time_to_read(edit receiver) }
     }
   }
 
