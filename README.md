@@ -87,7 +87,7 @@ These hold for any bits, and any mixture of calls to a `Receiver`. rules.stet, b
 - `is_assembling` is true just when a slot's message is incomplete.
 
 **Sharing the slots**
-- A current message for the listener's area gets a slot if one is free or holds something less urgent. Failing that, it takes the slot of an equally urgent one just when that's quiet, or has been announced while the newcomer hasn't.
+- A current message for the listener's area gets a slot if one is free or holds something less urgent. Failing that, it takes the slot of an equally urgent one just when that's quiet, or else when the newcomer hasn't been announced, and the other has been and isn't fresh.
 - So a quiet message never keeps out another warning that's at least as urgent.
 - A warning that's announced or restored stays on the display for the next 200 blocks, unless it's revised, cancelled, dropped as stale or displaced by a more urgent one.
 - A message is only displaced by a current one that's at least as urgent and takes its slot, and only if no slot is free or holds something less urgent. While it keeps its slot, it keeps its pieces.
@@ -97,7 +97,8 @@ The receiver never panics, allocates or hangs.
 The proofs don't cover what your own closures do. No rule is left to a check at run time.
 
 ## What's only tested
-- That a loop of equally urgent warnings ends with all of them announced, and which of several equally urgent messages gives way, which is compared with a plain model.
+- That a loop of equally urgent warnings ends with all of them announced.
+- Which of several equally urgent messages gives way. That's compared with a plain model.
 - That no single dropout or burst on a steady line is taken for a block.
 - That the default patience is an hour of clean signal.
 - Which reason `station.encode` gives for a refusal, and that it pads with spaces.
