@@ -13,9 +13,14 @@ None.
 7. No signal crashes the receiver, or makes it use two kilobytes of RAM. That counts its stack, and not the read-only tables.
 8. A half-heard message that has gone quiet never keeps an equally urgent warning from me.
 9. A warning stays on my display for 200 blocks before an equally urgent one can push it off.
+10. A repair only fills a gap. It never revises, cancels or displaces a warning, or changes a piece that my radio already has.
+11. A block with up to four wrong bits is either read just as it was sent, or ignored.
+12. An intact copy always replaces a repaired piece, and that never alerts me again.
+
+Five or more wrong bits can, rarely, be repaired into a piece that nobody sent. The owner accepts that, given rule 12. Rule 1 goes by the heading that a piece has once it's repaired.
 
 ## Other rules
 - A cancellation covers its own revision and all earlier ones.
-- If a station sends two different messages under one revision, which it mustn't, a slot keeps the first heading and the first copy of each piece. A piece with another heading doesn't keep that message from going quiet or stale. Nor does it get a slot while that message has one, even a quiet one, so rule 8 is about other numbers and revisions.
+- If a station sends two different messages under one revision, which it mustn't, a slot keeps the first heading and the first intact copy of each piece. A piece with another heading doesn't keep that message from going quiet or stale. Nor does it get a slot while that message has one, even a quiet one, so rule 8 is about other numbers and revisions.
 - `drop_stale` also drops a partly heard message, with no event.
 - A radio accepts any printable padding, and a piece that covers no district, though `station.encode` sends neither.
