@@ -22,6 +22,9 @@ pub type Stride = Int where 1 <= it <= 8
 // How many bits ago something happened, within the latest step.
 pub type Lag = Int where 0 <= it < 8
 
+// How many bits of a frame come after this one.
+type Place = Int where 0 <= it < window_bits
+
 // Multiplies a byte by a fixed power of x. A row for each half of the byte takes 128 bytes in all,
 // where one for the whole byte would take half of the receiver's two kilobytes.
 type Multiplier { low: [u32; 16], high: [u32; 16] }
@@ -73,16 +76,59 @@ pub fn checksum(payload: [u8]) -> u32 {
   require payload.size * 8 == window_bits - check_bits
   claim result == ~register_after(payload)
 
+  proof register_is_remainder(payload)
+  proof constants_are_right()
+  shifted(divide(payload), check_bits) ^ sound
+}
+
+// Flips the one or two bits that keep a frame from passing the check, and says whether it could.
+// Sound frames differ in at least seven bits, so it takes five wrong ones to mislead this.
+pub fn mend(edit frame: [u8; 24]) -> Bool {
+  (latest, other) = wrong_bits(divide(frame) ^ sound) else return false
+  flip(edit frame, latest)
+  if other is some(place) { flip(edit frame, place) }
+  true
+}
+
+// Finds the one or two bits that would change a frame's remainder by `error`.
+//
+// A wrong bit among the last 32 changes just that bit of the remainder. So this moves each 32 bits
+// to the end in turn, and looks for an error of one bit, alone or once another bit is put right.
+// That's under 700 tries for the 18,528 cases, with no table.
+fn wrong_bits(error: u32) -> (Place, Place?)? {
+  if error == 0 { return none }
+  var moved = error
+  for word in 0..window_bits / check_bits {
+    start = word * check_bits
+    if moved.is_power_of_two() { return (start + moved.trailing_zeros(), none) }
+
+    var worth = u32(1)
+    for other in start..window_bits {
+      rest = moved ^ worth
+      if rest.is_power_of_two() { return (start + rest.trailing_zeros(), other) }
+      worth = shifted(worth, 1)
+    }
+
+    moved = unshifted(moved, check_bits)
+  }
+
+  none
+}
+
+fn flip(edit frame: [u8; 24], place: Place) { frame[23 - place / 8] ^= u8(1) << (place % 8) }
+
+// Returns the remainder of some bytes.
+fn divide(bytes: [u8]) -> u32 {
+  claim result == remainder_of_bytes(bytes)
+
   var remainder = u32(0)
-  for at, byte in payload {
-    invariant remainder == remainder_of_bytes(payload[..at])
+  for at, byte in bytes {
+    invariant remainder == remainder_of_bytes(bytes[..at])
 
     remainder = slide(remainder, byte, 0, 8)
   }
 
-  proof register_is_remainder(payload)
-  proof constants_are_right()
-  shifted(remainder, check_bits) ^ sound
+  remainder
 }
 
 // Returns the remainder after `count` more zero bits.
@@ -94,6 +140,16 @@ fn shifted(remainder: u32, count: Int) -> u32 {
     invariant value == times_power(remainder, done)
 
     value = (value <<% 1) ^ (if value >> 31 == 1 { polynomial } else { 0 })
+  }
+
+  value
+}
+
+// Undoes `shifted`.
+fn unshifted(remainder: u32, count: Int) -> u32 {
+  var value = remainder
+  for _ in 0..count {
+    value = (value >> 1) ^ (if value & 1 == 1 { polynomial.rotate_right(1) } else { 0 })
   }
 
   value

@@ -1,5 +1,7 @@
 import crc
+import random
 import ./footprint { size_of }
+import ./signal { flip_bits, random_places }
 
 const reference = crc.HighCrc.of(0x04c1_1db7, 32)
 
@@ -48,4 +50,58 @@ test "the sieve rules out at least 31 steps in 32" {
 
 test "the tables take 480 bytes" {
   expect size_of((overflowed, departed, sound_after, sieve)) == 480
+}
+
+fn framed(payload: [u8]) -> [u8; 24] {
+  var frame = [u8(0); 24]
+  frame[..20].copy_from(payload)
+  frame.store_be32(20, ~reference.update_raw(0xffff_ffff, payload))
+  frame
+}
+
+const sample = framed("any twenty bytes do.")
+
+test "every frame with one or two wrong bits is mended" {
+  for first in 0..192 {
+    for second in first..192 {
+      var frame = sample
+      flip_bits(edit frame, if first == second { [first][..] } else { [first, second][..] })
+      expect mend(edit frame)
+      expect frame == sample
+    }
+  }
+}
+
+test "a frame with up to four wrong bits is mended or left alone" (payload: [u8; 20], seed: u64) {
+  var rng = random.new(seed)
+  for count in 0..=4 {
+    var frame = framed(payload)
+    flip_bits(edit frame, random_places(edit rng, count))
+    damaged = frame
+    is_mended = mend(edit frame)
+    expect is_mended == (count is 1 | 2)
+    expect frame == if is_mended { framed(payload) } else { damaged }
+  }
+}
+
+// If two differed in six bits or fewer, half of those would spoil the check just as the rest do.
+// So four wrong bits never leave a frame within two of another.
+test "any two sound frames differ in at least seven bits" {
+  singles = List.filled_by(192, at => {
+    var frame = sample
+    flip_bits(edit frame, [at])
+    frame.load_be32(20) ^ framed(frame[..20]).load_be32(20)
+  })
+
+  var errors: List<u32> = [0]
+  for first, one in singles {
+    errors.push(one)
+    for second, two in singles[..first] {
+      errors.push(one ^ two)
+      for three in singles[..second] { errors.push(one ^ two ^ three) }
+    }
+  }
+
+  expect errors.size == 1 + 192 + 18_336 + 1_161_280
+  expect Set.of(errors).size == errors.size
 }
