@@ -22,7 +22,8 @@ fn main() {
   var receiver = Receiver.new(Area { region: 305, district: 3 })
   receiver.feed(signal[30..] + signal + signal, event => match event {
     :announced(warning) => Console.print("BEEP {warning.urgency.title}: {warning.text}")
-    :restored(warning) => Console.print("{warning.urgency.title}: {warning.text}")
+    :restored(warning) | :corrected(warning) =>
+      Console.print("{warning.urgency.title}: {warning.text}")
     :withdrawn(gone) => Console.print("Warning {gone.number} is {gone.reason.name}")
   })
 }

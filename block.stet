@@ -60,6 +60,9 @@ pub data Piece { heading: Heading, index: PieceIndex, text: [Ascii; piece_size] 
 
 pub type Block = piece(Piece) | cancellation(Label)
 
+// Whether a block passed the check as it came, or had one or two bits flipped to make it pass.
+pub type Condition = intact | repaired
+
 pub fn Block.label(self) -> Label {
   match self {
     :piece(piece) => piece.heading.label

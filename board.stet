@@ -1,7 +1,9 @@
 // Decides what each block means for one listener: which messages get slots, when one is announced,
 // and when it's withdrawn.
 
-import ./block { Area, Block, Heading, Label, Number, Piece, PieceIndex, Urgency, number_count }
+import ./block {
+  Area, Block, Condition, Heading, Label, Number, Piece, PieceIndex, Urgency, number_count,
+}
 import ./slot { Slot }
 
 must not panic
@@ -20,8 +22,8 @@ pub type Reason = revised | cancelled | displaced | stale
 pub data Withdrawal { number: Number, reason: Reason }
 
 // A message has become complete. It's `restored` if it was announced before, and then lost its
-// slot.
-pub type Completion = announced(SlotIndex) | restored(SlotIndex)
+// slot. It's `corrected` if it was complete already, and an intact piece has changed its text.
+pub type Completion = announced(SlotIndex) | restored(SlotIndex) | corrected(SlotIndex)
 
 // What a block changed on the display. The withdrawal comes first.
 pub data Outcome { withdrawn: Withdrawal? = none, completed: Completion? = none }
@@ -68,7 +70,16 @@ pub fn Board.slot(self, at: SlotIndex) -> read Slot? {
   if @is_taken[at] { @slots[at] } else { none }
 }
 
-pub fn Board.accept(edit self, block: Block) -> Outcome {
+// Whether a slot holds this piece's message, and has a gap for it. No other piece may be repaired.
+pub fn Board.lacks(self, piece: Piece) -> Bool {
+  any at in 0..slot_count {
+    @slot(at) is some(slot) and slot.heading == piece.heading and slot.lacks(piece.index)
+  }
+}
+
+pub fn Board.accept(edit self, block: Block, condition: Condition = :intact) -> Outcome {
+  proved require @may_accept(block, condition)
+
   // The block that has just arrived counts toward what's quiet or fresh.
   spec on_arrival = Board { ..old self, clock: old @clock +% 1 }
 
@@ -133,13 +144,15 @@ pub fn Board.accept(edit self, block: Block) -> Outcome {
     if @slot(at) is some(slot) { is_made_from(slot, (old self).slot(at), block) }
   }
 
-  // A message that keeps its slot keeps its pieces, and a complete one stays just as it is.
+  // A message that keeps its slot keeps its pieces. A complete one stays just as it is, unless this
+  // is a copy of a piece that was repaired.
   claim if (old self).is_valid() {
     every at in 0..slot_count {
       if (old self).slot(at) is some(held)
           and @slot(at) is some(slot)
           and slot.heading == held.heading {
-        if held.is_complete() { identical(slot, held) } else { has_pieces_of(slot, held) }
+        has_pieces_of(slot, held)
+          and if held.is_complete() and not replaces_repair(block, held) { identical(slot, held) }
       }
     }
   }
@@ -252,7 +265,7 @@ pub fn Board.accept(edit self, block: Block) -> Outcome {
       displaced = @admit(piece.heading)
 
       // A revision that withdraws a warning frees a slot, so it never displaces one as well.
-      Outcome { withdrawn: revised else displaced, completed: @store(piece) }
+      Outcome { withdrawn: revised else displaced, completed: @store(piece, condition) }
     }
   }
 }
@@ -373,14 +386,17 @@ pub fn Board.silence(self, at: SlotIndex) -> u32 { @clock -% @heard_at[at] }
 pub fn Board.age(self, at: SlotIndex) -> u32 { @clock -% @shown_at[at] }
 
 // Adds a piece to its message, if that has a slot.
-fn Board.store(edit self, piece: Piece) -> Completion? {
+fn Board.store(edit self, piece: Piece, condition: Condition) -> Completion? {
   number = piece.heading.label.number
   at = try @find(number)
   edit slot = @slots[at]
   if slot.heading == piece.heading { @heard_at[at] = @clock }
-  if slot.is_complete() { return none }
+  has_changed = condition is :intact and slot.correct(piece)
+  if slot.is_complete() {
+    return if has_changed { :corrected(at) } else { none }
+  }
 
-  slot.add(piece)
+  slot.add(piece, condition)
   if not slot.is_complete() { return none }
   @shown_at[at] = @clock
   if @latest[number].stage is not :awaited { return :restored(at) }
@@ -418,6 +434,14 @@ pub spec fn Board.is_valid(self) -> Bool {
         and every other in 0..at { @slot(other)?.heading.label.number != label.number }
     }
   }
+}
+
+pub spec fn Board.may_accept(self, block: Block, condition: Condition) -> Bool {
+  condition is :intact or (block is :piece(piece) and @lacks(piece))
+}
+
+spec fn replaces_repair(block: Block, held: Slot) -> Bool {
+  block is :piece(piece) and piece.heading == held.heading and held.is_repaired(piece.index)
 }
 
 // Whether a block cancels this revision of a warning, or belongs to a later one.

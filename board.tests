@@ -15,14 +15,15 @@ fn first_revision() -> Message { message(7, 1, "Fire: north. Go south.") }
 fn second_revision() -> Message { message(7, 2, "Fire: south. Go north.") }
 
 // Returns a line for each change on the display.
-fn Board.hear(edit self, blocks: [Block]) -> List<Text> {
+fn Board.hear(edit self, blocks: [Block], condition: Condition = :intact) -> List<Text> {
   var lines = List<Text>()
   for block in blocks {
-    outcome = @accept(block)
+    outcome = @accept(block, condition)
     if outcome.withdrawn is some(gone) { lines.push("{gone.reason.name} {gone.number}") }
     match outcome.completed {
       some(:announced(at)) => lines.push(@text_at(at))
       some(:restored(at)) => lines.push("restored {@text_at(at)}")
+      some(:corrected(at)) => lines.push("corrected {@text_at(at)}")
       none => {}
     }
   }
@@ -236,4 +237,48 @@ test "a quiet message keeps its heading if a station reuses its revision" {
   blocks = first_revision().blocks()
   expect board.hear(blocks[..1] + fillers(2000) + message(7, 1, "Reused").blocks()).is_empty()
   expect board.hear(blocks[1..]) == [first_revision().text]
+}
+
+// What a wrong repair might make of the first revision.
+fn misread() -> Message { message(7, 1, "Fire: nOrth. Go sOuth.") }
+
+test "only a gap in a message that has a slot may be repaired" {
+  var board = Board.new(home)
+  pieces = station.pieces(first_revision())
+  expect not board.lacks(pieces[1])
+  _ = board.hear([:piece(pieces[0])])
+  expect board.lacks(pieces[1]) and not board.lacks(pieces[0])
+  expect not board.lacks(station.pieces(second_revision())[1])
+  expect not board.lacks(station.pieces(Message { ..first_revision(), districts: [3] })[1])
+  _ = board.hear([:cancellation(label(7, 1))])
+  expect not board.lacks(pieces[1])
+}
+
+test "the first intact copy replaces a repaired piece, and stays" {
+  var board = Board.new(home)
+  (right, wrong) = (first_revision().blocks(), misread().blocks())
+  _ = board.hear(right[..1])
+  expect board.hear(wrong[1..], :repaired) == ["Fire: north. Go sOuth."]
+  expect board.hear(Message { ..first_revision(), districts: [3] }.blocks()).is_empty()
+  expect board.hear(right) == ["corrected {first_revision().text}"]
+  expect board.hear(wrong + right).is_empty()
+}
+
+test "an intact copy that changes nothing, or only padding, gives no event and stays" {
+  var board = Board.new(home), repaired = station.pieces(first_revision())[1]
+  repaired.text[10] = each(' ', '!')
+  blocks = first_revision().blocks()
+  _ = board.hear(blocks[..1])
+  expect board.hear([:piece(repaired)], :repaired) == [first_revision().text]
+  expect board.hear(blocks + misread().blocks()).is_empty()
+  expect board.text_at(0) == first_revision().text
+}
+
+test "a slot's next message doesn't inherit its repairs" {
+  var board = Board.new(home)
+  earlier = message(7, 0, second_revision().text).blocks()
+  _ = board.hear(earlier[..1])
+  _ = board.hear(earlier[1..], :repaired)
+  expect board.hear(first_revision().blocks() + misread().blocks())
+    == ["revised 7", first_revision().text]
 }

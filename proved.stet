@@ -109,6 +109,7 @@ pub fn time_on_display(edit board: Board, last: Piece, steps: [Step]) -> (Step, 
 
   at = match try board.accept(:piece(last)).completed {
     :announced(completed) | :restored(completed) => completed
+    :corrected(_) => return none
   }
 
   var blocks = 0

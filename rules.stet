@@ -24,7 +24,7 @@ internal spec fn shown(events: [Event], number: Number) -> Warning? {
 
 spec fn shown_after(event: Event, number: Number, before: Warning?) -> Warning? {
   match event {
-    :announced(warning) | :restored(warning) => if warning.number == number {
+    :announced(warning) | :restored(warning) | :corrected(warning) => if warning.number == number {
       warning
     } else {
       before
@@ -49,6 +49,12 @@ spec fn is_justified(event: Event, area: Area, blocks: [Block], events: [Event])
       and was_sent(warning, area, blocks)
       and not has_ended(warning.label(area), blocks)
       and was_announced(events, warning.number, warning.revision) == (event is :restored(_))
+    :corrected(warning) => shown(events, warning.number) is some(wrong)
+      and wrong.revision == warning.revision
+      and wrong.urgency == warning.urgency
+      and wrong.text != warning.text
+      and was_sent(warning, area, blocks)
+      and not has_ended(warning.label(area), blocks)
     :withdrawn(gone) =>
       shown(events, gone.number) is some(warning) and explains(gone.reason, warning, area, blocks)
   }

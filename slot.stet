@@ -1,6 +1,6 @@
 // Assembles one message from its pieces, in whatever order they arrive.
 
-import ./block { Heading, Label, Piece, PieceIndex, max_pieces, piece_size }
+import ./block { Condition, Heading, Label, Piece, PieceIndex, max_pieces, piece_size }
 
 must not panic
 
@@ -11,10 +11,13 @@ pub type Slot {
   pub readonly heading: Heading,
   // A bit for each piece that hasn't arrived.
   missing: u32,
+  // A bit for each piece that was repaired, and hasn't come intact since.
+  repaired: u32 = 0,
   characters: [Ascii; capacity],
 }
   // It only waits for pieces that its text has.
   claim @missing < 1 << @heading.piece_count()
+  claim every index: PieceIndex { not (@lacks(index) and @is_repaired(index)) }
 
 pub fn Slot.new(heading: Heading) -> Slot {
   claim result.heading == heading and not result.is_complete()
@@ -35,13 +38,14 @@ pub fn Slot.restart(edit self, heading: Heading) {
 
   @heading = heading
   @missing = all_pieces(heading)
+  @repaired = 0
   @characters.fill(' ')
 }
 
 fn all_pieces(heading: Heading) -> u32 { (u32(1) << heading.piece_count()) - 1 }
 
-// Stores a piece if it's one that this message lacks. So a complete text never changes.
-pub fn Slot.add(edit self, piece: Piece) {
+// Stores a piece if it's one that this message lacks.
+pub fn Slot.add(edit self, piece: Piece, condition: Condition = :intact) {
   spec is_wanted = piece.heading == old @heading and (old self).lacks(piece.index)
 
   claim @heading == old @heading
@@ -50,19 +54,44 @@ pub fn Slot.add(edit self, piece: Piece) {
     @lacks(index) == ((old self).lacks(index) and not (is_wanted and index == piece.index))
   }
 
-  claim every at in 0..capacity {
-    @characters[at]
-      == if is_wanted and at / piece_size == piece.index {
-        piece.text[at % piece_size]
-      } else {
-        old @characters[at]
-      }
+  claim every index: PieceIndex {
+    @is_repaired(index)
+      == ((old self).is_repaired(index)
+        or (is_wanted and index == piece.index and condition is :repaired))
   }
+
+  claim if is_wanted { is_written(piece, old @characters, @characters) }
 
   if piece.heading != @heading or not @lacks(piece.index) { return }
   start = Int(piece.index) * piece_size
   @characters[start..start + piece_size].copy_from(piece.text)
   @missing &= ~(u32(1) << piece.index)
+  if condition is :repaired { @repaired |= u32(1) << piece.index }
+}
+
+// Replaces a repaired piece with an intact copy. Returns whether that changed more than padding.
+pub fn Slot.correct(edit self, piece: Piece) -> Bool {
+  spec is_wanted = piece.heading == old @heading and (old self).is_repaired(piece.index)
+
+  claim @heading == old @heading and @missing == old @missing
+  claim if not is_wanted { identical(self, old self) }
+  claim every index: PieceIndex {
+    @is_repaired(index)
+      == ((old self).is_repaired(index) and not (is_wanted and index == piece.index))
+  }
+
+  claim if is_wanted { is_written(piece, old @characters, @characters) }
+  claim result == not @reads_like(old self)
+
+  if piece.heading != @heading or not @is_repaired(piece.index) { return false }
+  start = Int(piece.index) * piece_size
+  has_changed = any at in 0..piece_size {
+    start + at < @heading.size and @characters[start + at] != piece.text[at]
+  }
+
+  @characters[start..start + piece_size].copy_from(piece.text)
+  @repaired &= ~(u32(1) << piece.index)
+  has_changed
 }
 
 pub fn Slot.is_complete(self) -> Bool {
@@ -83,7 +112,20 @@ pub fn Slot.text(self) -> Str? {
 
 pub fn Slot.lacks(self, index: PieceIndex) -> Bool { (@missing >> index) & 1 == 1 }
 
+pub fn Slot.is_repaired(self, index: PieceIndex) -> Bool { (@repaired >> index) & 1 == 1 }
+
 // Returns the character at a position in the text, if its piece has arrived.
 pub spec fn Slot.character(self, at: Int) -> Ascii? {
   if 0 <= at < @heading.size and not @lacks(u8(at / piece_size)) { @characters[at] } else { none }
+}
+
+pub spec fn Slot.reads_like(self, other: Slot) -> Bool {
+  every at in 0..@heading.size { @character(at) == other.character(at) }
+}
+
+// Whether a piece has been put in its place, and nothing else has changed.
+spec fn is_written(piece: Piece, was: [Ascii; capacity], now: [Ascii; capacity]) -> Bool {
+  every at in 0..capacity {
+    now[at] == if at / piece_size == piece.index { piece.text[at % piece_size] } else { was[at] }
+  }
 }

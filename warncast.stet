@@ -36,6 +36,8 @@ pub type Event =
   | announced(Warning)
   // Show this with no alert. It was announced before, and has got a slot again.
   | restored(Warning)
+  // Show this in place of the old text, with no alert. One of its pieces had been repaired wrongly.
+  | corrected(Warning)
   // Stop showing a warning.
   | withdrawn(Withdrawal)
 
@@ -156,6 +158,7 @@ inline fn deliver(edit board: Board, edit log: Log, frame: Frame, report: fn(Eve
   match outcome.completed {
     some(:announced(at)) => log.tell(board.area, :announced(completed_at(board, at)), report)
     some(:restored(at)) => log.tell(board.area, :restored(completed_at(board, at)), report)
+    some(:corrected(at)) => log.tell(board.area, :corrected(completed_at(board, at)), report)
     none => {}
   }
 }

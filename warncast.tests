@@ -18,6 +18,7 @@ fn describe(event: Event) -> Text {
     :announced(warning) =>
       "{warning.number}.{warning.revision} {warning.urgency.name} {warning.text}"
     :restored(warning) => "restored {warning.number}"
+    :corrected(warning) => "corrected {warning.number} {warning.text}"
     :withdrawn(withdrawal) => "{withdrawal.reason.name} {withdrawal.number}"
   }
 }
@@ -310,5 +311,5 @@ test "no dropout or burst on a steady line is taken for a block" {
 test "a receiver and the check's tables take under two kilobytes" {
   table_size = 480  // check.tests measures this.
   expect size_of(Receiver.new(home)) + table_size < 2000
-  expect size_of(Receiver.new(home)) == 1472  // README.md gives this figure.
+  expect size_of(Receiver.new(home)) == 1488  // README.md gives this figure.
 }

@@ -57,6 +57,7 @@ fn show(event: Event, bits_heard: Int) {
   line = match event {
     :announced(warning) => "BEEP #{warning.number} {warning.urgency.title}: {warning.text}"
     :restored(warning) => "#{warning.number} {warning.urgency.title}: {warning.text}"
+    :corrected(warning) => "#{warning.number} corrected: {warning.text}"
     :withdrawn(withdrawal) => "#{withdrawal.number} withdrawn ({withdrawal.reason.name})"
   }
 

@@ -76,6 +76,7 @@ spec fn completion_in(outcome: Outcome, board: Board) -> Event? {
   match try outcome.completed {
     :announced(at) => :announced(try warning_in(board.slot(at)))
     :restored(at) => :restored(try warning_in(board.slot(at)))
+    :corrected(at) => :corrected(try warning_in(board.slot(at)))
   }
 }
 

@@ -71,6 +71,7 @@ fn Listener.see(edit self, event: Event, on_air: Issue) {
       @alerts.add(key)
       @show(warning)
     }
+    :corrected(_) => panic("nothing was repaired")
     :withdrawn(gone) => {
       revision = @display.swap_remove(gone.number) else panic("it wasn't on the display")
       if gone.reason is :displaced {

@@ -82,6 +82,7 @@ fn describe(event: Event) -> Text {
   match event {
     :announced(warning) => "announced {warning.number}"
     :restored(warning) => "restored {warning.number}"
+    :corrected(warning) => "corrected {warning.number}"
     :withdrawn(gone) => "{gone.reason.name} {gone.number}"
   }
 }
