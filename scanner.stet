@@ -12,7 +12,10 @@ import ./stream { frame_of, low_bits, precedes }
 
 must not panic
 
-type BitCount = Int where 0 <= it <= window_bits
+// After this many bits, the window has been full throughout the latest step.
+const enough_bits = window_bits + 7
+
+type BitCount = Int where 0 <= it <= enough_bits
 
 // The latest 192 bits, with the earliest at the top of the first word.
 type Window = [u64; 3]
@@ -20,51 +23,69 @@ type Window = [u64; 3]
 pub type Scanner {
   window: Window,
   remainder: u32,
-  // How many more bits must arrive before the window is full.
-  awaited: BitCount,
+  // The bits that left the window in the latest step, and how many there were.
+  leaving: u8 = 0,
+  stride: ProofOnly<Int> = proof_only(0),
+  // How many bits have arrived, until there are enough.
+  count: BitCount = 0,
   // The zeros that the window starts with, and then every bit so far.
   line: ProofOnly<List<Bool>>,
 }
-  claim @line.size >= 192 and @awaited == max(0, 192 - (@line.size - 192))
-  claim holds_latest(@window, @line)
+  claim @line.size >= 192 and @count == min(@line.size - 192, enough_bits)
+  claim holds_latest(@window, @line) and precedes(@leaving, @stride, @line, @line.size - 192)
   claim @remainder == check.window_remainder(@line, @line.size)
 
 pub fn Scanner.new() -> Scanner {
   claim result.heard().is_empty()
 
   spec silence = range_list(0, 192).map(_ => false)
-  Scanner { window: [0; 3], remainder: 0, awaited: window_bits, line: proof_only(silence) }
+  Scanner { window: [0; 3], remainder: 0, line: proof_only(silence) }
 }
 
-// Takes the next `stride` bits, the earliest highest, and returns the frame that ends among them.
-pub inline fn Scanner.push(edit self, bits: u8, stride: Stride) -> Frame? {
+// Takes the next `stride` bits, the earliest highest. Returns whether a sound frame may end among
+// them, which it seldom does.
+pub inline fn Scanner.push(edit self, bits: u8, stride: Stride) -> Bool {
   require bits < 1 << stride
   claim @heard() == (old self).heard() + low_bits(bits, stride)
-  claim frames_in(@heard()) == frames_in((old self).heard()) + listed(result)
+  claim every lag in 0..stride { @can_rewind(lag) }
+  claim result or every lag in 0..stride { frame_ending(@heard(), @heard().size - lag) is none }
 
   spec line = @line + low_bits(bits, stride)
   leaving = shift_window(edit @window, bits, stride)
   proof window_follows(old @window, @line, bits, stride, @window, leaving)
   proof remainder_follows(@line, bits, leaving, stride)
   @line = proof_only(line)
+  @leaving = leaving
+  @stride = proof_only(stride)
   @remainder = check.slide(@remainder, bits, leaving, stride)
-  proof step_finds(line, bits, leaving, stride)
-  prove line[192..][..line.size - 192 - stride] == (old @line)[192..]
-  if @awaited > stride {
-    @awaited -= stride
-    return none
-  }
+  if @count < enough_bits { @count = min(@count + stride, enough_bits) }
+  check.may_have_passed(@remainder, leaving)
+}
 
-  awaited = replace(edit @awaited, 0)
-  if not check.may_have_passed(@remainder, leaving) { return none }
-  for lag in reverse 0..stride {
-    if check.passed(@remainder, bits, leaving, lag) and stride - lag >= awaited {
-      proof frame_is_read(@window, line, leaving, lag, frame_at(@window, lag, leaving))
-      return frame_at(@window, lag, leaving)
-    }
-  }
+// Whether the window was full `lag` bits ago.
+pub inline fn Scanner.was_full(self, lag: Lag) -> Bool {
+  claim result == (@heard().size - lag >= 192)
 
-  none
+  @count - lag >= window_bits
+}
+
+pub inline fn Scanner.was_sound(self, lag: Lag) -> Bool {
+  proved require @can_rewind(lag) and @was_full(lag)
+  claim result == check.is_sound(@window_at(lag))
+
+  entering = u8.wrap(@window[2])
+  proof check.passed_is_right(@line, entering, @leaving, lag)
+  check.passed(@remainder, entering, @leaving, lag)
+}
+
+// Returns the window as it was `lag` bits ago.
+pub inline fn Scanner.frame(self, lag: Lag) -> Frame {
+  proved require @can_rewind(lag) and @was_full(lag)
+  claim result == @window_at(lag)
+
+  frame = frame_at(@window, lag, @leaving)
+  proof frame_is_read(@window, @line, @leaving, lag, frame)
+  frame
 }
 
 // Returns the bits that leave the window.
@@ -100,6 +121,16 @@ fn frame_at(window: Window, lag: Lag, leaving: u8) -> Frame {
 
 // Returns every bit that has been pushed.
 pub spec fn Scanner.heard(self) -> [Bool] { @line[192..] }
+
+// Whether `lag` bits ago is within the latest step.
+pub spec fn Scanner.can_rewind(self, lag: Int) -> Bool { lag < @stride }
+
+pub spec fn Scanner.window_at(self, lag: Lag) -> Frame {
+  require @heard().size - lag >= 192
+
+  end = @heard().size - lag
+  frame_of(@heard()[end - 192..end])
+}
 
 // The plain search, which works out the CRC afresh at every bit.
 pub spec fn frames_in(signal: [Bool]) -> [Frame] {

@@ -22,8 +22,11 @@ fn plain_scan(bits: [Bool]) -> List<List<u8>> {
 fn scan(bits: [Bool], stride: Stride) -> List<List<u8>> {
   var scanner = Scanner.new(), frames = List<List<u8>>()
   for step in bits.chunks(stride) {
-    if scanner.push(to_bytes(step)[0] >> (8 - step.size), step.size) is some(frame) {
-      frames.push(copy frame[..])
+    if not scanner.push(to_bytes(step)[0] >> (8 - step.size), step.size) { continue }
+    for lag in reverse 0..step.size {
+      if scanner.was_full(lag) and scanner.was_sound(lag) {
+        frames.push(copy scanner.frame(lag)[..])
+      }
     }
   }
 

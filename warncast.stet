@@ -10,6 +10,7 @@ part rules, proofs/warncast
 
 import ./block { Block, Frame, Heading, Label, PieceIndex }
 import ./board { Board, Outcome, SlotIndex, ends, overrules, rivals, slot_count }
+import ./check { Stride }
 import ./scanner { Scanner, listed }
 import ./slot { Slot }
 import ./stream { bits_of }
@@ -79,7 +80,7 @@ pub fn Receiver.feed(edit self, bytes: [u8], report: fn(Event)) {
     invariant replays(old @board, old @log.blocks, @board, @log.blocks)
 
     spec (board, blocks) = (@board, @log.blocks)
-    if @scanner.push(byte, 8) is some(frame) { deliver(edit @board, edit @log, frame, report) }
+    @step(byte, 8, report)
     proof progress_adds_up(old @board, old @log.blocks, board, blocks, @board, @log.blocks)
     proof replays_add_up(old @board, old @log.blocks, board, blocks, @board, @log.blocks)
   }
@@ -94,7 +95,7 @@ pub fn Receiver.feed_bit(edit self, bit: Bool, report: fn(Event)) {
   claim @has_only_accepted(old self)
 
   proof progress_starts(@board, @log.blocks, @log.events)
-  if @scanner.push(u8(bit), 1) is some(frame) { deliver(edit @board, edit @log, frame, report) }
+  @step(u8(bit), 1, report)
   proof progress_is_collected(old self, self)
 }
 
@@ -143,6 +144,18 @@ pub fn Receiver.is_assembling(self) -> Bool {
   claim result == any at in 0..slot_count { @slot(at) is some(slot) and not slot.is_complete() }
 
   any at in 0..slot_count { @board.slot(at) is some(slot) and not slot.is_complete() }
+}
+
+// Takes a few bits at once, and then goes back over them in order if any could end a block.
+inline fn Receiver.step(edit self, bits: u8, stride: Stride, report: fn(Event)) {
+  require bits < 1 << stride
+
+  if not @scanner.push(bits, stride) { return }
+  for lag in reverse 0..stride {
+    if @scanner.was_full(lag) and @scanner.was_sound(lag) {
+      deliver(edit @board, edit @log, @scanner.frame(lag), report)
+    }
+  }
 }
 
 // Inlining this saves `feed` about 100 bytes of stack.

@@ -231,11 +231,3 @@ pub proof fn passed_is_right(bits: [Bool], entering: u8, leaving: u8, lag: Lag) 
 pub proof fn sieve_keeps_blocks(remainder: u32, entering: u8, leaving: u8, lag: Lag) {
   claim if passed(remainder, entering, leaving, lag) { may_have_passed(remainder, leaving) } by bits
 }
-
-// This is why a step never has two frames to return.
-pub proof fn only_one_lag_passes(remainder: u32, entering: u8, leaving: u8, lag: Lag, other: Lag) {
-  claim if passed(remainder, entering, leaving, lag)
-      and passed(remainder, entering, leaving, other) {
-    lag == other
-  } by bits
-}

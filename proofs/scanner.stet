@@ -113,46 +113,6 @@ proof fn frame_is_read(window: Window, line: [Bool], leaving: u8, lag: Lag, fram
   }
 }
 
-// Whether the window was full, and passed the check, `lag` bits before the end of a step.
-spec fn is_found(line: [Bool], bits: u8, leaving: u8, lag: Lag) -> Bool {
-  line.size - lag >= 384
-    and check.passed(check.window_remainder(line, line.size), bits, leaving, lag)
-}
-
-proof fn step_finds(line: [Bool], bits: u8, leaving: u8, count: Int) {
-  require count <= 8,
-    precedes(bits, count, line, line.size),
-    precedes(leaving, count, line, line.size - 192)
-  require line.size - count >= 192
-
-  spec signal = line[192..]
-  spec earlier = frames_in(signal[..signal.size - count])
-
-  claim if every lag in 0..count { not is_found(line, bits, leaving, lag) } {
-    frames_in(signal) == earlier
-  }
-
-  claim every lag in 0..count {
-    if is_found(line, bits, leaving, lag) {
-      check.may_have_passed(check.window_remainder(line, line.size), leaving)
-        and frames_in(signal) == earlier + [frame_of(line[line.size - lag - 192..line.size - lag])]
-    }
-  }
-
-  if count > 0 {
-    first = count - 1
-    remainder = check.window_remainder(line, line.size)
-    step_finds(line, bits, leaving, first)
-    check.passed_is_right(line, bits, leaving, first)
-    check.sieve_keeps_blocks(remainder, bits, leaving, first)
-    prove every lag in 0..first {
-      not (is_found(line, bits, leaving, lag) and is_found(line, bits, leaving, first))
-    } by {
-      check.only_one_lag_passes(remainder, bits, leaving, lag, first)
-    }
-  }
-}
-
 pub proof fn finds_frame(before: [Bool], frame: Frame, after: [Bool]) {
   require check.is_sound(frame)
   claim frames_in(before + stream.bits_of(frame) + after).has(frame)
