@@ -138,6 +138,27 @@ pub fn decode(frame: Frame) -> Block? {
   :piece(Piece { heading, index, text })
 }
 
+// Puts right one or two wrong bits in a frame, and returns the piece that it then holds.
+pub fn repair(edit frame: Frame) -> Piece? {
+  if not check.mend(edit frame) { return none }
+  if decode(frame) is some(:piece(piece)) { piece } else { none }
+}
+
+// Whether a frame that opens with these 64 bits could be for this region, once it's repaired.
+pub inline fn may_be_for(opening: u64, region: Region) -> Bool {
+  has_at_most_two_ones((opening >> 53) ^ u64(region))
+}
+
+// Whether it could have this heading.
+pub fn may_bear(opening: u64, heading: Heading) -> Bool {
+  has_at_most_two_ones((opening ^ heading.bits()) >> 5)
+}
+
+inline fn has_at_most_two_ones(bits: u64) -> Bool {
+  rest = bits & (bits -% 1)
+  rest & (rest -% 1) == 0
+}
+
 fn Label.bits(self) -> u64 {
   claim result == @as_number()
 

@@ -2,7 +2,8 @@
 // and when it's withdrawn.
 
 import ./block {
-  Area, Block, Condition, Heading, Label, Number, Piece, PieceIndex, Urgency, number_count,
+  Area, Block, Condition, Heading, Label, Number, Piece, PieceIndex, Urgency, may_be_for, may_bear,
+  number_count,
 }
 import ./slot { Slot }
 
@@ -68,6 +69,18 @@ pub fn Board.new(area: Area) -> Board {
 // Returns a slot's message, or none if it's free.
 pub fn Board.slot(self, at: SlotIndex) -> read Slot? {
   if @is_taken[at] { @slots[at] } else { none }
+}
+
+pub fn Board.is_assembling(self) -> Bool {
+  any at in 0..slot_count { @slot(at) is some(slot) and not slot.is_complete() }
+}
+
+// Whether a damaged frame that opens with these 64 bits could be a piece that the board lacks. It's
+// only here for speed, and rules out nearly every position in the signal.
+pub inline fn Board.may_lack(self, opening: u64) -> Bool {
+  may_be_for(opening, @area.region) and any at in 0..slot_count {
+    @slot(at) is some(slot) and not slot.is_complete() and may_bear(opening, slot.heading)
+  }
 }
 
 // Whether a slot holds this piece's message, and has a gap for it. No other piece may be repaired.

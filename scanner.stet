@@ -88,6 +88,14 @@ pub inline fn Scanner.frame(self, lag: Lag) -> Frame {
   frame
 }
 
+// Returns the first 64 bits of that frame.
+pub inline fn Scanner.opening(self, lag: Lag) -> u64 {
+  proved require @can_rewind(lag) and @was_full(lag)
+  claim result == @window_at(lag).load_be64(0)
+
+  word_at(u64(@leaving), @window[0], lag)
+}
+
 // Returns the bits that leave the window.
 inline fn shift_window(edit window: Window, bits: u8, stride: Stride) -> u8 {
   claim is_shifted(old window, bits, stride, window, result)
@@ -109,12 +117,16 @@ fn frame_at(window: Window, lag: Lag, leaving: u8) -> Frame {
 
   var frame = [u8(0); frame_size], earlier = u64(leaving)
   for at, word in window {
-    // It takes two shifts, since one of 64 bits isn't allowed.
-    frame.store_be64(8 * at, ((earlier <<% (63 - lag)) <<% 1) | (word >> lag))
+    frame.store_be64(8 * at, word_at(earlier, word, lag))
     earlier = word
   }
 
   frame
+}
+
+// It takes two shifts, since one of 64 bits isn't allowed.
+inline fn word_at(earlier: u64, word: u64, lag: Lag) -> u64 {
+  ((earlier <<% (63 - lag)) <<% 1) | (word >> lag)
 }
 
 // The claims use these definitions.

@@ -1,16 +1,17 @@
 // A receiver for fire and flood warnings that are carried beside a radio station's sound.
 //
 // Give it the demodulator's bits, starting anywhere. It finds the blocks, collects the pieces that
-// survive each pass of the station's loop, and reports complete warnings for the listener's area.
-// It takes under two kilobytes, and no heap. rules.stet defines the terms that its claims use.
+// survive each pass of the station's loop or can be repaired, and reports complete warnings for the
+// listener's area. It takes under two kilobytes, and no heap. rules.stet defines the terms that its
+// claims use.
 
 pub module
 
 part rules, proofs/warncast
 
-import ./block { Block, Frame, Heading, Label, PieceIndex }
+import ./block { Block, Condition, Frame, Heading, Label, PieceIndex }
 import ./board { Board, Outcome, SlotIndex, ends, overrules, rivals, slot_count }
-import ./check { Stride }
+import ./check { Lag, Stride }
 import ./scanner { Scanner, listed }
 import ./slot { Slot }
 import ./stream { bits_of }
@@ -42,7 +43,15 @@ pub type Event =
   // Stop showing a warning.
   | withdrawn(Withdrawal)
 
-pub type Receiver { scanner: Scanner, board: Board, log: Log }
+pub type Receiver {
+  scanner: Scanner,
+  board: Board,
+  may_repair: Bool,
+  // Whether there's a gap to fill. It's kept, so that the slots needn't be read at every bit.
+  is_repairing: Bool = false,
+  log: Log,
+}
+  claim @is_repairing == (@may_repair and @board.is_assembling())
   // It has acted on every block that's in the signal, and on no other.
   claim @log.blocks == blocks_in(@scanner.heard())
   // Its slots hold what those blocks sent, and the complete ones are what the events have shown.
@@ -55,11 +64,15 @@ type Log {
   events: ProofOnly<List<Event>> = proof_only([]),
 }
 
-pub fn Receiver.new(area: Area) -> Receiver {
+// A block to act on.
+type Arrival { block: Block, condition: Condition }
+
+// With `repair`, a piece that has one or two wrong bits can fill a gap in its message.
+pub fn Receiver.new(area: Area, repair: Bool = true) -> Receiver {
   claim result.area() == area and result.heard().is_empty() and result.events().is_empty()
   claim every at in 0..slot_count { result.slot(at) is none }
 
-  Receiver { scanner: Scanner.new(), board: Board.new(area), log: Log {} }
+  Receiver { scanner: Scanner.new(), board: Board.new(area), may_repair: repair, log: Log {} }
 }
 
 // Takes the next bits, eight to a byte with the earliest highest. Blocks needn't line up with the
@@ -143,30 +156,47 @@ pub fn Receiver.each_warning(self, visit: fn(Warning)) {
 pub fn Receiver.is_assembling(self) -> Bool {
   claim result == any at in 0..slot_count { @slot(at) is some(slot) and not slot.is_complete() }
 
-  any at in 0..slot_count { @board.slot(at) is some(slot) and not slot.is_complete() }
+  @board.is_assembling()
 }
 
 // Takes a few bits at once, and then goes back over them in order if any could end a block.
 inline fn Receiver.step(edit self, bits: u8, stride: Stride, report: fn(Event)) {
   require bits < 1 << stride
 
-  if not @scanner.push(bits, stride) { return }
+  may_have_passed = @scanner.push(bits, stride)
+  if not may_have_passed and not @is_repairing { return }
   for lag in reverse 0..stride {
-    if @scanner.was_full(lag) and @scanner.was_sound(lag) {
-      deliver(edit @board, edit @log, @scanner.frame(lag), report)
+    if arrival_at(@scanner, lag, @board, @is_repairing) is some(arrival) {
+      deliver(edit @board, edit @log, arrival, report)
+      @is_repairing = @may_repair and @board.is_assembling()
     }
   }
 }
 
+// Returns the block that ended `lag` bits ago, if it's intact or its repair fills a gap.
+inline fn arrival_at(scanner: Scanner, lag: Lag, board: Board, is_repairing: Bool) -> Arrival? {
+  proved require scanner.can_rewind(lag)
+
+  if not scanner.was_full(lag) { return none }
+  if scanner.was_sound(lag) {
+    return Arrival { block: try block.decode(scanner.frame(lag)), condition: :intact }
+  }
+
+  if not is_repairing or not board.may_lack(scanner.opening(lag)) { return none }
+  var frame = scanner.frame(lag)
+  piece = try block.repair(edit frame)
+  if board.lacks(piece) { Arrival { block: :piece(piece), condition: :repaired } } else { none }
+}
+
 // Inlining this saves `feed` about 100 bytes of stack.
-inline fn deliver(edit board: Board, edit log: Log, frame: Frame, report: fn(Event)) {
+inline fn deliver(edit board: Board, edit log: Log, arrival: Arrival, report: fn(Event)) {
   proved require agrees(board, log.blocks, log.events)
-  claim log.blocks == old log.blocks + listed(block.decode(frame))
+  claim log.blocks == old log.blocks + [arrival.block]
   claim board.area == old board.area and agrees(board, log.blocks, log.events)
   claim progresses(old board, old log.blocks, board, log.blocks)
   claim replays(old board, old log.blocks, board, log.blocks)
 
-  outcome = accept(edit board, edit log, block.decode(frame) else return)
+  outcome = accept(edit board, edit log, arrival)
   if outcome.withdrawn is some(withdrawal) { log.tell(board.area, :withdrawn(withdrawal), report) }
   match outcome.completed {
     some(:announced(at)) => log.tell(board.area, :announced(completed_at(board, at)), report)
@@ -178,16 +208,16 @@ inline fn deliver(edit board: Board, edit log: Log, frame: Frame, report: fn(Eve
 
 // This and `drop_if_stale` only tie the board to the log. They take no closure, so that their
 // proofs needn't be repeated for each caller's.
-fn accept(edit board: Board, edit log: Log, received: Block) -> Outcome {
+fn accept(edit board: Board, edit log: Log, arrival: Arrival) -> Outcome {
   proved require agrees(board, log.blocks, log.events)
-  claim log.blocks == old log.blocks + [received] and log.events == old log.events
+  claim log.blocks == old log.blocks + [arrival.block] and log.events == old log.events
   claim board.area == old board.area and is_due(result, board, log.blocks, log.events)
   claim result.withdrawn?.reason != :stale
   claim progresses(old board, old log.blocks, board, log.blocks)
   claim replays(old board, old log.blocks, board, log.blocks)
 
-  outcome = board.accept(received)
-  log.blocks = proof_only(log.blocks + [received])
+  outcome = board.accept(arrival.block, arrival.condition)
+  log.blocks = proof_only(log.blocks + [arrival.block])
   spec was = old board
   spec withdrawn = followed_by(log.events, withdrawal_in(outcome))
   spec events = followed_by(withdrawn, completion_in(outcome, board))

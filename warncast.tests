@@ -77,12 +77,14 @@ test "bits and bytes can be mixed" (start: u8, size: u8) {
 }
 
 test "a warning gets through when only one piece survives each pass" {
-  var receiver = Receiver.new(home)
+  // It takes three wrong bits to lose a piece that could be repaired.
+  (repair, damage) = each((false, u8(0b1)), (true, u8(0b111)))
+  var receiver = Receiver.new(home, repair)
   for survivor in [4, 0, 5, 2, 1, 3] {
     expect receiver.texts().is_empty()
     var pass = sent(7, 1, :emergency, fire)
     for piece in 0..6 {
-      if piece != survivor { pass[24 * piece + 10] ^= 1 }
+      if piece != survivor { pass[24 * piece + 10] ^= damage }
     }
 
     expect receiver.hear(pass).size == Int(survivor == 3)

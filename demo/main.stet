@@ -1,5 +1,5 @@
 // An afternoon on a weak signal. A station loops its warnings, and a radio near Dargo tunes in
-// partway through a block, with one bit in a hundred wrong.
+// partway through a block, with one bit in a hundred wrong. It repairs what it can.
 
 import random
 import warncast { Area, Event, Receiver }
@@ -18,7 +18,7 @@ fn main() {
   elsewhere = on_air(3, 1, [9], :emergency, "Grass fire at Omeo. Shelter now.")
   all_clear = station.encode_cancellation(Label { region: dargo.region, number: 1, revision: 3 })
 
-  var radio = Radio { receiver: Receiver.new(dargo), static: random.new(1) }
+  var radio = Radio { receiver: Receiver.new(dargo, repair: true), static: random.new(1) }
   radio.listen(flood[5..], passes: 1)
   radio.listen(smoke + flood + elsewhere, passes: 40)
   radio.listen(fire + flood + elsewhere, passes: 40)

@@ -177,29 +177,37 @@ fn damaged(edit rng: random.Rng, take bits: List<Bool>) -> List<Bool> {
 }
 
 test "the rules hold through a bad day, and the warnings get through when it clears" (seed: u64) {
-  listen_through_bad_day(seed, longest: 36, tidiness: 0.0)
+  listen_through_bad_day(seed, longest: 36, tidiness: 0.0, repair: each(true, false))
 }
 
 test "the rules hold on a radio that drops stale warnings" (seed: u64) {
-  listen_through_bad_day(seed, longest: 36, tidiness: 0.2)
+  listen_through_bad_day(seed, longest: 36, tidiness: 0.2, repair: false)
 }
 
 test "the rules hold for texts of any size" (seed: u64) {
   set_time_limit(120s)
-  listen_through_bad_day(seed, longest: 255, tidiness: 0.05)
+  listen_through_bad_day(seed, longest: 255, tidiness: 0.05, repair: false)
+  listen_through_bad_day(seed, longest: 255, tidiness: 0.0, repair: true)
 }
 
 test "the rules hold when the next message's first bit finishes a block" {
-  listen_through_bad_day(6_291_492, longest: 36, tidiness: 0.0)
+  listen_through_bad_day(6_291_492, longest: 36, tidiness: 0.0, repair: each(true, false))
 }
 
 test "the rules hold when a warning is still fresh as the signal clears" {
-  listen_through_bad_day(1_200_497_726_074_745_375, longest: 36, tidiness: 0.0)
+  listen_through_bad_day(
+    1_200_497_726_074_745_375,
+    longest: 36,
+    tidiness: 0.0,
+    repair: each(true, false),
+  )
 }
 
-// `tidiness` is the chance that the radio drops stale warnings after each damaged message.
-fn listen_through_bad_day(seed: u64, longest: Int, tidiness: F64) {
-  var rng = random.new(seed), receiver = Receiver.new(home), issues = List<Issue>()
+// `tidiness` is the chance that the radio drops stale warnings after each damaged message. It has
+// to be 0 with `repair`, since the listener can't tell which damaged blocks were counted.
+// sharing.tests has a model that can.
+fn listen_through_bad_day(seed: u64, longest: Int, tidiness: F64, repair: Bool) {
+  var rng = random.new(seed), receiver = Receiver.new(home, repair), issues = List<Issue>()
   var listener = Listener { choices: random.new(~seed) }
   for revision in 0..revisions {
     for number in 0..numbers {

@@ -1,19 +1,27 @@
-// Compares how a receiver shares its slots with a plain model, on random broadcasts whose gaps are
-// long enough for messages to go quiet.
+// Compares how a receiver shares its slots and repairs pieces with a plain model, on random
+// broadcasts whose gaps are long enough for messages to go quiet.
 
 import random
 import warncast { Area, Event, Number, Receiver, Urgency }
+import ../signal { flip_bits, random_places, to_bits, to_bytes }
 import ../station { Label, Message }
 
 const home = Area { region: 305, district: 3 }
 const numbers = 8
+const halves: List<Text> = ["Fire near Da", "rgo. Leave."]
 
 // The revision of a warning that's on the air. Each has two pieces.
 data Issue { label: Label, urgency: Urgency }
 
-data Held { issue: Issue, has_piece: [Bool; 2] = [false; 2], heard_at: Int, shown_at: Int? = none }
+// A piece as it comes off the air. It has the text of the nearest intact piece, and `distance` is
+// how many bits away that is.
+data Heard { index: Int, text: Text, distance: Int }
 
-type Model { blocks: Int = 0, slots: List<Held> = [], announced: Set<Label> = Set() }
+data Held { issue: Issue, pieces: Map<Int, Heard> = Map(), heard_at: Int, shown_at: Int? = none }
+
+fn Held.text(self) -> Text { @pieces[0].text + @pieces[1].text }
+
+type Model { repair: Bool, blocks: Int = 0, slots: List<Held> = [], announced: Set<Label> = Set() }
 
 // Returns a message's row in README.md's table of who gives way.
 fn Model.kind(self, held: Held) -> Int {
@@ -42,7 +50,10 @@ fn Model.find(self, number: Number) -> Int? {
   @slots.find_where(held => held.issue.label.number == number)
 }
 
-fn Model.hear(edit self, issue: Issue, piece: Int) -> List<Text> {
+fn Model.hear(edit self, issue: Issue, piece: Heard) -> List<Text> {
+  has_gap = @slots.any(held => held.issue == issue and not held.pieces.has(piece.index))
+  if piece.distance > 0 and not (@repair and piece.distance <= 2 and has_gap) { return [] }
+
   @blocks += 1
   number = issue.label.number
   var lines = List<Text>()
@@ -62,11 +73,24 @@ fn Model.hear(edit self, issue: Issue, piece: Int) -> List<Text> {
   at = @find(number) else panic("it has a slot")
   edit held = @slots[at]
   held.heard_at = @blocks
-  held.has_piece[piece] = true
-  if held.shown_at is none and held.has_piece == [true, true] {
+  if held.pieces.get(piece.index) is some(earlier) and earlier.distance == 0 { return lines }
+  has_changed = held.pieces.get(piece.index)?.text != piece.text
+  held.pieces[piece.index] = piece
+  if held.shown_at is not none and has_changed { lines.push("corrected {number} {held.text()}") }
+  if held.shown_at is none and held.pieces.size == 2 {
     held.shown_at = @blocks
-    lines.push(if @announced.has(issue.label) { "restored {number}" } else { "announced {number}" })
+    verb = if @announced.has(issue.label) { "restored" } else { "announced" }
+    lines.push("{verb} {number} {held.text()}")
     @announced.add(issue.label)
+  }
+
+  lines
+}
+
+fn Model.drop_stale(edit self, patience: Int) -> List<Text> {
+  var lines = List<Text>()
+  while @slots.find_where(held => @blocks - held.heard_at > patience) is some(at) {
+    lines += @withdraw(at, "stale")
   }
 
   lines
@@ -78,19 +102,44 @@ fn hear(edit receiver: Receiver, bytes: [u8]) -> List<Text> {
   lines
 }
 
+// Feeds the first few bits singly, so that the block ends within a byte, before some stray zeros.
+fn hear_split(edit receiver: Receiver, block: [u8], singles: Int) -> List<Text> {
+  bits = to_bits(block)
+  for bit in bits[..singles] { receiver.feed_bit(bit, _ => panic("no block ends here")) }
+  hear(edit receiver, to_bytes(bits[singles..]))
+}
+
 fn describe(event: Event) -> Text {
   match event {
-    :announced(warning) => "announced {warning.number}"
-    :restored(warning) => "restored {warning.number}"
-    :corrected(warning) => "corrected {warning.number}"
+    :announced(warning) => "announced {warning.number} {warning.text}"
+    :restored(warning) => "restored {warning.number} {warning.text}"
+    :corrected(warning) => "corrected {warning.number} {warning.text}"
     :withdrawn(gone) => "{gone.reason.name} {gone.number}"
   }
 }
 
-fn Issue.block(self, piece: Int) -> List<u8> {
-  text = "Fire near Dargo. Leave."
+fn Issue.block(self, piece: Int, wrong: [Int]) -> List<u8> {
+  text = halves.join("")
   message = Message { label: @label, districts: [home.district], urgency: @urgency, text }
-  copy station.encode(message)[24 * piece..][..24]
+  var bytes = copy station.encode(message)[24 * piece..][..24]
+  flip_bits(edit bytes, wrong)
+  bytes
+}
+
+// Returns which bits of a piece go wrong, and what that makes of it.
+fn random_damage(edit rng: random.Rng) -> (List<Int>, Heard) {
+  index = rng.below(2)
+
+  // All seven of these make another intact piece.
+  if index == 1 and rng.chance(0.4) {
+    var wrong: List<Int> = [65, 68, 108, 114, 135, 143, 188]
+    rng.shuffle(edit wrong)
+    distance = rng.below(3)
+    return (copy wrong[distance..], Heard { index, text: ":go. DEawd.", distance })
+  }
+
+  distance = 1 + rng.below(4)
+  (random_places(edit rng, distance), Heard { index, text: halves[index], distance })
 }
 
 // Most warnings have the usual urgency, so that equals often meet.
@@ -102,7 +151,16 @@ fn random_issue(edit rng: random.Rng, number: Int, revision: u16, usual: Urgency
 }
 
 test "messages give way just as they do in a plain model" (seed: u64, usual: Urgency) {
-  var rng = random.new(seed), receiver = Receiver.new(home), model = Model {}
+  compare_with_model(seed, usual, repair: true, damaged_copies: 0)
+}
+
+test "pieces are repaired just as they are in a plain model" (seed: u64, usual: Urgency) {
+  compare_with_model(seed, usual, repair: each(true, false), damaged_copies: 2)
+}
+
+// Each intact piece comes among `damaged_copies` of its message's pieces.
+fn compare_with_model(seed: u64, usual: Urgency, repair: Bool, damaged_copies: Int) {
+  var rng = random.new(seed), receiver = Receiver.new(home, repair), model = Model { repair }
   var on_air = List.filled_by(numbers, number => random_issue(edit rng, number, 0, usual))
   filler = station.encode_cancellation(Label { region: 306, number: 0, revision: 0 })
   for _ in 0..200 {
@@ -113,12 +171,24 @@ test "messages give way just as they do in a plain model" (seed: u64, usual: Urg
       model.blocks += gap
     }
 
-    (number, piece) = (rng.below(numbers), rng.below(2))
+    (number, index) = (rng.below(numbers), rng.below(2))
     edit issue = on_air[number]
     if rng.chance(0.1) {
       issue = random_issue(edit rng, number, issue.label.revision + 1, usual)
     }
 
-    expect hear(edit receiver, issue.block(piece)) == model.hear(issue, piece)
+    var copies = List.filled_by(damaged_copies, _ => random_damage(edit rng))
+    copies.push(([], Heard { index, text: halves[index], distance: 0 }))
+    rng.shuffle(edit copies)
+    for (wrong, piece) in copies {
+      expect hear_split(edit receiver, issue.block(piece.index, wrong), rng.below(16))
+        == model.hear(issue, piece)
+    }
+
+    // This is tried on copies, so that the slots stay full.
+    patience = rng.below(20)
+    var tidied = copy receiver, tidied_model = copy model, lines = List<Text>()
+    tidied.drop_stale(event => lines.push(describe(event)), u32(patience))
+    expect lines.sorted() == tidied_model.drop_stale(patience).sorted()
   }
 }

@@ -1,0 +1,167 @@
+// Examples of what's repaired, what isn't, and how a wrong repair is put right.
+
+import warncast { Area, Event, Number, Receiver, Urgency }
+import ../signal { flip_bits, to_bits, to_bytes }
+import ../station { Label, Message }
+
+const home = Area { region: 305, district: 3 }
+const dargo = "Fire near Dargo. Leave."
+const garbled = "Fire near Da:go. DEawd."
+
+// With these bits wrong, a block is two bits from another that passes the check.
+const misleading: List<Int> = [65, 68, 108, 114, 135]
+
+fn warning(number: Number, urgency: Urgency = :emergency) -> Message {
+  label = Label { region: home.region, number, revision: 1 }
+  Message { label, districts: [3], urgency, text: dargo }
+}
+
+// Returns one of a message's blocks, with these bits wrong.
+fn Message.piece(self, index: Int, wrong: [Int] = []) -> List<u8> {
+  var bytes = copy station.encode(self)[24 * index..][..24]
+  flip_bits(edit bytes, wrong)
+  bytes
+}
+
+fn first(number: Number, wrong: [Int] = []) -> List<u8> { warning(number).piece(0, wrong) }
+
+fn second(number: Number, wrong: [Int] = []) -> List<u8> { warning(number).piece(1, wrong) }
+
+fn whole(numbers: [Number], urgency: Urgency = :emergency) -> List<u8> {
+  numbers.flat_map(number => station.encode(warning(number, urgency)))
+}
+
+// Returns blocks for another region.
+fn fillers(count: Size) -> List<u8> {
+  station.encode_cancellation(Label { region: 306, number: 0, revision: 0 }).repeat(count)
+}
+
+fn alert(number: Number, text: Str = dargo) -> Text { "announced {number}.1 {text}" }
+
+fn describe(event: Event) -> Text {
+  match event {
+    :announced(shown) => "announced {shown.number}.{shown.revision} {shown.text}"
+    :restored(shown) => "restored {shown.number}.{shown.revision} {shown.text}"
+    :corrected(shown) => "corrected {shown.number}.{shown.revision} {shown.text}"
+    :withdrawn(gone) => "{gone.reason.name} {gone.number}"
+  }
+}
+
+// Feeds the bytes at once, and checks that a bit at a time would give the same events.
+fn hear(edit receiver: Receiver, bytes: [u8]) -> List<Text> {
+  var twin = copy receiver, lines = List<Text>(), twin_lines = List<Text>()
+  receiver.feed(bytes, event => lines.push(describe(event)))
+  for bit in to_bits(bytes) {
+    twin.feed_bit(bit, event => twin_lines.push(describe(event)))
+  }
+
+  expect lines == twin_lines
+  lines
+}
+
+fn tidy(edit receiver: Receiver, patience: u32) -> List<Text> {
+  var lines = List<Text>()
+  receiver.drop_stale(event => lines.push(describe(event)), patience)
+  lines
+}
+
+fn listed(receiver: Receiver) -> List<Text> {
+  var lines = List<Text>()
+  receiver.each_warning(shown => lines.push("{shown.number} {shown.text}"))
+  lines
+}
+
+test "a piece with one or two wrong bits is repaired at any position, unless repair is off" {
+  wrong: List<Int> = each([70, 150], [0], [32, 63], [160, 191], [70, 100, 150])
+  (repair, strays) = (each(true, false), each(0..8))
+  var receiver = Receiver.new(home, repair)
+  bits = to_bits(first(1)) + List.filled(strays, true) + to_bits(second(1, wrong))
+  expected: List<Text> = if repair and wrong.size <= 2 { [alert(1)] } else { [] }
+  expect hear(edit receiver, to_bytes(bits)) == expected
+}
+
+test "the wrong bits may be any one or two of the 192" {
+  var waiting = Receiver.new(home)
+  _ = hear(edit waiting, first(1))
+  for earlier in 0..192 {
+    for later in earlier..192 {
+      var receiver = copy waiting, lines = List<Text>()
+      wrong: List<Int> = if earlier == later { [earlier] } else { [earlier, later] }
+      receiver.feed(second(1, wrong), event => lines.push(describe(event)))
+      expect lines == [alert(1)]
+    }
+  }
+}
+
+test "only an intact piece starts a message" {
+  var receiver = Receiver.new(home)
+  expect hear(edit receiver, first(1, [70]) + second(1, [70])).is_empty()
+  expect not receiver.is_assembling()
+  expect hear(edit receiver, second(1)).is_empty()
+  expect hear(edit receiver, first(1, [70])) == [alert(1)]
+  expect hear(edit receiver, first(1)).is_empty()
+}
+
+test "a damaged cancellation or revision does nothing, even if it bears the old heading" {
+  var receiver = Receiver.new(home), cancellation = station.encode_cancellation(warning(1).label)
+  flip_bits(edit cancellation, [170])
+  var revision = Message { ..warning(1), text: "Fire near Dargo. Hurry." }
+  revision.label.revision = 2
+  disguised = revision.piece(1, [31, 32])
+  expect disguised[..8] == second(1)[..8]
+  expect hear(edit receiver, first(1) + cancellation + disguised).is_empty()
+  expect hear(edit receiver, second(1, [70])) == [alert(1)]
+}
+
+test "a damaged piece displaces nothing" {
+  var receiver = Receiver.new(home)
+  expect hear(edit receiver, whole([1, 2, 3, 4], :watch_and_act))
+    == [alert(1), alert(2), alert(3), alert(4)]
+  expect hear(edit receiver, first(5, [70])).is_empty()
+  expect hear(edit receiver, second(5)) == ["displaced 1"]
+  expect hear(edit receiver, first(5, [70])) == [alert(5)]
+}
+
+test "the first intact copy corrects a wrong repair, and stays" {
+  var receiver = Receiver.new(home)
+  expect hear(edit receiver, first(1) + second(1, misleading)) == [alert(1, garbled)]
+  expect hear(edit receiver, second(1, [70])).is_empty()
+  expect hear(edit receiver, second(1)) == ["corrected 1.1 {dargo}"]
+  expect hear(edit receiver, second(1) + second(1, misleading + [143, 188])).is_empty()
+  expect listed(receiver) == ["1 {dargo}"]
+}
+
+test "a repair counts as a block and as hearing its message, and other damaged pieces don't" {
+  var receiver = Receiver.new(home)
+  signal = whole([2]) + first(1) + first(1, [70]) + second(1, [70]) + second(1, [70])
+  expect hear(edit receiver, signal) == [alert(2), alert(1)]
+  expect tidy(edit receiver, 2).is_empty()
+  expect tidy(edit receiver, 1) == ["stale 2"]
+  expect tidy(edit receiver, 0).is_empty()
+  expect hear(edit receiver, first(2) + second(2, [70])) == ["restored 2.1 {dargo}"]
+}
+
+test "a corrected warning keeps its place in the list, and isn't fresh for any longer" {
+  var receiver = Receiver.new(home)
+  wait = each(192, 193)
+  expect hear(edit receiver, first(1) + second(1, misleading) + whole([2, 3, 4]))
+    == [alert(1, garbled), alert(2), alert(3), alert(4)]
+  expect hear(edit receiver, fillers(wait) + second(1)) == ["corrected 1.1 {dargo}"]
+  expect listed(receiver) == [1, 2, 3, 4].map(number => "{number} {dargo}")
+  expected: List<Text> = if wait == 193 { ["displaced 1"] } else { [] }
+  expect hear(edit receiver, first(5)) == expected
+}
+
+test "a wrong repair in an incomplete message is put right with no event" {
+  var receiver = Receiver.new(home)
+  long = Message { ..warning(1), text: "Fire near Dargo. Leave. Go east." }
+  expect hear(edit receiver, long.piece(0) + long.piece(1, misleading) + long.piece(1)).is_empty()
+  expect hear(edit receiver, long.piece(2)) == [alert(1, long.text)]
+}
+
+test "a quiet message is repaired, but not one that has been dropped" {
+  var receiver = Receiver.new(home)
+  expect hear(edit receiver, first(1) + first(2) + fillers(2000)).is_empty()
+  expect tidy(edit receiver, 2000).is_empty()
+  expect hear(edit receiver, second(1, [70]) + second(2, [70])) == [alert(2)]
+}
