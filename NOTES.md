@@ -1,7 +1,7 @@
 # Notes
 
 ## Open questions
-None.
+- Should a piece be repaired where it almost wholly overlaps another block? One bit early or late, a block can be two bits from a piece for another region. If a slot happens to hold exactly that piece's heading, a block with no wrong bits then causes a wrong repair. The same bits would come from the real piece with two wrong, and the ticket says "at any position", so it's repaired, and an intact copy puts it right. So rule 11 is about a block's own 192 bits. The end of tests/repair.tests has a crafted pair.
 
 ## Rules that must always hold
 1. I never read a warning that mixes pieces from different revisions.

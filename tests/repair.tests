@@ -165,3 +165,40 @@ test "a quiet message is repaired, but not one that has been dropped" {
   expect tidy(edit receiver, 2000).is_empty()
   expect hear(edit receiver, second(1, [70]) + second(2, [70])) == [alert(2)]
 }
+
+// A block that starts with a 1 and is followed by a 1 passes the check again one bit later, once
+// bits 31 and 159 are flipped. These are crafted so that the first piece of one then reads as the
+// first piece of the other.
+const far = Message {
+  label: Label { region: 1176, number: 33, revision: 1 },
+  districts: [2, 15],
+  urgency: :advice,
+  text: "44264422642 4",
+}
+
+const near = Message { ..warning(2, :watch_and_act), text: "hhdlhhddlhdA, and so on..." }
+
+test "a piece is repaired even if it ends a bit after an intact block" {
+  bits = to_bits(far.piece(0)) + [true]
+  expect to_bytes(bits[1..]) == near.piece(0, [31, 159])
+  var receiver = Receiver.new(home)
+  _ = hear(edit receiver, near.piece(1) + near.piece(2) + whole([1]))
+  expect hear(edit receiver, to_bytes(List.filled(each(0..8), false) + bits))
+    == [alert(2, near.text)]
+
+  // Both were counted, and the repair came second.
+  expect tidy(edit receiver, 2).is_empty()
+  expect tidy(edit receiver, 1) == ["stale 1"]
+  expect tidy(edit receiver, 0).is_empty()
+}
+
+test "an intact block is heard even if it ends a bit after a repaired piece" {
+  bits = [true] + to_bits(near.piece(0))
+  expect to_bytes(bits[..192]) == far.piece(0, [32, 160])
+  var receiver = Receiver.new(Area { region: 1176, district: 2 })
+  _ = hear(edit receiver, far.piece(1))
+  expect hear(edit receiver, to_bytes(List.filled(each(0..8), false) + bits))
+    == [alert(33, far.text)]
+  expect tidy(edit receiver, 1).is_empty()
+  expect tidy(edit receiver, 0) == ["stale 33"]
+}
