@@ -15,6 +15,8 @@
 // Every block repeats the whole heading. That costs a third of the air time, but a piece then means
 // the same whichever of its neighbors were lost.
 
+part proofs/block
+
 import ./check
 
 must not panic
@@ -139,9 +141,19 @@ pub fn decode(frame: Frame) -> Block? {
 }
 
 // Puts right one or two wrong bits in a frame, and returns the piece that it then holds.
-pub fn repair(edit frame: Frame) -> Piece? {
-  if not check.mend(edit frame) { return none }
-  if decode(frame) is some(:piece(piece)) { piece } else { none }
+pub fn repair(frame: Frame) -> Piece? {
+  claim if result is some(piece) { piece.is_near(frame) }
+  claim if result is some(piece) {
+    may_be_for(frame.load_be64(0), piece.heading.label.region)
+      and may_bear(frame.load_be64(0), piece.heading)
+  }
+
+  var mended = frame
+  if not check.mend(edit mended) { return none }
+  :piece(piece) = (try decode(mended)) else return none
+  proof check.openings_are_near(mended, frame)
+  proof opening_fits(frame.load_be64(0), mended.load_be64(0), piece)
+  piece
 }
 
 // Whether a frame that opens with these 64 bits could be for this region, once it's repaired.
@@ -151,7 +163,7 @@ pub inline fn may_be_for(opening: u64, region: Region) -> Bool {
 
 // Whether it could have this heading.
 pub fn may_bear(opening: u64, heading: Heading) -> Bool {
-  has_at_most_two_ones((opening ^ heading.bits()) >> 5)
+  has_at_most_two_ones((opening >> 5) ^ (heading.bits() >> 5))
 }
 
 inline fn has_at_most_two_ones(bits: u64) -> Bool {
@@ -203,6 +215,15 @@ pub spec fn spells(frame: Frame, block: Block) -> Bool {
       and every at in 8..20 { frame[at] == 0 }
     :piece(piece) => frame.load_be64(0) == piece.heading.as_number() + piece.index
       and every at in 0..12 { frame[8 + at] == piece.text[at] }
+  }
+}
+
+// Whether a frame differs in one or two bits from an intact copy of this piece.
+pub spec fn Piece.is_near(self, frame: Frame) -> Bool {
+  opaque
+
+  Block.piece(self).is_well_formed() and any sent: Frame {
+    spells(sent, :piece(self)) and check.is_sound(sent) and check.is_near(sent, frame)
   }
 }
 

@@ -170,6 +170,52 @@ pub fn Board.accept(edit self, block: Block, condition: Condition = :intact) -> 
     }
   }
 
+  // A repair only fills a gap. It moves no message, and changes nothing that a slot has.
+  claim if (old self).is_valid() and condition is :repaired {
+    result.withdrawn is none
+      and result.completed is not some(:corrected(_))
+      and (every label: Label { @has_ended(label) == (old self).has_ended(label) })
+      and every at in 0..slot_count {
+        @slot(at)?.heading == (old self).slot(at)?.heading
+          and if (old self).slot(at) is some(held) and @slot(at) is some(slot) {
+            has_text_of(slot, held)
+          }
+      }
+  }
+
+  // A slot keeps a piece's first intact copy, or until there is one, its first repair.
+  claim if (old self).is_valid() {
+    every at in 0..slot_count {
+      if @slot(at) is some(slot) {
+        if (old self).slot(at) is some(held) and held.heading == slot.heading {
+          keeps_best_copies(slot, held, block, condition)
+        } else {
+          keeps_best_copies(slot, Slot.new(slot.heading), block, condition)
+        }
+      }
+    }
+  }
+
+  // A warning that stays on the display is never announced or restored again. It's corrected just
+  // when its text changes.
+  claim if (old self).is_valid() {
+    every at in 0..slot_count {
+      if (old self).slot(at) is some(held)
+          and held.is_complete()
+          and @slot(at) is some(slot)
+          and slot.heading == held.heading {
+        result.completed != :announced(at)
+          and result.completed != :restored(at)
+          and (result.completed == :corrected(at)) == not slot.reads_like(held)
+      }
+    }
+  }
+
+  // Nothing else is corrected, and a correction comes alone.
+  claim if (old self).is_valid() and result.completed is some(:corrected(at)) {
+    result.withdrawn is none and (old self).shows(at, block.label()) and @shows(at, block.label())
+  }
+
   // A piece is stored if its message has a slot.
   claim if (old self).is_valid() and block is :piece(piece) {
     every at in 0..slot_count {
@@ -494,6 +540,24 @@ spec fn Board.has_lost(self, earlier: Board, at: SlotIndex) -> Bool {
 spec fn has_pieces_of(slot: Slot, earlier: Slot) -> Bool {
   every index: PieceIndex {
     if slot.lacks(index) { earlier.lacks(index) }
+  }
+}
+
+spec fn has_text_of(slot: Slot, earlier: Slot) -> Bool {
+  every at in 0..earlier.heading.size {
+    earlier.character(at) is none or slot.character(at) == earlier.character(at)
+  }
+}
+
+// Whether a slot has taken a piece that fills a gap or replaces a repair, and nothing else.
+spec fn keeps_best_copies(slot: Slot, earlier: Slot, block: Block, condition: Condition) -> Bool {
+  if block is :piece(piece)
+      and piece.heading == earlier.heading
+      and (earlier.lacks(piece.index)
+        or (earlier.is_repaired(piece.index) and condition is :intact)) {
+    slot.has_taken(piece, condition, earlier)
+  } else {
+    identical(slot, earlier)
   }
 }
 

@@ -84,8 +84,11 @@ pub fn checksum(payload: [u8]) -> u32 {
 // Flips the one or two bits that keep a frame from passing the check, and says whether it could.
 // Sound frames differ in at least seven bits, so it takes five wrong ones to mislead this.
 pub fn mend(edit frame: [u8; 24]) -> Bool {
-  (latest, other) = wrong_bits(divide(frame) ^ sound) else return false
-  flip(edit frame, latest)
+  claim if result { is_sound(frame) and is_near(frame, old frame) } else { frame == old frame }
+
+  (one, other) = wrong_bits(divide(frame) ^ sound) else return false
+  proof flips_cancel_their_error(frame, one, other)
+  flip(edit frame, one)
   if other is some(place) { flip(edit frame, place) }
   true
 }
@@ -96,26 +99,39 @@ pub fn mend(edit frame: [u8; 24]) -> Bool {
 // to the end in turn, and looks for an error of one bit, alone or once another bit is put right.
 // That's under 700 tries for the 18,528 cases, with no table.
 fn wrong_bits(error: u32) -> (Place, Place?)? {
+  claim if result is some((one, other)) { error == error_of(one, other) and other != one }
+
   if error == 0 { return none }
   var moved = error
   for word in 0..window_bits / check_bits {
+    invariant times_power(moved, 32 * word) == error
+
     start = word * check_bits
+    proof lone_bit_is_found(moved, start)
     if moved.is_power_of_two() { return (start + moved.trailing_zeros(), none) }
 
     var worth = u32(1)
     for other in start..window_bits {
+      invariant worth == times_power(1, other - start)
+
       rest = moved ^ worth
+      proof second_bit_is_found(moved, start, other)
       if rest.is_power_of_two() { return (start + rest.trailing_zeros(), other) }
       worth = shifted(worth, 1)
     }
 
     moved = unshifted(moved, check_bits)
+    proof powers_add(moved, 32, start)
   }
 
   none
 }
 
-fn flip(edit frame: [u8; 24], place: Place) { frame[23 - place / 8] ^= u8(1) << (place % 8) }
+fn flip(edit frame: [u8; 24], place: Place) {
+  claim frame == flipped(old frame, place)
+
+  frame[23 - place / 8] ^= u8(1) << (place % 8)
+}
 
 // Returns the remainder of some bytes.
 fn divide(bytes: [u8]) -> u32 {
@@ -147,9 +163,17 @@ fn shifted(remainder: u32, count: Int) -> u32 {
 
 // Undoes `shifted`.
 fn unshifted(remainder: u32, count: Int) -> u32 {
+  require count >= 0
+  claim times_power(result, count) == remainder
+
   var value = remainder
-  for _ in 0..count {
+  for done in 0..count {
+    invariant times_power(value, done) == remainder
+
+    spec before = value
     value = (value >> 1) ^ (if value & 1 == 1 { polynomial.rotate_right(1) } else { 0 })
+    prove times_power(value, 1) == before
+    proof powers_add(value, 1, done)
   }
 
   value
@@ -198,6 +222,24 @@ fn wanted_top_bytes(leaving: u8) -> u64 {
 // Whether 24 bytes end with the CRC-32/BZIP2 of the first 20.
 pub spec fn is_sound(frame: [u8]) -> Bool {
   frame.size == 24 and frame.load_be32(20) == ~register_after(frame[..20])
+}
+
+// Whether flipping one or two bits of a frame gives the one that was sent.
+pub spec fn is_near(sent: [u8; 24], frame: [u8; 24]) -> Bool {
+  opaque
+
+  any one: Place {
+    sent == flipped(frame, one)
+      or any other: Place { other != one and sent == flipped(flipped(frame, one), other) }
+  }
+}
+
+spec fn flipped(frame: [u8; 24], place: Place) -> [u8; 24] {
+  opaque
+
+  var changed = frame
+  changed[23 - place / 8] ^= u8(1) << (place % 8)
+  changed
 }
 
 pub spec fn register_after(bytes: [u8]) -> u32 {

@@ -59,6 +59,7 @@ pub inline fn Scanner.push(edit self, bits: u8, stride: Stride) -> Bool {
   @stride = proof_only(stride)
   @remainder = check.slide(@remainder, bits, leaving, stride)
   if @count < enough_bits { @count = min(@count + stride, enough_bits) }
+  proof sieve_keeps_frames(line, bits, leaving, stride)
   check.may_have_passed(@remainder, leaving)
 }
 
@@ -93,6 +94,7 @@ pub inline fn Scanner.opening(self, lag: Lag) -> u64 {
   proved require @can_rewind(lag) and @was_full(lag)
   claim result == @window_at(lag).load_be64(0)
 
+  proof frame_is_read(@window, @line, @leaving, lag, frame_at(@window, lag, @leaving))
   word_at(u64(@leaving), @window[0], lag)
 }
 

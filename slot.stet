@@ -50,17 +50,7 @@ pub fn Slot.add(edit self, piece: Piece, condition: Condition = :intact) {
 
   claim @heading == old @heading
   claim if not is_wanted { identical(self, old self) }
-  claim every index: PieceIndex {
-    @lacks(index) == ((old self).lacks(index) and not (is_wanted and index == piece.index))
-  }
-
-  claim every index: PieceIndex {
-    @is_repaired(index)
-      == ((old self).is_repaired(index)
-        or (is_wanted and index == piece.index and condition is :repaired))
-  }
-
-  claim if is_wanted { is_written(piece, old @characters, @characters) }
+  claim if is_wanted { @has_taken(piece, condition, old self) }
 
   if piece.heading != @heading or not @lacks(piece.index) { return }
   start = Int(piece.index) * piece_size
@@ -75,12 +65,7 @@ pub fn Slot.correct(edit self, piece: Piece) -> Bool {
 
   claim @heading == old @heading and @missing == old @missing
   claim if not is_wanted { identical(self, old self) }
-  claim every index: PieceIndex {
-    @is_repaired(index)
-      == ((old self).is_repaired(index) and not (is_wanted and index == piece.index))
-  }
-
-  claim if is_wanted { is_written(piece, old @characters, @characters) }
+  claim if is_wanted { @has_taken(piece, :intact, old self) }
   claim result == not @reads_like(old self)
 
   if piece.heading != @heading or not @is_repaired(piece.index) { return false }
@@ -124,8 +109,18 @@ pub spec fn Slot.reads_like(self, other: Slot) -> Bool {
 }
 
 // Whether a piece has been put in its place, and nothing else has changed.
-spec fn is_written(piece: Piece, was: [Ascii; capacity], now: [Ascii; capacity]) -> Bool {
-  every at in 0..capacity {
-    now[at] == if at / piece_size == piece.index { piece.text[at % piece_size] } else { was[at] }
-  }
+pub spec fn Slot.has_taken(self, piece: Piece, condition: Condition, earlier: Slot) -> Bool {
+  (every index: PieceIndex {
+    @lacks(index) == (earlier.lacks(index) and index != piece.index)
+      and @is_repaired(index)
+        == if index == piece.index { condition is :repaired } else { earlier.is_repaired(index) }
+  })
+    and every at in 0..capacity {
+      @characters[at]
+        == if at / piece_size == piece.index {
+          piece.text[at % piece_size]
+        } else {
+          earlier.characters[at]
+        }
+    }
 }

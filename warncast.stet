@@ -183,14 +183,14 @@ inline fn arrival_at(scanner: Scanner, lag: Lag, board: Board, is_repairing: Boo
   }
 
   if not is_repairing or not board.may_lack(scanner.opening(lag)) { return none }
-  var frame = scanner.frame(lag)
-  piece = try block.repair(edit frame)
+  piece = try block.repair(scanner.frame(lag))
   if board.lacks(piece) { Arrival { block: :piece(piece), condition: :repaired } } else { none }
 }
 
 // Inlining this saves `feed` about 100 bytes of stack.
 inline fn deliver(edit board: Board, edit log: Log, arrival: Arrival, report: fn(Event)) {
   proved require agrees(board, log.blocks, log.events)
+  proved require board.may_accept(arrival.block, arrival.condition)
   claim log.blocks == old log.blocks + [arrival.block]
   claim board.area == old board.area and agrees(board, log.blocks, log.events)
   claim progresses(old board, old log.blocks, board, log.blocks)
@@ -210,6 +210,7 @@ inline fn deliver(edit board: Board, edit log: Log, arrival: Arrival, report: fn
 // proofs needn't be repeated for each caller's.
 fn accept(edit board: Board, edit log: Log, arrival: Arrival) -> Outcome {
   proved require agrees(board, log.blocks, log.events)
+  proved require board.may_accept(arrival.block, arrival.condition)
   claim log.blocks == old log.blocks + [arrival.block] and log.events == old log.events
   claim board.area == old board.area and is_due(result, board, log.blocks, log.events)
   claim result.withdrawn?.reason != :stale

@@ -231,3 +231,130 @@ pub proof fn passed_is_right(bits: [Bool], entering: u8, leaving: u8, lag: Lag) 
 pub proof fn sieve_keeps_blocks(remainder: u32, entering: u8, leaving: u8, lag: Lag) {
   claim if passed(remainder, entering, leaving, lag) { may_have_passed(remainder, leaving) } by bits
 }
+
+// Returns what one or two wrong bits add to a frame's remainder.
+spec fn error_of(one: Place, other: Place?) -> u32 {
+  times_power(1, one) ^ (if other is some(place) { times_power(1, place) } else { 0 })
+}
+
+proof fn lone_bit_is_found(bit: u32, start: Int) {
+  require start >= 0
+  claim if bit.is_power_of_two() {
+    times_power(bit, start) == times_power(1, start + bit.trailing_zeros())
+  }
+
+  if bit.is_power_of_two() {
+    power_is_shift(1, bit.trailing_zeros())
+    powers_add(1, bit.trailing_zeros(), start)
+  }
+}
+
+proof fn second_bit_is_found(moved: u32, start: Int, other: Int) {
+  require 0 <= start <= other
+
+  spec rest = moved ^ times_power(1, other - start)
+
+  claim if rest.is_power_of_two() {
+    times_power(moved, start)
+      == times_power(1, start + rest.trailing_zeros()) ^ times_power(1, other)
+  }
+
+  lone_bit_is_found(rest, start)
+  power_is_linear(moved, times_power(1, other - start), start)
+  powers_add(1, other - start, start)
+  term_cancels(times_power(moved, start), times_power(1, other))
+}
+
+proof fn flip_adds_its_worth(frame: [u8; 24], place: Place, size: Int) {
+  require 24 - place / 8 <= size <= 24
+  claim remainder_of_bytes(flipped(frame, place)[..size])
+    == remainder_of_bytes(frame[..size]) ^ times_power(1, place - 8 * (24 - size))
+  decreases size
+
+  changed = flipped(frame, place)
+  power = place - 8 * (24 - size)
+  (was, now) = (remainder_of_bytes(frame[..size - 1]), remainder_of_bytes(changed[..size - 1]))
+  last_byte_splits(frame, size)
+  last_byte_splits(changed, size)
+  if power < 8 {
+    prove changed[..size - 1] == frame[..size - 1]
+    power_is_shift(1, power)
+    prove u32(changed[size - 1]) == u32(frame[size - 1]) ^ times_power(1, power)
+  } else {
+    flip_adds_its_worth(frame, place, size - 1)
+    prove changed[size - 1] == frame[size - 1]
+    power_is_linear(was, times_power(1, power - 8), 8)
+    powers_add(1, power - 8, 8)
+    terms_swap(times_power(was, 8), times_power(1, power), u32(frame[size - 1]))
+  }
+}
+
+proof fn last_byte_splits(bytes: [u8], size: Int) {
+  require 0 < size <= bytes.size
+  claim remainder_of_bytes(bytes[..size])
+    == times_power(remainder_of_bytes(bytes[..size - 1]), 8) ^ u32(bytes[size - 1])
+
+  byte_slides_in(remainder_of_bytes(bytes[..size - 1]), bytes[size - 1])
+}
+
+proof fn flips_cancel_their_error(frame: [u8; 24], one: Place, other: Place?) {
+  require remainder_of_bytes(frame) ^ sound == error_of(one, other)
+
+  spec once = flipped(frame, one)
+
+  claim is_sound(if other is some(place) { flipped(once, place) } else { once })
+
+  flip_adds_its_worth(frame, one, 24)
+  sound_has_one_remainder(once)
+  prove remainder_of_bytes(once) == remainder_of_bytes(frame) ^ times_power(1, one)
+  if other is some(place) {
+    twice = flipped(once, place)
+    flip_adds_its_worth(once, place, 24)
+    prove remainder_of_bytes(twice) == remainder_of_bytes(once) ^ times_power(1, place)
+    errors_cancel(remainder_of_bytes(frame), times_power(1, one), times_power(1, place))
+    sound_has_one_remainder(twice)
+  }
+}
+
+proof fn errors_cancel(remainder: u32, a: u32, b: u32) {
+  claim if remainder ^ sound == a ^ b { remainder ^ a ^ b == sound } by bits
+}
+
+// Returns what a wrong bit does to a frame's first 64.
+spec fn opening_bit(place: Place) -> u64 {
+  if place >= 128 { u64(1) << (place - 128) } else { 0 }
+}
+
+proof fn opening_flips(frame: [u8; 24], place: Place) {
+  claim flipped(frame, place).load_be64(0) == frame.load_be64(0) ^ opening_bit(place) by {
+    cases place / 8
+  }
+}
+
+proof fn two_flips_change_two_bits(word: u64, one: Place, other: Place) {
+  claim (word ^ (word ^ opening_bit(one))).count_ones() <= 2 by bits
+  claim (word ^ (word ^ opening_bit(one) ^ opening_bit(other))).count_ones() <= 2 by bits
+}
+
+pub proof fn openings_are_near(sent: [u8; 24], frame: [u8; 24]) {
+  require is_near(sent, frame)
+  claim (frame.load_be64(0) ^ sent.load_be64(0)).count_ones() <= 2
+
+  opening = frame.load_be64(0)
+  prove every one: Place {
+    (opening ^ flipped(frame, one).load_be64(0)).count_ones() <= 2
+  } by {
+    opening_flips(frame, one)
+    two_flips_change_two_bits(opening, one, one)
+  }
+
+  prove every one: Place {
+    every other: Place {
+      (opening ^ flipped(flipped(frame, one), other).load_be64(0)).count_ones() <= 2
+    }
+  } by {
+    opening_flips(frame, one)
+    opening_flips(flipped(frame, one), other)
+    two_flips_change_two_bits(opening, one, other)
+  }
+}

@@ -113,6 +113,20 @@ proof fn frame_is_read(window: Window, line: [Bool], leaving: u8, lag: Lag, fram
   }
 }
 
+proof fn sieve_keeps_frames(line: [Bool], bits: u8, leaving: u8, stride: Stride) {
+  require precedes(bits, stride, line, line.size), precedes(leaving, stride, line, line.size - 192)
+
+  spec signal = line[192..]
+  spec remainder = check.window_remainder(line, line.size)
+
+  claim every lag in 0..stride {
+    frame_ending(signal, signal.size - lag) is none or check.may_have_passed(remainder, leaving)
+  } by {
+    check.passed_is_right(line, bits, leaving, lag)
+    check.sieve_keeps_blocks(remainder, bits, leaving, lag)
+  }
+}
+
 pub proof fn finds_frame(before: [Bool], frame: Frame, after: [Bool]) {
   require check.is_sound(frame)
   claim frames_in(before + stream.bits_of(frame) + after).has(frame)
