@@ -2,8 +2,8 @@
 // and when it's withdrawn.
 
 import ./block {
-  Area, Block, Condition, Heading, Label, Number, Piece, PieceIndex, Urgency, may_be_for, may_bear,
-  number_count,
+  Area, Block, Condition, Frame, Heading, Label, Number, Piece, PieceIndex, Urgency, may_be_for,
+  may_bear, number_count, repair,
 }
 import ./slot { Slot }
 
@@ -174,27 +174,11 @@ pub fn Board.accept(edit self, block: Block, condition: Condition = :intact) -> 
   claim if (old self).is_valid() and condition is :repaired {
     result.withdrawn is none
       and result.completed is not some(:corrected(_))
-      and (every label: Label { @has_ended(label) == (old self).has_ended(label) })
-      and every at in 0..slot_count {
-        @slot(at)?.heading == (old self).slot(at)?.heading
-          and if (old self).slot(at) is some(held) and @slot(at) is some(slot) {
-            has_text_of(slot, held)
-          }
-      }
+      and @has_only_filled_gaps(old self)
   }
 
   // A slot keeps a piece's first intact copy, or until there is one, its first repair.
-  claim if (old self).is_valid() {
-    every at in 0..slot_count {
-      if @slot(at) is some(slot) {
-        if (old self).slot(at) is some(held) and held.heading == slot.heading {
-          keeps_best_copies(slot, held, block, condition)
-        } else {
-          keeps_best_copies(slot, Slot.new(slot.heading), block, condition)
-        }
-      }
-    }
-  }
+  claim if (old self).is_valid() { @keeps_best_copies(old self, block, condition) }
 
   // A warning that stays on the display is never announced or restored again. It's corrected just
   // when its text changes.
@@ -204,7 +188,8 @@ pub fn Board.accept(edit self, block: Block, condition: Condition = :intact) -> 
           and held.is_complete()
           and @slot(at) is some(slot)
           and slot.heading == held.heading {
-        result.completed != :announced(at)
+        slot.is_complete()
+          and result.completed != :announced(at)
           and result.completed != :restored(at)
           and (result.completed == :corrected(at)) == not slot.reads_like(held)
       }
@@ -478,6 +463,14 @@ fn Board.find(self, number: Number) -> SlotIndex? {
   none
 }
 
+// Neither test that the receiver makes first ever rules out a repair.
+pub proof fn repair_is_tried(board: Board, frame: Frame) {
+  require board.is_valid()
+  claim if repair(frame) is some(piece) and board.lacks(piece) {
+    board.is_assembling() and board.may_lack(frame.load_be64(0))
+  }
+}
+
 // The claims here and in proved.stet use these definitions.
 
 // Each slot holds a different warning, which covers the listener, at its latest revision. A
@@ -543,14 +536,38 @@ spec fn has_pieces_of(slot: Slot, earlier: Slot) -> Bool {
   }
 }
 
+spec fn Board.has_only_filled_gaps(self, earlier: Board) -> Bool {
+  opaque
+
+  (every label: Label { @has_ended(label) == earlier.has_ended(label) })
+    and every at in 0..slot_count {
+      @slot(at)?.heading == earlier.slot(at)?.heading
+        and if earlier.slot(at) is some(held) and @slot(at) is some(slot) {
+          has_text_of(slot, held)
+        }
+    }
+}
+
 spec fn has_text_of(slot: Slot, earlier: Slot) -> Bool {
   every at in 0..earlier.heading.size {
     earlier.character(at) is none or slot.character(at) == earlier.character(at)
   }
 }
 
+spec fn Board.keeps_best_copies(self, earlier: Board, block: Block, condition: Condition) -> Bool {
+  every at in 0..slot_count {
+    if @slot(at) is some(slot) {
+      if earlier.slot(at) is some(held) and held.heading == slot.heading {
+        is_updated(slot, held, block, condition)
+      } else {
+        is_updated(slot, Slot.new(slot.heading), block, condition)
+      }
+    }
+  }
+}
+
 // Whether a slot has taken a piece that fills a gap or replaces a repair, and nothing else.
-spec fn keeps_best_copies(slot: Slot, earlier: Slot, block: Block, condition: Condition) -> Bool {
+spec fn is_updated(slot: Slot, earlier: Slot, block: Block, condition: Condition) -> Bool {
   if block is :piece(piece)
       and piece.heading == earlier.heading
       and (earlier.lacks(piece.index)

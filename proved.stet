@@ -8,7 +8,7 @@ import ./slot { Slot }
 import ./stream { bits_of }
 import ./warncast { Event, Receiver, Warning, blocks_in, is_stale, shown }
 
-pub type Step = hear(Block) | drop_if_stale(SlotIndex, u32)
+pub type Step = hear(Block) | repair(Piece) | drop_if_stale(SlotIndex, u32)
 
 pub proof fn reads_back(block: Block) {
   claim if block.is_well_formed() { decode(encode(block)) == block }
@@ -40,6 +40,37 @@ pub fn assemble(area: Area, steps: [Step], label: Label, text: [u8]) -> Board {
     invariant board.is_valid() and board.area == area
     invariant every at in 0..slot_count {
       if board.slot(at) is some(slot) and slot.heading.label == label { agrees_with(slot, text) }
+    }
+
+    _ = take_step(edit board, step)
+  }
+
+  board
+}
+
+// If only its intact pieces were, then a wrong character is always in a piece that's marked as
+// repaired, which the next intact copy replaces.
+pub fn assemble_despite_wrong_repairs(
+  area: Area,
+  steps: [Step],
+  label: Label,
+  text: [u8],
+) -> Board {
+  proved require every step in steps { step is :repair(_) or is_faithful(step, label, text) }
+
+  claim every at in 0..slot_count {
+    if result.slot(at) is some(slot) and slot.heading.label == label {
+      is_right_where_intact(slot, text)
+    }
+  }
+
+  var board = Board.new(area)
+  for step in steps {
+    invariant board.is_valid()
+    invariant every at in 0..slot_count {
+      if board.slot(at) is some(slot) and slot.heading.label == label {
+        is_right_where_intact(slot, text)
+      }
     }
 
     _ = take_step(edit board, step)
@@ -107,6 +138,8 @@ pub fn time_on_display(edit board: Board, last: Piece, steps: [Step]) -> (Step, 
     blocks > 200 or overrules(block, last.heading, board.area)
   }
 
+  claim result is not some((:repair(_), _))
+
   at = match try board.accept(:piece(last)).completed {
     :announced(completed) | :restored(completed) => completed
     :corrected(_) => return none
@@ -117,8 +150,8 @@ pub fn time_on_display(edit board: Board, last: Piece, steps: [Step]) -> (Step, 
     invariant board.is_valid() and board.age(at) <= blocks
     invariant board.slot(at) is some(held) and held.heading == last.heading and held.is_complete()
 
+    if step is :hear(_) or (step is :repair(piece) and board.lacks(piece)) { blocks += 1 }
     _ = take_step(edit board, step)
-    if step is :hear(_) { blocks += 1 }
     if not (board.slot(at) is some(slot) and slot.heading == last.heading and slot.is_complete()) {
       return (step, blocks)
     }
@@ -137,7 +170,12 @@ pub fn collect_events(edit receiver: Receiver, call: Call) -> ProofOnly<List<Eve
 
   var reported: ProofOnly<List<Event>> = proof_only([])
   match call {
-    :feed(bytes) => receiver.feed(bytes, event => record(edit reported, event))
+    :feed(bytes) => receiver.feed(bytes, event => {
+      invariant receiver.events() == (old receiver).events() + reported
+      invariant every earlier in reported { not is_stale(earlier) }
+
+      record(edit reported, event)
+    })
     :feed_bit(bit) => receiver.feed_bit(bit, event => record(edit reported, event))
     :drop_stale(patience) => receiver.drop_stale(event => record(edit reported, event), patience)
   }
@@ -171,6 +209,7 @@ pub fn use_every_method(
   bytes: [u8],
   bit: Bool,
   patience: u32,
+  repair: Bool,
   edit receiver: Receiver,
 ) {
   claim never allocates
@@ -182,7 +221,7 @@ pub fn use_every_method(
   receiver.drop_stale(_ => {}, patience)
   receiver.each_warning(_ => {})
   _ = receiver.is_assembling()
-  receiver = Receiver.new(area)
+  receiver = Receiver.new(area, repair)
 }
 
 fn record<T: Copy>(edit list: ProofOnly<List<T>>, item: T) { list = proof_only(list + [item]) }
@@ -191,6 +230,10 @@ fn record<T: Copy>(edit list: ProofOnly<List<T>>, item: T) { list = proof_only(l
 fn take_step(edit board: Board, step: Step) -> Label? {
   match step {
     :hear(block) => if board.accept(block).completed is some(:announced(at)) {
+      return board.slot(at)?.heading.label
+    }
+    :repair(piece) => if board.lacks(piece)
+        and board.accept(:piece(piece), :repaired).completed is some(:announced(at)) {
       return board.slot(at)?.heading.label
     }
     :drop_if_stale(at, patience) => _ = board.drop_if_stale(at, patience)
@@ -206,7 +249,7 @@ spec fn is_shown(board: Board, label: Label) -> Bool {
 }
 
 spec fn is_faithful(step: Step, label: Label, text: [u8]) -> Bool {
-  if step is :hear(:piece(piece)) and piece.heading.label == label {
+  if step is :hear(:piece(piece)) | :repair(piece) and piece.heading.label == label {
     piece.is_cut_from(text)
   } else {
     true
@@ -217,6 +260,14 @@ spec fn is_faithful(step: Step, label: Label, text: [u8]) -> Bool {
 spec fn agrees_with(slot: Slot, text: [u8]) -> Bool {
   every at in 0..slot.heading.size {
     if slot.character(at) is some(character) {
+      text.size == slot.heading.size and character == text[at]
+    }
+  }
+}
+
+spec fn is_right_where_intact(slot: Slot, text: [u8]) -> Bool {
+  every at in 0..slot.heading.size {
+    if slot.character(at) is some(character) and not slot.is_repaired(u8(at / 12)) {
       text.size == slot.heading.size and character == text[at]
     }
   }

@@ -38,6 +38,8 @@ internal proof fn nothing_outdated_is_shown(receiver: Receiver, number: Number) 
   claim if shown(receiver.events(), number) is some(warning) {
     not has_ended(warning.label(receiver.area()), blocks_in(receiver.heard()))
   }
+
+  intact_blocks_are_heard(receiver)
 }
 
 // Whether an event may be reported, after these blocks and these earlier events.
@@ -114,29 +116,104 @@ spec fn explains(reason: Reason, warning: Warning, area: Area, blocks: [Block]) 
   }
 }
 
-// Whether the board is just what `Board.accept` makes of the blocks that have arrived. So all that
-// board.stet claims about who gets a slot, and who keeps one, holds for a Receiver too.
-internal spec fn Receiver.has_only_accepted(self, earlier: Receiver) -> Bool {
-  replays(earlier.board, earlier.log.blocks, @board, @log.blocks)
-}
-
-spec fn replays(was: Board, earlier: [Block], now: Board, blocks: [Block]) -> Bool {
+// Whether these are all of a signal's intact blocks, in order. If pieces may be repaired, they can
+// come between those, at a point where the latest 192 bits are one or two bits from them.
+internal spec fn come_from(blocks: [Block], signal: [Bool], may_repair: Bool) -> Bool {
   opaque
 
-  earlier.is_prefix_of(blocks) and identical(now, after_blocks(was, blocks[earlier.size..]))
+  decreases signal.size
+
+  frame = latest_frame(signal) else return blocks.is_empty()
+  earlier = signal[..signal.size - 1]
+  intact = if check.is_sound(frame) { block.decode(frame) } else { none }
+  (intact is none and come_from(blocks, earlier, may_repair))
+    or (blocks.last() is some(last)
+      and (intact == last
+        or (intact is none and may_repair and last is :piece(piece) and piece.is_near(frame)))
+      and come_from(blocks[..blocks.size - 1], earlier, may_repair))
 }
 
-spec fn after_blocks(board: Board, blocks: [Block]) -> Board {
-  last = blocks.last() else return board
-  after_block(after_blocks(board, blocks[..blocks.size - 1]), last)
+spec fn latest_frame(signal: [Bool]) -> Frame? {
+  if signal.size >= 192 { frame_of(signal[signal.size - 192..]) } else { none }
 }
 
-spec fn after_block(board: Board, received: Block) -> Board {
+// So repair never hides an intact block, and with it off, there are no others.
+internal proof fn intact_blocks_are_heard(receiver: Receiver) {
+  claim every intact in blocks_in(receiver.heard()) { receiver.log.blocks.has(intact) }
+  claim receiver.may_repair or receiver.log.blocks == blocks_in(receiver.heard())
+
+  intact_blocks_come(receiver.log.blocks, receiver.heard(), receiver.may_repair)
+}
+
+// A plain receiver, which takes a bit at a time and skips no work. Feeding a Receiver is proved to
+// do just the same. So all that board.stet claims about who gets a slot, who keeps one and what a
+// repair does holds for a Receiver too.
+internal spec data Reception {
+  may_repair: Bool,
+  heard: List<Bool>,
+  board: Board,
+  blocks: List<Block>,
+  events: List<Event>,
+}
+
+internal spec fn Receiver.reception(self) -> Reception {
+  Reception {
+    may_repair: @may_repair,
+    heard: @heard(),
+    board: @board,
+    blocks: @log.blocks,
+    events: @log.events,
+  }
+}
+
+internal spec fn Reception.after(self, bits: [Bool]) -> Reception {
   opaque
+
+  claim result.heard == @heard + bits and result.may_repair == @may_repair
+
+  last = bits.last() else return self
+  @after(bits[..bits.size - 1]).after_bit(last)
+}
+
+spec fn Reception.after_bit(self, bit: Bool) -> Reception {
+  opaque
+
+  heard = @heard + [bit]
+  arrival = arrival_in(latest_frame(heard), @board, @may_repair)
+    else return Reception { ..self, heard }
+  (board, outcome) = after_arrival(@board, arrival)
+  events = with_outcome(@events, outcome, board)
+  Reception { ..self, heard, board, blocks: @blocks + [arrival.block], events }
+}
+
+spec fn arrival_in(window: Frame?, board: Board, may_repair: Bool) -> Arrival? {
+  frame = try window
+  if check.is_sound(frame) {
+    return Arrival { block: try block.decode(frame), condition: :intact }
+  }
+
+  piece = try block.repair(frame)
+  if not (may_repair and board.lacks(piece)) { return none }
+  Arrival { block: :piece(piece), condition: :repaired }
+}
+
+spec fn after_arrival(board: Board, arrival: Arrival) -> (Board, Outcome) {
+  opaque
+
+  require board.may_accept(arrival.block, arrival.condition)
 
   var next = board
-  _ = next.accept(received)
-  next
+  outcome = next.accept(arrival.block, arrival.condition)
+  (next, outcome)
+}
+
+// So the events don't depend on how the bits are split among calls.
+internal proof fn splitting_changes_nothing(start: Reception, first: [Bool], second: [Bool]) {
+  claim identical(start.after(first).after(second), start.after(first + second))
+
+  if not second.is_empty() {
+    splitting_changes_nothing(start, first, second[..second.size - 1])
+  }
 }
 
 // Whether each message that had a slot has been announced, or else is still waiting for a piece and

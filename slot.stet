@@ -105,6 +105,8 @@ pub spec fn Slot.character(self, at: Int) -> Ascii? {
 }
 
 pub spec fn Slot.reads_like(self, other: Slot) -> Bool {
+  opaque
+
   every at in 0..@heading.size { @character(at) == other.character(at) }
 }
 

@@ -10,11 +10,13 @@ pub module
 part rules, proofs/warncast
 
 import ./block { Block, Condition, Frame, Heading, Label, PieceIndex }
-import ./board { Board, Outcome, SlotIndex, ends, overrules, rivals, slot_count }
+import ./board {
+  Board, Completion, Outcome, SlotIndex, ends, overrules, repair_is_tried, rivals, slot_count,
+}
 import ./check { Lag, Stride }
 import ./scanner { Scanner, listed }
 import ./slot { Slot }
-import ./stream { bits_of }
+import ./stream { bits_of, frame_of, low_bits }
 
 must not panic
 
@@ -52,11 +54,13 @@ pub type Receiver {
   log: Log,
 }
   claim @is_repairing == (@may_repair and @board.is_assembling())
-  // It has acted on every block that's in the signal, and on no other.
-  claim @log.blocks == blocks_in(@scanner.heard())
+  // It has acted on every intact block that's in the signal, and otherwise only on repaired pieces.
+  claim come_from(@log.blocks, @scanner.heard(), @may_repair)
   // Its slots hold what those blocks sent, and the complete ones are what the events have shown.
   claim agrees(@board, @log.blocks, @log.events)
-  claim every pub method { @area() == (old self).area() }
+  claim every pub method {
+    @area() == (old self).area() and @may_repair == old @may_repair
+  }
 
 // What has been received and reported so far. Only proofs keep it, so it never grows.
 type Log {
@@ -71,6 +75,7 @@ type Arrival { block: Block, condition: Condition }
 pub fn Receiver.new(area: Area, repair: Bool = true) -> Receiver {
   claim result.area() == area and result.heard().is_empty() and result.events().is_empty()
   claim every at in 0..slot_count { result.slot(at) is none }
+  claim result.may_repair == repair
 
   Receiver { scanner: Scanner.new(), board: Board.new(area), may_repair: repair, log: Log {} }
 }
@@ -80,36 +85,28 @@ pub fn Receiver.new(area: Area, repair: Bool = true) -> Receiver {
 pub fn Receiver.feed(edit self, bytes: [u8], report: fn(Event)) {
   claim @heard() == (old self).heard() + bits_of(bytes)
   claim @has_collected(old self)
-  claim @has_only_accepted(old self)
+  claim identical(@reception(), (old self).reception().after(bits_of(bytes)))
 
+  spec start = @reception()
   for at, byte in bytes {
-    // The scanner has had every byte so far.
-    invariant @scanner.heard() == (old self).heard() + bits_of(bytes[..at])
+    invariant identical(@reception(), start.after(bits_of(bytes[..at])))
 
-    // The Receiver's claims hold after each byte, and its progress adds up.
-    invariant @log.blocks == blocks_in(@scanner.heard())
-    invariant @board.area == old @board.area and agrees(@board, @log.blocks, @log.events)
-    invariant progresses(old @board, old @log.blocks, @board, @log.blocks)
-    invariant replays(old @board, old @log.blocks, @board, @log.blocks)
-
-    spec (board, blocks) = (@board, @log.blocks)
     @step(byte, 8, report)
-    proof progress_adds_up(old @board, old @log.blocks, board, blocks, @board, @log.blocks)
-    proof replays_add_up(old @board, old @log.blocks, board, blocks, @board, @log.blocks)
+    proof splitting_changes_nothing(start, bits_of(bytes[..at]), low_bits(byte, 8))
   }
 
-  proof progress_is_collected(old self, self)
+  proof progress_is_collected(old self, bits_of(bytes), self)
 }
 
 // Takes the next bit. It can be mixed freely with `feed`.
 pub fn Receiver.feed_bit(edit self, bit: Bool, report: fn(Event)) {
   claim @heard() == (old self).heard() + [bit]
   claim @has_collected(old self)
-  claim @has_only_accepted(old self)
+  claim identical(@reception(), (old self).reception().after([bit]))
 
-  proof progress_starts(@board, @log.blocks, @log.events)
+  prove low_bits(u8(bit), 1) == [bit]
   @step(u8(bit), 1, report)
-  proof progress_is_collected(old self, self)
+  proof progress_is_collected(old self, [bit], self)
 }
 
 // Drops each message that has gone unheard for more than `patience` blocks. Call it every minute or
@@ -140,6 +137,8 @@ pub fn Receiver.drop_stale(edit self, report: fn(Event), patience: u32 = default
       @log.tell(@board.area, :withdrawn(withdrawal), report)
     }
   }
+
+  @is_repairing = @may_repair and @board.is_assembling()
 }
 
 // Visits the warnings that the display should show now, the most urgent first.
@@ -162,11 +161,22 @@ pub fn Receiver.is_assembling(self) -> Bool {
 // Takes a few bits at once, and then goes back over them in order if any could end a block.
 inline fn Receiver.step(edit self, bits: u8, stride: Stride, report: fn(Event)) {
   require bits < 1 << stride
+  claim identical(@reception(), (old self).reception().after(low_bits(bits, stride)))
 
+  spec (start, taken) = (@reception(), low_bits(bits, stride))
+  proof rules_are_kept(start, taken)
   may_have_passed = @scanner.push(bits, stride)
-  if not may_have_passed and not @is_repairing { return }
-  for lag in reverse 0..stride {
-    if arrival_at(@scanner, lag, @board, @is_repairing) is some(arrival) {
+  if not may_have_passed and not @is_repairing {
+    proof static_is_skipped(start, taken)
+    return
+  }
+
+  for done in 0..stride {
+    invariant @is_repairing == (@may_repair and @board.is_assembling())
+    invariant start.after(taken[..done]).matches(@board, @log)
+
+    proof next_bit_follows(start, taken, done)
+    if arrival_at(@scanner, stride - 1 - done, @board, @is_repairing) is some(arrival) {
       deliver(edit @board, edit @log, arrival, report)
       @is_repairing = @may_repair and @board.is_assembling()
     }
@@ -175,9 +185,15 @@ inline fn Receiver.step(edit self, bits: u8, stride: Stride, report: fn(Event)) 
 
 // Returns the block that ended `lag` bits ago, if it's intact or its repair fills a gap.
 inline fn arrival_at(scanner: Scanner, lag: Lag, board: Board, is_repairing: Bool) -> Arrival? {
-  proved require scanner.can_rewind(lag)
+  spec window = latest_frame(scanner.heard()[..scanner.heard().size - lag])
+
+  proved require scanner.can_rewind(lag) and board.is_valid()
+  claim if result is some(arrival) { board.may_accept(arrival.block, arrival.condition) }
+  claim result == arrival_in(window, board, is_repairing)
 
   if not scanner.was_full(lag) { return none }
+  prove window == scanner.window_at(lag)
+  proof repair_is_tried(board, scanner.window_at(lag))
   if scanner.was_sound(lag) {
     return Arrival { block: try block.decode(scanner.frame(lag)), condition: :intact }
   }
@@ -192,17 +208,13 @@ inline fn deliver(edit board: Board, edit log: Log, arrival: Arrival, report: fn
   proved require agrees(board, log.blocks, log.events)
   proved require board.may_accept(arrival.block, arrival.condition)
   claim log.blocks == old log.blocks + [arrival.block]
-  claim board.area == old board.area and agrees(board, log.blocks, log.events)
-  claim progresses(old board, old log.blocks, board, log.blocks)
-  claim replays(old board, old log.blocks, board, log.blocks)
+  claim identical(board, after_arrival(old board, arrival).0)
+  claim log.events == with_outcome(old log.events, after_arrival(old board, arrival).1, board)
 
   outcome = accept(edit board, edit log, arrival)
   if outcome.withdrawn is some(withdrawal) { log.tell(board.area, :withdrawn(withdrawal), report) }
-  match outcome.completed {
-    some(:announced(at)) => log.tell(board.area, :announced(completed_at(board, at)), report)
-    some(:restored(at)) => log.tell(board.area, :restored(completed_at(board, at)), report)
-    some(:corrected(at)) => log.tell(board.area, :corrected(completed_at(board, at)), report)
-    none => {}
+  if outcome.completed is some(completion) {
+    log.tell(board.area, event_for(completion, board), report)
   }
 }
 
@@ -214,30 +226,11 @@ fn accept(edit board: Board, edit log: Log, arrival: Arrival) -> Outcome {
   claim log.blocks == old log.blocks + [arrival.block] and log.events == old log.events
   claim board.area == old board.area and is_due(result, board, log.blocks, log.events)
   claim result.withdrawn?.reason != :stale
-  claim progresses(old board, old log.blocks, board, log.blocks)
-  claim replays(old board, old log.blocks, board, log.blocks)
+  claim identical((board, result), after_arrival(old board, arrival))
 
   outcome = board.accept(arrival.block, arrival.condition)
   log.blocks = proof_only(log.blocks + [arrival.block])
-  spec was = old board
-  spec withdrawn = followed_by(log.events, withdrawal_in(outcome))
-  spec events = followed_by(withdrawn, completion_in(outcome, board))
-  prove every at in 0..slot_count { slot_follows(was.slot(at), board.slot(at), at, outcome) }
-  prove shows_events(board, events)
-  prove has_true_texts(board, log.blocks)
-  prove remembers_alerts(board, log.blocks, events)
-  prove if withdrawal_in(outcome) is some(event) {
-    is_justified(event, board.area, log.blocks, log.events)
-  }
-
-  prove if outcome.completed is some(:announced(at) | :restored(at)) {
-    warning_in(board.slot(at)) is some(warning) and was_sent(warning, board.area, log.blocks)
-  }
-
-  prove if completion_in(outcome, board) is some(event) {
-    is_justified(event, board.area, log.blocks, withdrawn)
-  }
-
+  proof arrival_is_due(old board, old log.blocks, log.events, arrival)
   outcome
 }
 
@@ -272,6 +265,19 @@ fn Log.tell(edit self, _area: Area, event: Event, report: fn(Event)) {
 
   report(event)
   @events = proof_only(@events + [event])
+}
+
+fn event_for(completion: Completion, board: Board) -> Event {
+  spec event = completion_in(Outcome { completed: completion }, board)
+
+  proved require event is not none
+  claim result == event and not is_stale(result)
+
+  match completion {
+    :announced(at) => :announced(completed_at(board, at))
+    :restored(at) => :restored(completed_at(board, at))
+    :corrected(at) => :corrected(completed_at(board, at))
+  }
 }
 
 fn completed_at(board: Board, at: SlotIndex) -> Warning {

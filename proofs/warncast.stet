@@ -19,12 +19,25 @@ spec fn warning_in(held: Slot?) -> Warning? {
   Warning { number, revision, urgency: slot.heading.urgency, text: try slot.text() }
 }
 
+proof fn same_text_is_same_warning(was: Slot?, now: Slot?) {
+  claim if was is some(held)
+      and now is some(slot)
+      and held.heading == slot.heading
+      and held.is_complete()
+      and slot.is_complete() {
+    (warning_in(now) == warning_in(was)) == slot.reads_like(held)
+  }
+}
+
 spec fn slot_follows(was: Slot?, now: Slot?, at: SlotIndex, outcome: Outcome) -> Bool {
   is_completed = outcome.completed == :announced(at) or outcome.completed == :restored(at)
   if warning_in(was) is some(warning) and outcome.withdrawn?.number != warning.number {
-    identical(now, was) and not is_completed
+    now?.heading == was?.heading
+      and warning_in(now) is not none
+      and (warning_in(now) == warning) == (outcome.completed != :corrected(at))
+      and not is_completed
   } else {
-    (warning_in(now) is not none) == is_completed
+    (warning_in(now) is not none) == is_completed and outcome.completed != :corrected(at)
   }
 }
 
@@ -36,6 +49,12 @@ spec fn shows_events(board: Board, events: [Event]) -> Bool {
       shown(events, number) is none
         or any at in 0..slot_count { warning_in(board.slot(at))?.number == number }
     }
+}
+
+proof fn display_follows(was: Board, now: Board, events: [Event], outcome: Outcome) {
+  require was.is_valid(), now.is_valid(), shows_events(was, events)
+  require every at in 0..slot_count { slot_follows(was.slot(at), now.slot(at), at, outcome) }
+  claim shows_events(now, with_outcome(events, outcome, now))
 }
 
 spec fn agrees(board: Board, blocks: [Block], events: [Event]) -> Bool {
@@ -70,6 +89,11 @@ spec fn is_true(slot: Slot, blocks: [Block]) -> Bool {
   }
 }
 
+proof fn true_text_was_sent(board: Board, blocks: [Block], at: SlotIndex) {
+  require board.is_valid(), has_true_texts(board, blocks)
+  claim if warning_in(board.slot(at)) is some(warning) { was_sent(warning, board.area, blocks) }
+}
+
 spec fn withdrawal_in(outcome: Outcome) -> Event? { :withdrawn(try outcome.withdrawn) }
 
 spec fn completion_in(outcome: Outcome, board: Board) -> Event? {
@@ -99,6 +123,10 @@ spec fn followed_by(events: [Event], next: Event?) -> [Event] {
   if next is some(event) { events + [event] } else { events }
 }
 
+spec fn with_outcome(events: [Event], outcome: Outcome, board: Board) -> [Event] {
+  followed_by(followed_by(events, withdrawal_in(outcome)), completion_in(outcome, board))
+}
+
 // Whether an outcome's events may be reported, and will bring the display into step with the board.
 spec fn is_due(outcome: Outcome, board: Board, blocks: [Block], events: [Event]) -> Bool {
   (first, second) = (withdrawal_in(outcome), completion_in(outcome, board))
@@ -107,7 +135,7 @@ spec fn is_due(outcome: Outcome, board: Board, blocks: [Block], events: [Event])
     and (if second is some(event) {
       is_justified(event, board.area, blocks, followed_by(events, first))
     })
-    and agrees(board, blocks, followed_by(followed_by(events, first), second))
+    and agrees(board, blocks, with_outcome(events, outcome, board))
 }
 
 spec fn is_timed(board: Board, blocks: [Block]) -> Bool {
@@ -148,6 +176,32 @@ proof fn progress_starts(board: Board, blocks: [Block], events: [Event]) {
   claim progresses(board, blocks, board, blocks) and board.is_valid()
 }
 
+spec fn slot_progresses(was: Board, now: Board, at: SlotIndex, received: Block) -> Bool {
+  held = was.slot(at) else return true
+  overrules(received, held.heading, was.area)
+    or (rivals(received, held.heading, was.area) and was.silence(at) + 1 > 1875)
+    or not was.awaits(held.heading.label)
+    or (now.slot(at) is some(slot)
+      and slot.heading == held.heading
+      and (slot.is_complete() or is_still_collecting(slot, held, [received])))
+}
+
+proof fn block_makes_progress(was: Board, earlier: [Block], now: Board, received: Block) {
+  require was.is_valid(), now.is_valid(), now.area == was.area, is_timed(was, earlier)
+  require every at in 0..slot_count { slot_progresses(was, now, at, received) }
+  require every label: Label {
+    if label.region == was.area.region and is_announced(was, label) {
+      is_announced(now, label) or ends(received, label)
+    }
+  }
+
+  claim progresses(was, earlier, now, earlier + [received])
+
+  blocks = earlier + [received]
+  prove blocks[earlier.size] == received and blocks[..earlier.size] == earlier
+  prove blocks[earlier.size..] == [received]
+}
+
 proof fn progress_adds_up(
   first: Board,
   earliest: [Block],
@@ -162,19 +216,147 @@ proof fn progress_adds_up(
   claim progresses(first, earliest, third, blocks)
 }
 
-proof fn progress_is_collected(was: Receiver, now: Receiver) {
-  require progresses(was.board, was.log.blocks, now.board, now.log.blocks)
-  claim now.has_collected(was)
+proof fn progress_is_collected(was: Receiver, bits: [Bool], now: Receiver) {
+  require identical(now.reception(), was.reception().after(bits))
+  claim now.has_collected(was) and now.area() == was.area()
+
+  rules_are_kept(was.reception(), bits)
+  prove progresses(was.board, was.log.blocks, now.board, now.log.blocks)
 }
 
-proof fn replays_add_up(
-  first: Board,
-  earliest: [Block],
-  second: Board,
-  earlier: [Block],
-  third: Board,
-  blocks: [Block],
-) {
-  require replays(first, earliest, second, earlier), replays(second, earlier, third, blocks)
-  claim replays(first, earliest, third, blocks)
+proof fn arrival_is_due(was: Board, earlier: [Block], events: [Event], arrival: Arrival) {
+  require agrees(was, earlier, events), was.may_accept(arrival.block, arrival.condition)
+
+  spec board = after_arrival(was, arrival).0
+  spec outcome = after_arrival(was, arrival).1
+  spec blocks = earlier + [arrival.block]
+
+  claim is_due(outcome, board, blocks, events)
+
+  unfold after_arrival(was, arrival)
+  prove every at in 0..slot_count { slot_follows(was.slot(at), board.slot(at), at, outcome) } by {
+    same_text_is_same_warning(was.slot(at), board.slot(at))
+  }
+
+  display_follows(was, board, events, outcome)
+  prove has_true_texts(board, blocks)
+  prove remembers_alerts(board, blocks, with_outcome(events, outcome, board))
+  prove if withdrawal_in(outcome) is some(event) { is_justified(event, board.area, blocks, events) }
+  if outcome.completed is some(:announced(at) | :restored(at) | :corrected(at)) {
+    true_text_was_sent(board, blocks, at)
+  }
+
+  prove if completion_in(outcome, board) is some(event) {
+    is_justified(event, board.area, blocks, followed_by(events, withdrawal_in(outcome)))
+  }
+}
+
+proof fn arrival_makes_progress(was: Board, earlier: [Block], arrival: Arrival) {
+  require was.is_valid(), is_timed(was, earlier), was.may_accept(arrival.block, arrival.condition)
+  claim progresses(was, earlier, after_arrival(was, arrival).0, earlier + [arrival.block])
+
+  unfold after_arrival(was, arrival)
+  block_makes_progress(was, earlier, after_arrival(was, arrival).0, arrival.block)
+}
+
+proof fn intact_blocks_come(blocks: [Block], signal: [Bool], may_repair: Bool) {
+  require come_from(blocks, signal, may_repair)
+  claim every intact in blocks_in(signal) { blocks.has(intact) }
+  claim may_repair or blocks == blocks_in(signal)
+  decreases signal.size
+
+  if signal.is_empty() { return }
+  earlier = signal[..signal.size - 1]
+  prove blocks_in(signal)
+    == blocks_in(earlier)
+      + if scanner.frame_ending(signal, signal.size) is some(frame) {
+        listed(block.decode(frame))
+      } else {
+        []
+      }
+
+  if come_from(blocks, earlier, may_repair) and blocks_in(signal) == blocks_in(earlier) {
+    intact_blocks_come(blocks, earlier, may_repair)
+  } else {
+    intact_blocks_come(blocks[..blocks.size - 1], earlier, may_repair)
+  }
+}
+
+// These are the Receiver's own claims.
+spec fn Reception.keeps_rules(self) -> Bool {
+  come_from(@blocks, @heard, @may_repair) and agrees(@board, @blocks, @events)
+}
+
+proof fn rules_are_kept(start: Reception, bits: [Bool]) {
+  require start.keeps_rules()
+
+  spec end = start.after(bits)
+
+  claim end.keeps_rules() and progresses(start.board, start.blocks, end.board, end.blocks)
+
+  unfold start.after(bits)
+  progress_starts(start.board, start.blocks, start.events)
+  if bits.last() is some(last) {
+    middle = start.after(bits[..bits.size - 1])
+    rules_are_kept(start, bits[..bits.size - 1])
+    bit_keeps_rules(middle, last)
+    progress_adds_up(start.board, start.blocks, middle.board, middle.blocks, end.board, end.blocks)
+  }
+}
+
+proof fn bit_keeps_rules(start: Reception, bit: Bool) {
+  require start.keeps_rules()
+
+  spec end = start.after_bit(bit)
+
+  claim end.keeps_rules() and progresses(start.board, start.blocks, end.board, end.blocks)
+
+  unfold start.after_bit(bit)
+  prove end.heard[..end.heard.size - 1] == start.heard and end.may_repair == start.may_repair
+  prove come_from(end.blocks, end.heard, end.may_repair)
+  progress_starts(start.board, start.blocks, start.events)
+  if arrival_in(latest_frame(end.heard), start.board, start.may_repair) is some(arrival) {
+    arrival_is_due(start.board, start.blocks, start.events, arrival)
+    arrival_makes_progress(start.board, start.blocks, arrival)
+  }
+}
+
+proof fn next_bit_follows(start: Reception, bits: [Bool], done: Int) {
+  require start.keeps_rules(), 0 <= done < bits.size
+
+  spec now = start.after(bits[..done])
+
+  claim agrees(now.board, now.blocks, now.events) and now.board.is_valid()
+  claim (start.heard + bits)[..start.heard.size + done + 1] == now.heard + [bits[done]]
+  claim identical(start.after(bits[..done + 1]), now.after_bit(bits[done]))
+
+  rules_are_kept(start, bits[..done])
+}
+
+spec fn Reception.matches(self, board: Board, log: Log) -> Bool {
+  identical(board, @board) and log.blocks == @blocks and log.events == @events
+}
+
+// With no gap to fill, only a sound frame does anything.
+proof fn static_is_skipped(start: Reception, bits: [Bool]) {
+  spec heard = start.heard + bits
+
+  require not (start.may_repair and start.board.is_assembling())
+  require every lag in 0..bits.size { scanner.frame_ending(heard, heard.size - lag) is none }
+
+  claim identical(start.after(bits), Reception { ..start, heard })
+
+  if bits.last() is some(last) {
+    earlier = start.heard + bits[..bits.size - 1]
+    prove every lag in 0..bits.size - 1 {
+      scanner.frame_ending(earlier, earlier.size - lag) is none
+    } by {
+      prove scanner.frame_ending(heard, heard.size - (lag + 1)) is none
+    }
+
+    static_is_skipped(start, bits[..bits.size - 1])
+    prove earlier + [last] == heard
+    prove scanner.frame_ending(heard, heard.size - 0) is none
+    prove arrival_in(latest_frame(heard), start.board, start.may_repair) is none
+  }
 }
