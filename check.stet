@@ -138,12 +138,7 @@ fn divide(bytes: [u8]) -> u32 {
   claim result == remainder_of_bytes(bytes)
 
   var remainder = u32(0)
-  for at, byte in bytes {
-    invariant remainder == remainder_of_bytes(bytes[..at])
-
-    remainder = slide(remainder, byte, 0, 8)
-  }
-
+  for byte in bytes { remainder = slide(remainder, byte, 0, 8) }
   remainder
 }
 
@@ -168,8 +163,6 @@ fn unshifted(remainder: u32, count: Int) -> u32 {
 
   var value = remainder
   for done in 0..count {
-    invariant times_power(value, done) == remainder
-
     spec before = value
     value = (value >> 1) ^ (if value & 1 == 1 { polynomial.rotate_right(1) } else { 0 })
     prove times_power(value, 1) == before

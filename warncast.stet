@@ -192,12 +192,12 @@ inline fn arrival_at(scanner: Scanner, lag: Lag, board: Board, is_repairing: Boo
   claim result == arrival_in(window, board, is_repairing)
 
   if not scanner.was_full(lag) { return none }
-  prove window == scanner.window_at(lag)
-  proof repair_is_tried(board, scanner.window_at(lag))
   if scanner.was_sound(lag) {
     return Arrival { block: try block.decode(scanner.frame(lag)), condition: :intact }
   }
 
+  // These two tests only save time.
+  proof repair_is_tried(board, scanner.window_at(lag))
   if not is_repairing or not board.may_lack(scanner.opening(lag)) { return none }
   piece = try block.repair(scanner.frame(lag))
   if board.lacks(piece) { Arrival { block: :piece(piece), condition: :repaired } } else { none }
@@ -253,7 +253,6 @@ fn drop_if_stale(edit board: Board, _log: Log, at: SlotIndex, patience: u32) -> 
   withdrawn = board.drop_if_stale(at, patience)
   spec events = followed_by(_log.events, withdrawal_in(Outcome { withdrawn }))
   prove shows_events(board, events)
-  prove has_true_texts(board, _log.blocks)
   prove remembers_alerts(board, _log.blocks, events)
   withdrawn
 }

@@ -8,7 +8,6 @@ proof fn opening_fits(opening: u64, sent: u64, piece: Piece) {
 
   fields_are_near(opening, sent)
   prove sent >> 53 == piece.heading.label.region
-  prove sent >> 5 == piece.heading.bits() >> 5
 }
 
 proof fn fields_are_near(a: u64, b: u64) {

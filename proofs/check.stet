@@ -243,10 +243,7 @@ proof fn lone_bit_is_found(bit: u32, start: Int) {
     times_power(bit, start) == times_power(1, start + bit.trailing_zeros())
   }
 
-  if bit.is_power_of_two() {
-    power_is_shift(1, bit.trailing_zeros())
-    powers_add(1, bit.trailing_zeros(), start)
-  }
+  if bit.is_power_of_two() { power_is_shift(1, bit.trailing_zeros()) }
 }
 
 proof fn second_bit_is_found(moved: u32, start: Int, other: Int) {
@@ -262,7 +259,6 @@ proof fn second_bit_is_found(moved: u32, start: Int, other: Int) {
   lone_bit_is_found(rest, start)
   power_is_linear(moved, times_power(1, other - start), start)
   powers_add(1, other - start, start)
-  term_cancels(times_power(moved, start), times_power(1, other))
 }
 
 proof fn flip_adds_its_worth(frame: [u8; 24], place: Place, size: Int) {
@@ -273,7 +269,6 @@ proof fn flip_adds_its_worth(frame: [u8; 24], place: Place, size: Int) {
 
   changed = flipped(frame, place)
   power = place - 8 * (24 - size)
-  (was, now) = (remainder_of_bytes(frame[..size - 1]), remainder_of_bytes(changed[..size - 1]))
   last_byte_splits(frame, size)
   last_byte_splits(changed, size)
   if power < 8 {
@@ -283,9 +278,7 @@ proof fn flip_adds_its_worth(frame: [u8; 24], place: Place, size: Int) {
   } else {
     flip_adds_its_worth(frame, place, size - 1)
     prove changed[size - 1] == frame[size - 1]
-    power_is_linear(was, times_power(1, power - 8), 8)
     powers_add(1, power - 8, 8)
-    terms_swap(times_power(was, 8), times_power(1, power), u32(frame[size - 1]))
   }
 }
 
@@ -306,13 +299,9 @@ proof fn flips_cancel_their_error(frame: [u8; 24], one: Place, other: Place?) {
 
   flip_adds_its_worth(frame, one, 24)
   sound_has_one_remainder(once)
-  prove remainder_of_bytes(once) == remainder_of_bytes(frame) ^ times_power(1, one)
   if other is some(place) {
-    twice = flipped(once, place)
     flip_adds_its_worth(once, place, 24)
-    prove remainder_of_bytes(twice) == remainder_of_bytes(once) ^ times_power(1, place)
     errors_cancel(remainder_of_bytes(frame), times_power(1, one), times_power(1, place))
-    sound_has_one_remainder(twice)
   }
 }
 
@@ -353,6 +342,7 @@ pub proof fn openings_are_near(sent: [u8; 24], frame: [u8; 24]) {
       (opening ^ flipped(flipped(frame, one), other).load_be64(0)).count_ones() <= 2
     }
   } by {
+    // Each flip changes at most one bit of the opening.
     opening_flips(frame, one)
     opening_flips(flipped(frame, one), other)
     two_flips_change_two_bits(opening, one, other)

@@ -171,37 +171,6 @@ spec fn is_announced(board: Board, label: Label) -> Bool {
   not board.awaits(label) and not board.has_ended(label)
 }
 
-proof fn progress_starts(board: Board, blocks: [Block], events: [Event]) {
-  require agrees(board, blocks, events)
-  claim progresses(board, blocks, board, blocks) and board.is_valid()
-}
-
-spec fn slot_progresses(was: Board, now: Board, at: SlotIndex, received: Block) -> Bool {
-  held = was.slot(at) else return true
-  overrules(received, held.heading, was.area)
-    or (rivals(received, held.heading, was.area) and was.silence(at) + 1 > 1875)
-    or not was.awaits(held.heading.label)
-    or (now.slot(at) is some(slot)
-      and slot.heading == held.heading
-      and (slot.is_complete() or is_still_collecting(slot, held, [received])))
-}
-
-proof fn block_makes_progress(was: Board, earlier: [Block], now: Board, received: Block) {
-  require was.is_valid(), now.is_valid(), now.area == was.area, is_timed(was, earlier)
-  require every at in 0..slot_count { slot_progresses(was, now, at, received) }
-  require every label: Label {
-    if label.region == was.area.region and is_announced(was, label) {
-      is_announced(now, label) or ends(received, label)
-    }
-  }
-
-  claim progresses(was, earlier, now, earlier + [received])
-
-  blocks = earlier + [received]
-  prove blocks[earlier.size] == received and blocks[..earlier.size] == earlier
-  prove blocks[earlier.size..] == [received]
-}
-
 proof fn progress_adds_up(
   first: Board,
   earliest: [Block],
@@ -256,7 +225,6 @@ proof fn arrival_makes_progress(was: Board, earlier: [Block], arrival: Arrival) 
   claim progresses(was, earlier, after_arrival(was, arrival).0, earlier + [arrival.block])
 
   unfold after_arrival(was, arrival)
-  block_makes_progress(was, earlier, after_arrival(was, arrival).0, arrival.block)
 }
 
 proof fn intact_blocks_come(blocks: [Block], signal: [Bool], may_repair: Bool) {
@@ -294,8 +262,6 @@ proof fn rules_are_kept(start: Reception, bits: [Bool]) {
 
   claim end.keeps_rules() and progresses(start.board, start.blocks, end.board, end.blocks)
 
-  unfold start.after(bits)
-  progress_starts(start.board, start.blocks, start.events)
   if bits.last() is some(last) {
     middle = start.after(bits[..bits.size - 1])
     rules_are_kept(start, bits[..bits.size - 1])
@@ -311,10 +277,6 @@ proof fn bit_keeps_rules(start: Reception, bit: Bool) {
 
   claim end.keeps_rules() and progresses(start.board, start.blocks, end.board, end.blocks)
 
-  unfold start.after_bit(bit)
-  prove end.heard[..end.heard.size - 1] == start.heard and end.may_repair == start.may_repair
-  prove come_from(end.blocks, end.heard, end.may_repair)
-  progress_starts(start.board, start.blocks, start.events)
   if arrival_in(latest_frame(end.heard), start.board, start.may_repair) is some(arrival) {
     arrival_is_due(start.board, start.blocks, start.events, arrival)
     arrival_makes_progress(start.board, start.blocks, arrival)
