@@ -1,7 +1,7 @@
 # warncast
-A Stet package for battery radios, which assembles fire and flood warnings from the data bits that are carried beside the sound. The bits have no start markers, so it slides a table-driven CRC along them until a block lines up. It collects whichever pieces survive each pass of the station's loop in four fixed slots, and gives the display the complete warnings for the listener's area.
+A Stet package for battery radios, which assembles fire and flood warnings from the data bits that are carried beside the sound. The bits have no start markers, so it slides a table-driven CRC along them until a block lines up. It collects whichever pieces survive each pass of the station's loop in four fixed slots, repairs those with one or two wrong bits, and gives the display the complete warnings for the listener's area.
 
-A receiver takes 1,472 bytes, and a call to it needs about 480 bytes of stack on x86-64, so it fits in two kilobytes of RAM. Its tables take another 480 bytes, which are read-only and needn't be in RAM. It uses no heap, clock or other port.
+A receiver takes 1,488 bytes, and a call to it needs about 480 bytes of stack on x86-64, so it fits in two kilobytes of RAM. Its tables take another 480 bytes, which are read-only and needn't be in RAM. It uses no heap, clock or other port.
 
 ## Using it
 Add it to your project with `stet add PATH/TO/THIS/FOLDER radio/warncast`.
@@ -33,13 +33,32 @@ That tunes in partway through a block, and prints `BEEP Emergency Warning: Grass
 
 | Call | What it does |
 |-|-|
-| `Receiver.new(area)` | Starts a receiver that has heard nothing. Make a new one if the listener moves. |
+| `Receiver.new(area)`, `Receiver.new(area, repair: false)` | Starts a receiver that has heard nothing, with repair on or off. Make a new one if the listener moves. |
 | `feed(bytes, report)`, `feed_bit(bit, report)` | Take the next bits, and report each change to the display. |
 | `each_warning(visit)` | Visits the warnings to show now, the most urgent first. |
 | `is_assembling()` | Says whether a message has partly arrived. Show that, so that the gap between two revisions doesn't look like an all clear. |
 | `drop_stale(report)` | Drops the warnings that have gone unheard for over 22,500 blocks, or a number that you give. Call it every minute or so, in case a cancellation was missed, since the receiver never calls it for you. |
 
-A warning's old text is withdrawn at the first piece of its revision, since its advice may now be dangerous. On a weak signal that can leave minutes with no text. With 1% of bits wrong and ten of the longest warnings in the loop, one such gap took 11 minutes.
+A warning's old text is withdrawn at the first piece of its revision, since its advice may now be dangerous. On a weak signal that can leave minutes with no text. With repair off, 1% of bits wrong and ten of the longest warnings in the loop, one such gap took 11 minutes.
+
+### Repair
+A block is *intact* if it passes the CRC and fits the format. If the latest 192 bits are one or two bits from an intact piece, that piece is *repaired*, so long as a slot holds a message with exactly its heading, and lacks it. It then acts and counts as if it had come intact. All other damaged bits are static, so only an intact block can start a message, take a slot, revise or cancel.
+
+This is how long a listener who tunes in waits for a 160-character emergency in a 20-second loop, in minutes and seconds. bench/waits.stet measures it on 1,000 listeners, with bits that go wrong independently.
+
+| Bits wrong | Median, repair off | Median, repair on | Nine in ten, repair off | Nine in ten, repair on |
+|-|-|-|-|-|
+| 0.5% | 2:04 | 0:30 | 3:26 | 0:46 |
+| 1% | 6:22 | 1:00 | 9:51 | 1:35 |
+| 2% | 47:31 | 4:23 | 77:48 | 7:06 |
+
+**A repair can be wrong.** A block with up to four wrong bits is read as it was sent, or ignored. With five or more, about one in 230,000 is within two bits of other bits that pass the CRC. If those are printable and fill a gap, the radio stores a piece that nobody sent. Even if they always did, that would affect about one such warning in 250,000 with 1% of bits wrong, and one in 12,000 with 2%. The risk grows quickly on a worse signal.
+
+So with repair on, **a warning can be announced with wrong text**, of up to 12 characters for each wrong repair. That piece may even be made from another revision's bits. The warning's number, revision, urgency, area and size always come from an intact block. The promise that the text is what the station sent covers only the pieces that have come intact.
+
+The first intact copy of a repaired piece replaces it, and stays. If that changes a text on the display, the event is `corrected`: show it in place of the old text, with no alert. The warning keeps its place in the list, and doesn't become fresh again. On average, that copy takes 7 passes of the loop to arrive with 1% of bits wrong, and 48 with 2%.
+
+Repair is tried at every bit, and one bit early or late, even an intact block can be two bits from a piece for another region. That's a wrong repair too, but only if the block's shifted heading is exactly that of a message with a gap. The end of tests/repair.tests has a pair that was crafted to do so.
 
 ### When the slots are full
 A new message takes a free slot if there is one, and otherwise the least urgent message's. It never displaces a more urgent one. Equally urgent messages give way in this order, and within each kind, the one that was heard longest ago goes.
@@ -71,12 +90,19 @@ Each block is 192 bits, and carries 12 characters. The top of block.stet has its
 These hold for any bits, and any mixture of calls to a `Receiver`. rules.stet, board.stet and proved.stet have their exact terms. To tell what's quiet, fresh or stale, blocks are counted modulo 2^32, which is 21 years of signal.
 
 **Finding blocks**
-- The receiver acts on exactly the blocks that a plain search would find, which works out CRC-32/BZIP2 afresh at every bit.
+- The receiver acts on every intact block that a plain search would find, which works out CRC-32/BZIP2 afresh at every bit. With repair off, it acts on no others. Below, a "block" may also be a repaired piece.
+- The events don't depend on how the bits are split among calls.
 - A block that survives is received, whatever comes before or after it.
 - `station.encode` accepts just the messages that fit the format and name a district. Its blocks carry the whole text and the right heading, and each reads back as it was sent.
 
+**Repairs**
+- A repaired piece is one or two bits from the latest 192, and only fills a gap. It never starts, revises, cancels or displaces a message, or changes a character that a slot has.
+- Whenever the search for one or two wrong bits gives a piece that fills a gap, it's repaired, if repair is on. That the search finds them all is only tested.
+- The first intact copy of a repaired piece replaces it, and stays. That never announces or restores a warning on the display, which is corrected just when its text changes.
+
 **What the display is told**
-- A warning that's announced or restored is complete and covers the listener's area. Every character came in a block with the same heading, so revisions are never mixed. If the station sends one text for each revision, what's shown is the whole of that text.
+- A warning that's announced, restored or corrected is complete and covers the listener's area. Every character came in a block with the same heading, so revisions are never mixed, except by a wrong repair.
+- If the station sends one text for each revision, and no repair is wrong, what's shown is the whole of that text. A wrong repair spoils only its own piece, until an intact copy arrives.
 - A revision is announced at most once, and only restored after that.
 - Once a block has revised or cancelled a warning, its old text is off the display, and never returns.
 - A warning that leaves the display is reported as withdrawn, and no other is. So following the events gives just what `each_warning` visits, which is each warning once, the most urgent first.
@@ -98,6 +124,9 @@ The receiver never panics, allocates or hangs.
 The proofs don't cover what your own closures do. No rule is left to a check at run time.
 
 ## What's only tested
+- That one or two wrong bits are always found. All 18,528 cases are tried.
+- That up to four wrong bits never turn a block into another. A search of all the cases shows that any two blocks differ in at least seven bits.
+- That a mixture of intact, damaged and wrongly repaired pieces gives the same events as a plain model.
 - That a loop of equally urgent warnings ends with all of them announced.
 - Which of several equally urgent messages gives way. That's compared with a plain model.
 - That no single dropout or burst on a steady line is taken for a block.
@@ -107,7 +136,9 @@ The proofs don't cover what your own closures do. No rule is left to a check at 
 - That the claims' definitions of the CRC and the format match bytes that were worked out elsewhere.
 - That the most urgent warnings end up on the display once a bad signal clears. That's tried on random broadcasts with flipped, lost and extra bits, and texts of any size.
 
-The proofs take any 192 bits that pass the CRC and fit the format for a block. The CRC makes that unlikely for noise, but doesn't stop someone who forges a broadcast. Blocks that overlap are both accepted, so bits that straddle two real blocks can be taken for a third, on every pass of the loop. Two blocks can be crafted to do that, but by chance it's rarer than once in 2^32 positions, so a station needn't check its loop.
+The proofs take any 192 bits that pass the CRC and fit the format for an intact block. The CRC makes that unlikely for noise, but doesn't stop someone who forges a broadcast. Blocks that overlap are both accepted, so bits that straddle two real blocks can be taken for a third, on every pass of the loop. Two blocks can be crafted to do that, but by chance it's rarer than once in 2^32 positions, so a station needn't check its loop.
 
 ## Speed
-bench/main.stet feeds a receiver a week of signal at 1,200 bits a second. On one x86-64 core, a clean loop of 64 of the longest warnings takes about 0.5 s, and pure static about 0.3 s. That's under 1 ns a bit.
+bench/main.stet feeds a receiver a week of signal at 1,200 bits a second. On one x86-64 core, a clean loop of 64 of the longest warnings takes about 0.4 s, and pure static about 0.3 s, with repair on or off. That's under 1 ns a bit.
+
+Repair only costs time while a message is incomplete. With four incomplete throughout, and only their pieces on the air, a week takes about 4.2 s with 1% of bits wrong, and 4.7 s with 2%. That's under 7 ns a bit.

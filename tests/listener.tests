@@ -71,7 +71,8 @@ fn Listener.see(edit self, event: Event, on_air: Issue) {
       @alerts.add(key)
       @show(warning)
     }
-    :corrected(_) => panic("nothing was repaired")
+    // This channel is far too good for a wrong repair to be likely. sharing.tests makes them.
+    :corrected(_) => panic("a repair was wrong")
     :withdrawn(gone) => {
       revision = @display.swap_remove(gone.number) else panic("it wasn't on the display")
       if gone.reason is :displaced {
