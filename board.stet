@@ -90,7 +90,8 @@ pub fn Board.lacks(self, piece: Piece) -> Bool {
   }
 }
 
-pub fn Board.accept(edit self, block: Block, condition: Condition = :intact) -> Outcome {
+// This isn't `pub`, or every radio's build would prove its condition again.
+internal fn Board.accept(edit self, block: Block, condition: Condition = :intact) -> Outcome {
   proved require @may_accept(block, condition)
 
   // The block that has just arrived counts toward what's quiet or fresh.

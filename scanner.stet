@@ -70,7 +70,8 @@ pub inline fn Scanner.was_full(self, lag: Lag) -> Bool {
   @count - lag >= window_bits
 }
 
-pub inline fn Scanner.was_sound(self, lag: Lag) -> Bool {
+// This and the next two aren't `pub`, or every radio's build would prove their conditions again.
+internal inline fn Scanner.was_sound(self, lag: Lag) -> Bool {
   proved require @can_rewind(lag) and @was_full(lag)
   claim result == check.is_sound(@window_at(lag))
 
@@ -80,7 +81,7 @@ pub inline fn Scanner.was_sound(self, lag: Lag) -> Bool {
 }
 
 // Returns the window as it was `lag` bits ago.
-pub inline fn Scanner.frame(self, lag: Lag) -> Frame {
+internal inline fn Scanner.frame(self, lag: Lag) -> Frame {
   proved require @can_rewind(lag) and @was_full(lag)
   claim result == @window_at(lag)
 
@@ -90,7 +91,7 @@ pub inline fn Scanner.frame(self, lag: Lag) -> Frame {
 }
 
 // Returns the first 64 bits of that frame.
-pub inline fn Scanner.opening(self, lag: Lag) -> u64 {
+internal inline fn Scanner.opening(self, lag: Lag) -> u64 {
   proved require @can_rewind(lag) and @was_full(lag)
   claim result == @window_at(lag).load_be64(0)
 
