@@ -141,4 +141,4 @@ The proofs take any 192 bits that pass the CRC and fit the format for an intact 
 ## Speed
 bench/main.stet feeds a receiver a week of signal at 1,200 bits a second. On one x86-64 core, a clean loop of 64 of the longest warnings takes about 0.4 s, and pure static about 0.3 s, with repair on or off. That's under 1 ns a bit.
 
-Repair only costs time while a message is incomplete. With four incomplete throughout, and only their pieces on the air, a week takes about 4.2 s with 1% of bits wrong, and 4.7 s with 2%. That's under 7 ns a bit.
+Repair only costs time while a message is incomplete. With four incomplete throughout, and only their pieces on the air, a week takes about 4 s with 1% of bits wrong, and 5 s with 2%. That's 6 to 7 ns a bit.
