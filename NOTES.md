@@ -1,7 +1,7 @@
 # Notes
 
 ## Open questions
-- Should a piece be repaired where it almost wholly overlaps another block? One bit early or late, a block can be two bits from a piece for another region. If a slot happens to hold exactly that piece's heading, a block with no wrong bits then causes a wrong repair. The same bits would come from the real piece with two wrong, and the ticket says "at any position", so it's repaired, and an intact copy puts it right. So rule 11 is about a block's own 192 bits. The end of tests/repair.tests has a crafted pair.
+- Should a listener who returns to a district be alerted again? Its warnings are to be picked up "as if the radio had just been switched on there", and "announced", but a radio that forgot what it had heard would break rules 2 and 5, and SPEC.md's "once per revision". So those rules win. After a move, a revision that was announced before is `restored` with no alert, and competes for a slot as a displaced one does. One that the radio heard revised or cancelled stays away, even if it heard that in another district.
 
 ## Rules that must always hold
 1. I never read a warning that mixes pieces from different revisions.
@@ -14,8 +14,10 @@
 8. A half-heard message that has gone quiet never keeps an equally urgent warning from me.
 9. A warning stays on my display for 200 blocks before an equally urgent one can push it off.
 10. A repair only fills a gap. It never revises, cancels or displaces a warning, or changes a piece that my radio already has.
-11. A block with up to four wrong bits is either read just as it was sent, or ignored.
+11. A block with up to four wrong bits is either read just as it was sent, or ignored. That's about its own 192 bits: a piece is repaired even where it overlaps another block.
 12. An intact copy always replaces a repaired piece, and that never alerts me again.
+13. From the moment that I move, my display has only warnings that cover my new district.
+14. A move never takes away a warning that covers my new district, or any piece of it.
 
 Five or more wrong bits can, rarely, be repaired into a piece that nobody sent. The owner accepts that, given rule 12. Rule 1 goes by the heading that a piece has once it's repaired.
 
