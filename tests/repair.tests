@@ -3,72 +3,9 @@
 import warncast { Area, Event, Number, Receiver, Urgency }
 import ../signal { flip_bits, to_bits, to_bytes }
 import ../station { Label, Message }
-
-const home = Area { region: 305, district: 3 }
-const dargo = "Fire near Dargo. Leave."
-const garbled = "Fire near Da:go. DEawd."
-
-// With these bits wrong, a block is two bits from another that passes the check.
-const misleading: List<Int> = [65, 68, 108, 114, 135]
-
-fn warning(number: Number, urgency: Urgency = :emergency) -> Message {
-  label = Label { region: home.region, number, revision: 1 }
-  Message { label, districts: [3], urgency, text: dargo }
-}
-
-// Returns one of a message's blocks, with these bits wrong.
-fn Message.piece(self, index: Int, wrong: [Int] = []) -> List<u8> {
-  var bytes = copy station.encode(self)[24 * index..][..24]
-  flip_bits(edit bytes, wrong)
-  bytes
-}
-
-fn first(number: Number, wrong: [Int] = []) -> List<u8> { warning(number).piece(0, wrong) }
-
-fn second(number: Number, wrong: [Int] = []) -> List<u8> { warning(number).piece(1, wrong) }
-
-fn whole(numbers: [Number], urgency: Urgency = :emergency) -> List<u8> {
-  numbers.flat_map(number => station.encode(warning(number, urgency)))
-}
-
-// Returns blocks for another region.
-fn fillers(count: Size) -> List<u8> {
-  station.encode_cancellation(Label { region: 306, number: 0, revision: 0 }).repeat(count)
-}
-
-fn alert(number: Number, text: Str = dargo) -> Text { "announced {number}.1 {text}" }
-
-fn describe(event: Event) -> Text {
-  match event {
-    :announced(shown) => "announced {shown.number}.{shown.revision} {shown.text}"
-    :restored(shown) => "restored {shown.number}.{shown.revision} {shown.text}"
-    :corrected(shown) => "corrected {shown.number}.{shown.revision} {shown.text}"
-    :withdrawn(gone) => "{gone.reason.name} {gone.number}"
-  }
-}
-
-// Feeds the bytes at once, and checks that a bit at a time would give the same events.
-fn hear(edit receiver: Receiver, bytes: [u8]) -> List<Text> {
-  var twin = copy receiver, lines = List<Text>(), twin_lines = List<Text>()
-  receiver.feed(bytes, event => lines.push(describe(event)))
-  for bit in to_bits(bytes) {
-    twin.feed_bit(bit, event => twin_lines.push(describe(event)))
-  }
-
-  expect lines == twin_lines
-  lines
-}
-
-fn tidy(edit receiver: Receiver, patience: u32) -> List<Text> {
-  var lines = List<Text>()
-  receiver.drop_stale(event => lines.push(describe(event)), patience)
-  lines
-}
-
-fn listed(receiver: Receiver) -> List<Text> {
-  var lines = List<Text>()
-  receiver.each_warning(shown => lines.push("{shown.number} {shown.text}"))
-  lines
+import ./helpers {
+  alert, dargo, describe, fillers, first, garbled, hear, home, listed, misleading, piece, second,
+  tidy, warning, whole,
 }
 
 test "a piece with one or two wrong bits is repaired at any position, unless repair is off" {
@@ -107,7 +44,7 @@ test "a damaged cancellation or revision does nothing, even if it bears the old 
   flip_bits(edit cancellation, [170])
   var revision = Message { ..warning(1), text: "Fire near Dargo. Hurry." }
   revision.label.revision = 2
-  disguised = revision.piece(1, [31, 32])
+  disguised = piece(revision, 1, [31, 32])
   expect disguised[..8] == second(1)[..8]
   expect hear(edit receiver, first(1) + cancellation + disguised).is_empty()
   expect hear(edit receiver, second(1, [70])) == [alert(1)]
@@ -155,8 +92,9 @@ test "a corrected warning keeps its place in the list, and isn't fresh for any l
 test "a wrong repair in an incomplete message is put right with no event" {
   var receiver = Receiver.new(home)
   long = Message { ..warning(1), text: "Fire near Dargo. Leave. Go east." }
-  expect hear(edit receiver, long.piece(0) + long.piece(1, misleading) + long.piece(1)).is_empty()
-  expect hear(edit receiver, long.piece(2)) == [alert(1, long.text)]
+  expect hear(edit receiver, piece(long, 0) + piece(long, 1, misleading) + piece(long, 1))
+    .is_empty()
+  expect hear(edit receiver, piece(long, 2)) == [alert(1, long.text)]
 }
 
 test "a quiet message is repaired, but not one that has been dropped" {
@@ -179,10 +117,10 @@ const far = Message {
 const near = Message { ..warning(2, :watch_and_act), text: "hhdlhhddlhdA, and so on..." }
 
 test "a piece is repaired even if it ends a bit after an intact block" {
-  bits = to_bits(far.piece(0)) + [true]
-  expect to_bytes(bits[1..]) == near.piece(0, [31, 159])
+  bits = to_bits(piece(far, 0)) + [true]
+  expect to_bytes(bits[1..]) == piece(near, 0, [31, 159])
   var receiver = Receiver.new(home)
-  _ = hear(edit receiver, near.piece(1) + near.piece(2) + whole([1]))
+  _ = hear(edit receiver, piece(near, 1) + piece(near, 2) + whole([1]))
   expect hear(edit receiver, to_bytes(List.filled(each(0..8), false) + bits))
     == [alert(2, near.text)]
 
@@ -193,10 +131,10 @@ test "a piece is repaired even if it ends a bit after an intact block" {
 }
 
 test "an intact block is heard even if it ends a bit after a repaired piece" {
-  bits = [true] + to_bits(near.piece(0))
-  expect to_bytes(bits[..192]) == far.piece(0, [32, 160])
+  bits = [true] + to_bits(piece(near, 0))
+  expect to_bytes(bits[..192]) == piece(far, 0, [32, 160])
   var receiver = Receiver.new(Area { region: 1176, district: 2 })
-  _ = hear(edit receiver, far.piece(1))
+  _ = hear(edit receiver, piece(far, 1))
   expect hear(edit receiver, to_bytes(List.filled(each(0..8), false) + bits))
     == [alert(33, far.text)]
   expect tidy(edit receiver, 1).is_empty()
