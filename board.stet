@@ -2,8 +2,8 @@
 // and when it's withdrawn.
 
 import ./block {
-  Area, Block, Condition, Frame, Heading, Label, Number, Piece, PieceIndex, Urgency, may_be_for,
-  may_bear, number_count, repair,
+  Area, Block, Condition, District, Frame, Heading, Label, Number, Piece, PieceIndex, Urgency,
+  may_be_for, may_bear, number_count, repair,
 }
 import ./slot { Slot }
 
@@ -18,7 +18,7 @@ const fresh_for: u32 = 200     // 32 seconds.
 pub type SlotIndex = Int where 0 <= it < slot_count
 
 // Why a complete warning has lost its slot.
-pub type Reason = revised | cancelled | displaced | stale
+pub type Reason = revised | cancelled | displaced | stale | moved
 
 pub data Withdrawal { number: Number, reason: Reason }
 
@@ -56,8 +56,9 @@ pub type Board {
     if (old self).is_valid() { @is_valid() }
   }
 
-  // The listener stays put, and what has ended or been announced is never forgotten.
-  claim every pub method { @area == old @area and @remembers(old self) }
+  // The listener stays in one region, and what has ended or been announced is never forgotten.
+  claim every pub method { @area.region == old @area.region and @remembers(old self) }
+  claim every pub method except [move_to] { @area == old @area }
 
 pub fn Board.new(area: Area) -> Board {
   claim result.is_valid()
@@ -335,6 +336,21 @@ pub fn Board.drop_if_stale(edit self, at: SlotIndex, patience: u32) -> Withdrawa
   claim @latest == old @latest
 
   if @silence(at) > patience { @vacate(at, :stale) } else { none }
+}
+
+// Empties a slot if its message doesn't cover the area that the listener is moving to.
+pub fn Board.drop_if_outside(edit self, at: SlotIndex, area: Area) -> Withdrawal? {
+  if @slots[at].heading.covers(area) { none } else { @vacate(at, :moved) }
+}
+
+// Finishes a move, once each slot has been through `drop_if_outside`. What's known of the region's
+// revisions is kept, so a listener who comes back gets no second alert, and no outdated text.
+internal fn Board.move_to(edit self, district: District) {
+  proved require every at in 0..slot_count {
+    if @slot(at) is some(slot) { slot.heading.covers(Area { ..@area, district }) }
+  }
+
+  @area.district = district
 }
 
 // A block doesn't matter if it's for another region, or a revision that's outdated or cancelled.

@@ -102,7 +102,8 @@ internal spec fn is_stale(event: Event) -> Bool {
   event is :withdrawn(gone) and gone.reason is :stale
 }
 
-// Whether the latest block gives a warning this reason to go. `drop_stale` has its own claim.
+// Whether the latest block gives a warning this reason to go. `drop_stale` and `move_to` have their
+// own claims.
 spec fn explains(reason: Reason, warning: Warning, area: Area, blocks: [Block]) -> Bool {
   match reason {
     :revised =>
@@ -112,7 +113,7 @@ spec fn explains(reason: Reason, warning: Warning, area: Area, blocks: [Block]) 
     :displaced => blocks.last() is some(:piece(piece))
       and piece.heading.covers(area)
       and piece.heading.urgency.level >= warning.urgency.level
-    :stale => true
+    :stale | :moved => true
   }
 }
 

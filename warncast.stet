@@ -59,8 +59,10 @@ pub type Receiver {
   // Its slots hold what those blocks sent, and the complete ones are what the events have shown.
   claim agrees(@board, @log.blocks, @log.events)
   claim every pub method {
-    @area() == (old self).area() and @may_repair == old @may_repair
+    @area().region == (old self).area().region and @may_repair == old @may_repair
   }
+
+  claim every pub method except [move_to] { @area() == (old self).area() }
 
 // What has been received and reported so far. Only proofs keep it, so it never grows.
 type Log {
@@ -138,6 +140,24 @@ pub fn Receiver.drop_stale(edit self, report: fn(Event), patience: u32 = default
     }
   }
 
+  @is_repairing = @may_repair and @board.is_assembling()
+}
+
+// Moves to a district of the same region. Messages that cover it stay as they are, and the rest are
+// dropped. Those on the display are withdrawn as `moved`, in the order of `each_warning`. They may
+// still be in force, so that isn't an all clear.
+pub fn Receiver.move_to(edit self, district: District, report: fn(Event)) {
+  area = Area { ..@board.area, district }
+  for urgency in reverse Urgency.all {
+    for at in 0..slot_count {
+      if @board.slot(at)?.heading.urgency != urgency { continue }
+      if @board.drop_if_outside(at, area) is some(withdrawal) {
+        @log.tell(area, :withdrawn(withdrawal), report)
+      }
+    }
+  }
+
+  @board.move_to(district)
   @is_repairing = @may_repair and @board.is_assembling()
 }
 

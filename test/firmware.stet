@@ -1,7 +1,7 @@
 // Makes every call that a radio's firmware can make to a receiver. memory.sh builds it as a C
 // library, since that kind of build says how much stack it needs.
 
-import warncast { Area, Event, Receiver, Warning }
+import warncast { Area, District, Event, Receiver, Warning }
 
 const home = Area { region: 305, district: 3 }
 
@@ -24,6 +24,10 @@ export fn Radio.feed_bit(edit self, bit: Bool) {
 }
 
 export fn Radio.drop_stale(edit self) { @receiver.drop_stale(event => Display.update(event)) }
+
+export fn Radio.move_to(edit self, district: District) {
+  @receiver.move_to(district, event => Display.update(event))
+}
 
 export fn Radio.each_warning(self) { @receiver.each_warning(warning => Display.show(warning)) }
 
