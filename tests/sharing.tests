@@ -1,8 +1,8 @@
-// Compares how a receiver shares its slots and repairs pieces with a plain model, on random
+// Compares how a receiver shares its slots, repairs pieces and moves with a plain model, on random
 // broadcasts whose gaps are long enough for messages to go quiet.
 
 import random
-import warncast { Area, Event, Number, Receiver, Urgency }
+import warncast { Area, District, Event, Number, Receiver, Urgency }
 import ../signal { flip_bits, random_places, to_bits, to_bytes }
 import ../station { Label, Message }
 
@@ -11,7 +11,7 @@ const numbers = 8
 const halves: List<Text> = ["Fire near Da", "rgo. Leave."]
 
 // The revision of a warning that's on the air. Each has two pieces.
-data Issue { label: Label, urgency: Urgency }
+data Issue { label: Label, districts: List<District>, urgency: Urgency }
 
 // A piece as it comes off the air. It has the text of the nearest intact piece, and `distance` is
 // how many bits away that is.
@@ -21,7 +21,13 @@ data Held { issue: Issue, pieces: Map<Int, Heard> = Map(), heard_at: Int, shown_
 
 fn Held.text(self) -> Text { @pieces[0].text + @pieces[1].text }
 
-type Model { repair: Bool, blocks: Int = 0, slots: List<Held> = [], announced: Set<Label> = Set() }
+type Model {
+  repair: Bool,
+  district: District = home.district,
+  blocks: Int = 0,
+  slots: List<Held> = [],
+  announced: Set<Label> = Set(),
+}
 
 // Returns a message's row in README.md's table of who gives way.
 fn Model.kind(self, held: Held) -> Int {
@@ -58,6 +64,7 @@ fn Model.hear(edit self, issue: Issue, piece: Heard) -> List<Text> {
   number = issue.label.number
   var lines = List<Text>()
   if @find(number) is some(at) and @slots[at].issue != issue { lines += @withdraw(at, "revised") }
+  if not issue.districts.has(@district) { return lines }
 
   if @find(number) is none {
     if @slots.size == 4 {
@@ -96,6 +103,16 @@ fn Model.drop_stale(edit self, patience: Int) -> List<Text> {
   lines
 }
 
+fn Model.move_to(edit self, district: District) -> List<Text> {
+  @district = district
+  var lines = List<Text>()
+  while @slots.find_where(held => not held.issue.districts.has(district)) is some(at) {
+    lines += @withdraw(at, "moved")
+  }
+
+  lines
+}
+
 fn hear(edit receiver: Receiver, bytes: [u8]) -> List<Text> {
   var lines = List<Text>()
   receiver.feed(bytes, event => lines.push(describe(event)))
@@ -120,7 +137,7 @@ fn describe(event: Event) -> Text {
 
 fn Issue.block(self, piece: Int, wrong: [Int]) -> List<u8> {
   text = halves.join("")
-  message = Message { label: @label, districts: [home.district], urgency: @urgency, text }
+  message = Message { label: @label, districts: @districts, urgency: @urgency, text }
   var bytes = copy station.encode(message)[24 * piece..][..24]
   flip_bits(edit bytes, wrong)
   bytes
@@ -142,10 +159,18 @@ fn random_damage(edit rng: random.Rng) -> (List<Int>, Heard) {
   (random_places(edit rng, distance), Heard { index, text: halves[index], distance })
 }
 
-// Most warnings have the usual urgency, so that equals often meet.
-fn random_issue(edit rng: random.Rng, number: Int, revision: u16, usual: Urgency) -> Issue {
+// Most warnings have the usual urgency, and cover most of the districts, so that equals often meet.
+fn random_issue(
+  edit rng: random.Rng,
+  number: Int,
+  revision: u16,
+  usual: Urgency,
+  districts: [District],
+) -> Issue {
+  center = districts[rng.below(districts.size)]
   Issue {
     label: Label { region: home.region, number: u8(number), revision },
+    districts: districts.filter(district => district == center or rng.chance(0.7)),
     urgency: if rng.chance(0.8) { usual } else { Urgency.all[rng.below(3)] },
   }
 }
@@ -158,10 +183,24 @@ test "pieces are repaired just as they are in a plain model" (seed: u64, usual: 
   compare_with_model(seed, usual, repair: each(true, false), damaged_copies: 2)
 }
 
-// Each intact piece comes among `damaged_copies` of its message's pieces.
-fn compare_with_model(seed: u64, usual: Urgency, repair: Bool, damaged_copies: Int) {
+test "a move keeps and drops just what it does in a plain model" (seed: u64, usual: Urgency) {
+  compare_with_model(seed, usual, repair: each(true, false), damaged_copies: 2, districts: [
+    0, 3, 15,
+  ])
+}
+
+// Each intact piece comes among `damaged_copies` of its message's pieces. The listener wanders
+// among `districts`.
+fn compare_with_model(
+  seed: u64,
+  usual: Urgency,
+  repair: Bool,
+  damaged_copies: Int,
+  districts: [District] = [home.district],
+) {
   var rng = random.new(seed), receiver = Receiver.new(home, repair), model = Model { repair }
-  var on_air = List.filled_by(numbers, number => random_issue(edit rng, number, 0, usual))
+  var on_air =
+    List.filled_by(numbers, number => random_issue(edit rng, number, 0, usual, districts))
   filler = station.encode_cancellation(Label { region: 306, number: 0, revision: 0 })
   for _ in 0..200 {
     // A gap stops just short of a limit, so that the next few pieces fall on both sides of it.
@@ -171,10 +210,18 @@ fn compare_with_model(seed: u64, usual: Urgency, repair: Bool, damaged_copies: I
       model.blocks += gap
     }
 
+    if rng.chance(0.1) {
+      district = districts[rng.below(districts.size)]
+      var lines = List<Text>()
+      receiver.move_to(district, event => lines.push(describe(event)))
+      expect lines.sorted() == model.move_to(district).sorted()
+      expect receiver.is_assembling() == model.slots.any(held => held.shown_at is none)
+    }
+
     (number, index) = (rng.below(numbers), rng.below(2))
     edit issue = on_air[number]
     if rng.chance(0.1) {
-      issue = random_issue(edit rng, number, issue.label.revision + 1, usual)
+      issue = random_issue(edit rng, number, issue.label.revision + 1, usual, districts)
     }
 
     var copies = List.filled_by(damaged_copies, _ => random_damage(edit rng))
