@@ -340,6 +340,21 @@ pub fn Board.drop_if_stale(edit self, at: SlotIndex, patience: u32) -> Withdrawa
 
 // Empties a slot if its message doesn't cover the area that the listener is moving to.
 pub fn Board.drop_if_outside(edit self, at: SlotIndex, area: Area) -> Withdrawal? {
+  spec is_outside = (old self).slot(at) is some(slot) and not slot.heading.covers(area)
+
+  claim every other in 0..slot_count {
+    identical(@slot(other), if other == at and is_outside { none } else { (old self).slot(other) })
+  }
+
+  claim result
+    == if is_outside and (old self).slot(at) is some(held) and held.is_complete() {
+      some(Withdrawal { number: held.heading.label.number, reason: :moved })
+    } else {
+      none
+    }
+
+  claim @latest == old @latest and @has_counts_of(old self)
+
   if @slots[at].heading.covers(area) { none } else { @vacate(at, :moved) }
 }
 
@@ -349,6 +364,8 @@ internal fn Board.move_to(edit self, district: District) {
   proved require every at in 0..slot_count {
     if @slot(at) is some(slot) { slot.heading.covers(Area { ..@area, district }) }
   }
+
+  claim identical(self, Board { ..old self, area: Area { ..old @area, district } })
 
   @area.district = district
 }
@@ -612,6 +629,13 @@ spec fn Board.is_quiet(self, at: SlotIndex) -> Bool {
 
 spec fn Board.is_fresh(self, at: SlotIndex) -> Bool {
   @slot(at) is some(held) and held.is_complete() and @age(at) <= 200
+}
+
+// Whether the counts that tell what's quiet, fresh and stale are the same.
+pub spec fn Board.has_counts_of(self, earlier: Board) -> Bool {
+  every at in 0..slot_count {
+    @silence(at) == earlier.silence(at) and @age(at) == earlier.age(at)
+  }
 }
 
 spec fn Board.has_room_for(self, heading: Heading) -> Bool {

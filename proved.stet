@@ -1,14 +1,14 @@
 // The rules that span many calls, each as a function that makes those calls. They're only here for
 // their proofs, and the package's users can't import them.
 
-import ./block { Area, Block, Label, Number, Piece, decode, encode }
+import ./block { Area, Block, District, Label, Number, Piece, decode, encode }
 import ./board { Board, SlotIndex, ends, overrules, slot_count }
 import ./scanner
 import ./slot { Slot }
 import ./stream { bits_of }
-import ./warncast { Event, Receiver, Warning, blocks_in, is_stale, shown }
+import ./warncast { Event, Receiver, Warning, blocks_in, is_moved, is_stale, shown, unless_outside }
 
-pub type Step = hear(Block) | repair(Piece) | drop_if_stale(SlotIndex, u32)
+pub type Step = hear(Block) | repair(Piece) | drop_if_stale(SlotIndex, u32) | move_to(District)
 
 pub proof fn reads_back(block: Block) {
   claim if block.is_well_formed() { decode(encode(block)) == block }
@@ -31,13 +31,13 @@ pub fn assemble(area: Area, steps: [Step], label: Label, text: [u8]) -> Board {
     if result.slot(at) is some(slot)
         and slot.heading.label == label
         and slot.text() is some(shown) {
-      shown.bytes == text and slot.heading.covers(area)
+      shown.bytes == text and slot.heading.covers(result.area)
     }
   }
 
   var board = Board.new(area)
   for step in steps {
-    invariant board.is_valid() and board.area == area
+    invariant board.is_valid() and board.area.region == area.region
     invariant every at in 0..slot_count {
       if board.slot(at) is some(slot) and slot.heading.label == label { agrees_with(slot, text) }
     }
@@ -87,7 +87,7 @@ pub fn count_alerts(area: Area, steps: [Step], label: Label) -> (Board, Int) {
   var board = Board.new(area), alerts = 0
   for step in steps {
     // The Board's own claims only speak of a valid one.
-    invariant board.is_valid() and board.area == area
+    invariant board.is_valid() and board.area.region == area.region
 
     // An alert ends the wait for a revision, and nothing starts it again.
     invariant alerts == 0 or (alerts == 1 and not board.awaits(label))
@@ -113,14 +113,14 @@ pub fn hear_between(
 
   var board = Board.new(area)
   for step in before {
-    invariant board.is_valid() and board.area == area
+    invariant board.is_valid() and board.area.region == area.region
 
     _ = take_step(edit board, step)
   }
 
   _ = board.accept(block)
   for step in after {
-    invariant board.is_valid() and board.area == area
+    invariant board.is_valid() and board.area.region == area.region
     invariant if ends(block, label) and label.region == area.region { board.has_ended(label) }
 
     _ = take_step(edit board, step)
@@ -130,8 +130,8 @@ pub fn hear_between(
 }
 
 // A warning that's announced or restored stays on the display for 200 more blocks, unless one of
-// them ends it or is more urgent. If `last` completes a warning, this returns the step that takes
-// it off the display, and how many blocks later that is.
+// them ends it or is more urgent, or the listener leaves its area. If `last` completes a warning,
+// this returns the step that takes it off the display, and how many blocks later that is.
 pub fn time_on_display(edit board: Board, last: Piece, steps: [Step]) -> (Step, Int)? {
   proved require board.is_valid()
   claim if result is some((:hear(block), blocks)) {
@@ -139,6 +139,7 @@ pub fn time_on_display(edit board: Board, last: Piece, steps: [Step]) -> (Step, 
   }
 
   claim result is not some((:repair(_), _))
+  claim if result is some((:move_to(_), _)) { not last.heading.covers(board.area) }
 
   at = match try board.accept(:piece(last)).completed {
     :announced(completed) | :restored(completed) => completed
@@ -160,25 +161,59 @@ pub fn time_on_display(edit board: Board, last: Piece, steps: [Step]) -> (Step, 
   none
 }
 
-pub type Call = feed(List<u8>) | feed_bit(Bool) | drop_stale(u32)
-
-// The Receiver's claims speak of its `events`. Those are exactly what its caller is given.
-// Only `drop_stale` says that a warning is stale, and it says nothing else.
-pub fn collect_events(edit receiver: Receiver, call: Call) -> ProofOnly<List<Event>> {
+// The Receiver's claims speak of its `events`. These four show that those are exactly what its
+// caller is given. Only `drop_stale` withdraws a warning as stale, and only `move_to` as moved, and
+// they report nothing else.
+pub fn events_of_feed(edit receiver: Receiver, bytes: [u8]) -> ProofOnly<List<Event>> {
   claim receiver.events() == (old receiver).events() + result
-  claim every event in result { is_stale(event) == (call is :drop_stale(_)) }
+  claim every event in result { not is_stale(event) and not is_moved(event) }
 
   var reported: ProofOnly<List<Event>> = proof_only([])
-  match call {
-    :feed(bytes) => receiver.feed(bytes, event => {
-      invariant receiver.events() == (old receiver).events() + reported
-      invariant every earlier in reported { not is_stale(earlier) }
+  receiver.feed(bytes, event => {
+    invariant receiver.events() == (old receiver).events() + reported
+    invariant every earlier in reported { not is_stale(earlier) and not is_moved(earlier) }
 
-      record(edit reported, event)
-    })
-    :feed_bit(bit) => receiver.feed_bit(bit, event => record(edit reported, event))
-    :drop_stale(patience) => receiver.drop_stale(event => record(edit reported, event), patience)
-  }
+    record(edit reported, event)
+  })
+
+  reported
+}
+
+pub fn events_of_feed_bit(edit receiver: Receiver, bit: Bool) -> ProofOnly<List<Event>> {
+  claim receiver.events() == (old receiver).events() + result
+  claim every event in result { not is_stale(event) and not is_moved(event) }
+
+  var reported: ProofOnly<List<Event>> = proof_only([])
+  receiver.feed_bit(bit, event => {
+    invariant receiver.events() == (old receiver).events() + reported
+    invariant every earlier in reported { not is_stale(earlier) and not is_moved(earlier) }
+
+    record(edit reported, event)
+  })
+
+  reported
+}
+
+pub fn events_of_drop_stale(edit receiver: Receiver, patience: u32) -> ProofOnly<List<Event>> {
+  claim receiver.events() == (old receiver).events() + result
+  claim every event in result { is_stale(event) }
+
+  var reported: ProofOnly<List<Event>> = proof_only([])
+  receiver.drop_stale(event => record(edit reported, event), patience)
+  reported
+}
+
+pub fn events_of_move(edit receiver: Receiver, district: District) -> ProofOnly<List<Event>> {
+  claim receiver.events() == (old receiver).events() + result
+  claim every event in result { is_moved(event) }
+
+  var reported: ProofOnly<List<Event>> = proof_only([])
+  receiver.move_to(district, event => {
+    invariant receiver.events() == (old receiver).events() + reported
+    invariant every earlier in reported { is_moved(earlier) }
+
+    record(edit reported, event)
+  })
 
   reported
 }
@@ -219,6 +254,7 @@ pub fn use_every_method(
   receiver.feed(bytes, _ => {})
   receiver.feed_bit(bit, _ => {})
   receiver.drop_stale(_ => {}, patience)
+  receiver.move_to(area.district, _ => {})
   receiver.each_warning(_ => {})
   _ = receiver.is_assembling()
   receiver = Receiver.new(area, repair)
@@ -237,9 +273,27 @@ fn take_step(edit board: Board, step: Step) -> Label? {
       return board.slot(at)?.heading.label
     }
     :drop_if_stale(at, patience) => _ = board.drop_if_stale(at, patience)
+    :move_to(district) => move_board(edit board, district)
   }
 
   none
+}
+
+fn move_board(edit board: Board, district: District) {
+  claim board.area == Area { ..old board.area, district } and board.has_counts_of(old board)
+  claim if (old board).is_valid() { board.is_valid() }
+  claim every at in 0..slot_count {
+    identical(board.slot(at), unless_outside((old board).slot(at), board.area))
+  }
+
+  claim every label: Label {
+    board.awaits(label) == (old board).awaits(label)
+      and board.has_ended(label) == (old board).has_ended(label)
+  }
+
+  area = Area { ..board.area, district }
+  for at in 0..slot_count { _ = board.drop_if_outside(at, area) }
+  board.move_to(district)
 }
 
 spec fn is_shown(board: Board, label: Label) -> Bool {

@@ -42,6 +42,21 @@ internal proof fn nothing_outdated_is_shown(receiver: Receiver, number: Number) 
   intact_blocks_are_heard(receiver)
 }
 
+// Wherever the listener has been, each warning on the display covers where they are now.
+internal proof fn only_local_warnings_are_shown(receiver: Receiver, number: Number) {
+  claim if shown(receiver.events(), number) is some(warning) {
+    was_sent(warning, receiver.area(), receiver.log.blocks)
+  }
+
+  prove every at in 0..slot_count {
+    if warning_in(receiver.slot(at)) is some(warning) {
+      was_sent(warning, receiver.area(), receiver.log.blocks)
+    }
+  } by {
+    true_text_was_sent(receiver.board, receiver.log.blocks, at)
+  }
+}
+
 // Whether an event may be reported, after these blocks and these earlier events.
 spec fn is_justified(event: Event, area: Area, blocks: [Block], events: [Event]) -> Bool {
   opaque
@@ -100,6 +115,10 @@ spec fn announces(event: Event, number: Number, revision: u16) -> Bool {
 
 internal spec fn is_stale(event: Event) -> Bool {
   event is :withdrawn(gone) and gone.reason is :stale
+}
+
+internal spec fn is_moved(event: Event) -> Bool {
+  event is :withdrawn(gone) and gone.reason is :moved
 }
 
 // Whether the latest block gives a warning this reason to go. `drop_stale` and `move_to` have their
@@ -289,4 +308,9 @@ spec fn blocks_since(heading: Heading, blocks: [Block]) -> Int {
   last = blocks.last() else return 0
   if last is :piece(piece) and piece.heading == heading { return 0 }
   blocks_since(heading, blocks[..blocks.size - 1]) + 1
+}
+
+internal spec fn unless_outside(held: Slot?, area: Area) -> Slot? {
+  slot = try held
+  if slot.heading.covers(area) { slot } else { none }
 }

@@ -147,12 +147,30 @@ pub fn Receiver.drop_stale(edit self, report: fn(Event), patience: u32 = default
 // dropped. Those on the display are withdrawn as `moved`, in the order of `each_warning`. They may
 // still be in force, so that isn't an all clear.
 pub fn Receiver.move_to(edit self, district: District, report: fn(Event)) {
+  claim @area() == Area { ..(old self).area(), district }
+  claim every at in 0..slot_count {
+    identical(@slot(at), unless_outside((old self).slot(at), @area()))
+  }
+
+  // A move isn't a block, and doesn't lose one that's partway in.
+  claim @heard() == (old self).heard() and @log.blocks == old @log.blocks
+  claim @board.has_counts_of(old @board)
+  claim if @area() == (old self).area() { identical(@reception(), (old self).reception()) }
+
   area = Area { ..@board.area, district }
-  for urgency in reverse Urgency.all {
+  for position, urgency in reverse Urgency.all {
+    invariant is_moving((old self).reception(), area, @board, @log)
+    invariant every at in 0..slot_count { level_to_drop(@board.slot(at), area) <= position }
+
     for at in 0..slot_count {
+      invariant is_moving((old self).reception(), area, @board, @log)
+      invariant every other in 0..slot_count {
+        level_to_drop(@board.slot(other), area) <= urgency.level - Int(other < at)
+      }
+
       if @board.slot(at)?.heading.urgency != urgency { continue }
-      if @board.drop_if_outside(at, area) is some(withdrawal) {
-        @log.tell(area, :withdrawn(withdrawal), report)
+      if drop_if_outside(edit @board, @log, at, area) is some(withdrawal) {
+        @log.tell(@board.area, :withdrawn(withdrawal), report)
       }
     }
   }
@@ -238,14 +256,14 @@ inline fn deliver(edit board: Board, edit log: Log, arrival: Arrival, report: fn
   }
 }
 
-// This and `drop_if_stale` only tie the board to the log. They take no closure, so that their
+// This and the next two only tie the board to the log. They take no closure, so that their
 // proofs needn't be repeated for each caller's.
 fn accept(edit board: Board, edit log: Log, arrival: Arrival) -> Outcome {
   proved require agrees(board, log.blocks, log.events)
   proved require board.may_accept(arrival.block, arrival.condition)
   claim log.blocks == old log.blocks + [arrival.block] and log.events == old log.events
   claim board.area == old board.area and is_due(result, board, log.blocks, log.events)
-  claim result.withdrawn?.reason != :stale
+  claim result.withdrawn?.reason is not some(:stale | :moved)
   claim identical((board, result), after_arrival(old board, arrival))
 
   outcome = board.accept(arrival.block, arrival.condition)
@@ -277,6 +295,31 @@ fn drop_if_stale(edit board: Board, _log: Log, at: SlotIndex, patience: u32) -> 
   withdrawn
 }
 
+fn drop_if_outside(edit board: Board, _log: Log, at: SlotIndex, area: Area) -> Withdrawal? {
+  proved require agrees(board, _log.blocks, _log.events)
+  claim board.area == old board.area
+    and is_due(Outcome { withdrawn: result }, board, _log.blocks, _log.events)
+  claim if result is some(gone) { gone.reason is :moved }
+  claim board.has_counts_of(old board)
+  claim if area == board.area { result is none and identical(board, old board) }
+  claim every other in 0..slot_count {
+    identical(
+      board.slot(other),
+      if other == at {
+        unless_outside((old board).slot(at), area)
+      } else {
+        (old board).slot(other)
+      },
+    )
+  }
+
+  withdrawn = board.drop_if_outside(at, area)
+  spec events = followed_by(_log.events, withdrawal_in(Outcome { withdrawn }))
+  prove shows_events(board, events)
+  prove remembers_alerts(board, _log.blocks, events)
+  withdrawn
+}
+
 // Every event goes through here, so each has to keep the rules in rules.stet.
 fn Log.tell(edit self, _area: Area, event: Event, report: fn(Event)) {
   proved require is_justified(event, _area, @blocks, @events)
@@ -290,7 +333,7 @@ fn event_for(completion: Completion, board: Board) -> Event {
   spec event = completion_in(Outcome { completed: completion }, board)
 
   proved require event is not none
-  claim result == event and not is_stale(result)
+  claim result == event and result is not :withdrawn(_)
 
   match completion {
     :announced(at) => :announced(completed_at(board, at))

@@ -322,3 +322,21 @@ proof fn static_is_skipped(start: Reception, bits: [Bool]) {
     prove arrival_in(latest_frame(heard), start.board, start.may_repair) is none
   }
 }
+
+// Whether a move that's under way has only dropped messages that don't cover the new area.
+spec fn is_moving(start: Reception, area: Area, board: Board, log: Log) -> Bool {
+  agrees(board, log.blocks, log.events)
+    and log.blocks == start.blocks
+    and board.area == start.board.area
+    and board.has_counts_of(start.board)
+    and (if area == board.area { start.matches(board, log) })
+    and every at in 0..slot_count {
+      held = start.board.slot(at)
+      identical(board.slot(at), held) or identical(board.slot(at), unless_outside(held, area))
+    }
+}
+
+// Returns the urgency of a message that doesn't cover the new area, or 0 if there's none to drop.
+spec fn level_to_drop(held: Slot?, area: Area) -> Int {
+  if held is some(slot) and not slot.heading.covers(area) { slot.heading.urgency.level } else { 0 }
+}
