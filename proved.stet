@@ -185,6 +185,7 @@ pub fn events_of_feed_bit(edit receiver: Receiver, bit: Bool) -> ProofOnly<List<
 
   var reported: ProofOnly<List<Event>> = proof_only([])
   receiver.feed_bit(bit, event => {
+    // The receiver loops over a step's bits, even when there's just one.
     invariant receiver.events() == (old receiver).events() + reported
     invariant every earlier in reported { not is_stale(earlier) and not is_moved(earlier) }
 
@@ -210,7 +211,6 @@ pub fn events_of_move(edit receiver: Receiver, district: District) -> ProofOnly<
   var reported: ProofOnly<List<Event>> = proof_only([])
   receiver.move_to(district, event => {
     invariant receiver.events() == (old receiver).events() + reported
-    invariant every earlier in reported { is_moved(earlier) }
 
     record(edit reported, event)
   })

@@ -52,8 +52,6 @@ internal proof fn only_local_warnings_are_shown(receiver: Receiver, number: Numb
     if warning_in(receiver.slot(at)) is some(warning) {
       was_sent(warning, receiver.area(), receiver.log.blocks)
     }
-  } by {
-    true_text_was_sent(receiver.board, receiver.log.blocks, at)
   }
 }
 
