@@ -33,13 +33,21 @@ That tunes in partway through a block, and prints `BEEP Emergency Warning: Grass
 
 | Call | What it does |
 |-|-|
-| `Receiver.new(area)`, `Receiver.new(area, repair: false)` | Starts a receiver that has heard nothing, with repair on or off. Make a new one if the listener moves. |
+| `Receiver.new(area)`, `Receiver.new(area, repair: false)` | Starts a receiver that has heard nothing, with repair on or off. |
 | `feed(bytes, report)`, `feed_bit(bit, report)` | Take the next bits, and report each change to the display. |
+| `move_to(district, report)` | Moves to a district of the same region, and reports each change to the display. Another region needs a new receiver. |
 | `each_warning(visit)` | Visits the warnings to show now, the most urgent first. |
 | `is_assembling()` | Says whether a message has partly arrived. Show that, so that the gap between two revisions doesn't look like an all clear. |
 | `drop_stale(report)` | Drops the warnings that have gone unheard for over 22,500 blocks, or a number that you give. Call it every minute or so, in case a cancellation was missed, since the receiver never calls it for you. |
 
 A warning's old text is withdrawn at the first piece of its revision, since its advice may now be dangerous. On a weak signal that can leave minutes with no text. With repair off, 1% of bits wrong and ten of the longest warnings in the loop, one such gap took 11 minutes.
+
+### Moving
+When the listener moves, a message that covers the new district keeps its slot and its pieces, with no event. Every other message loses its slot at once. Those on the display are withdrawn as `moved`, in the order that `each_warning` listed them. **`moved` isn't an all clear.** The warning may still be in force where the listener was, and the new district may have warnings that the radio has yet to collect.
+
+Those are collected from the pieces that arrive after the move. A block that's partway in is judged by the district at its last bit. The receiver still knows what it has heard of the region's revisions, so one that it announced before is `restored` with no second alert, and one that was revised or cancelled stays away. A move isn't a block, and the counts for quiet, fresh and stale carry on.
+
+**Another region still needs a new receiver,** which starts with an empty display.
 
 ### Repair
 A block is *intact* if it passes the CRC and fits the format. If the latest 192 bits are one or two bits from an intact piece, that piece is *repaired*, so long as a slot holds a message with exactly its heading, and lacks it. It then acts and counts as if it had come intact. All other damaged bits are static, so only an intact block can start a message, take a slot, revise or cancel.
@@ -71,7 +79,7 @@ A new message takes a free slot if there is one, and otherwise the least urgent 
 | 4 | *Fresh:* announced or restored at most 200 blocks ago. Repeats don't renew that | None |
 | 5 | Not yet announced | None |
 
-On a clean signal at 1,200 bits a second, 1,875 blocks take five minutes, and 200 take 32 seconds. Both counts take in every region's blocks, and the one that has just arrived, but no static. A piece that gets no slot is ignored, so its message has to wait for a later pass. A quiet message keeps its pieces until it loses its slot, which gives no event. A more urgent message, a revision, a cancellation and `drop_stale` all act on a fresh warning at once.
+On a clean signal at 1,200 bits a second, 1,875 blocks take five minutes, and 200 take 32 seconds. Both counts take in every region's blocks, and the one that has just arrived, but no static. A piece that gets no slot is ignored, so its message has to wait for a later pass. A quiet message keeps its pieces until it loses its slot, which gives no event. A more urgent message, a revision, a cancellation, `drop_stale` and `move_to` all act on a fresh warning at once.
 
 A displaced warning doesn't take turns on the display. If it gets a slot back, it's `restored`, with no second alert. One that's `displaced` or `stale` may still be in force, so don't show that as an all clear. `is_assembling` doesn't count it.
 
@@ -106,18 +114,23 @@ These hold for any bits, and any mixture of calls to a `Receiver`. rules.stet, b
 - A revision is announced at most once, and only restored after that.
 - Once a block has revised or cancelled a warning, its old text is off the display, and never returns.
 - A warning that leaves the display is reported as withdrawn, and no other is. So following the events gives just what `each_warning` visits, which is each warning once, the most urgent first.
-- A warning is only reported as revised, cancelled or displaced just after a block that revises it, cancels it, or is at least as urgent. Only `drop_stale` reports one as stale, and it reports nothing else.
+- A warning is only reported as revised, cancelled or displaced just after a block that revises it, cancels it, or is at least as urgent. Only `drop_stale` reports one as stale, and only `move_to` as moved, and they report nothing else.
 
 **Collecting pieces**
-- A message with a slot keeps every piece that arrives, and is announced or restored when it has them all. That's unless it's revised, cancelled, displaced or dropped as stale. Until it has been announced, only a more urgent message can displace it, or an equally urgent one while it's quiet.
+- A message with a slot keeps every piece that arrives, and is announced or restored when it has them all. That's unless it's revised, cancelled, displaced, dropped as stale or left behind by a move. Until it has been announced, only a more urgent message can displace it, or an equally urgent one while it's quiet.
 - `drop_stale` empties exactly the slots whose messages have gone unheard for too long, even if they're only partly heard.
 - `is_assembling` is true just when a slot's message is incomplete.
 
 **Sharing the slots**
 - A current message for the listener's area gets a slot if one is free or holds something less urgent. Failing that, it takes the slot of an equally urgent one just when that's quiet, or else when the newcomer hasn't been announced, and the other has been and isn't fresh.
 - So a quiet message never keeps out another warning that's at least as urgent.
-- A warning that's announced or restored stays on the display for the next 200 blocks, unless it's revised, cancelled, dropped as stale or displaced by a more urgent one.
+- A warning that's announced or restored stays on the display for the next 200 blocks, unless it's revised, cancelled, dropped as stale, left behind by a move or displaced by a more urgent one.
 - A message is only displaced by a current one that's at least as urgent and takes its slot, and only if no slot is free or holds something less urgent. While it keeps its slot, it keeps its pieces.
+
+**Moving**
+- After a move, as after any other call, every warning on the display covers the listener's district.
+- `move_to` empties exactly the slots whose messages don't cover the new district. The others stay just as they were, with their pieces, their repairs and their counts for quiet, fresh and stale.
+- A move loses no bits, isn't a block, and leaves repair on or off. A move to the current district does nothing.
 
 The receiver never panics, allocates or hangs.
 
@@ -126,7 +139,8 @@ The proofs don't cover what your own closures do. No rule is left to a check at 
 ## What's only tested
 - That one or two wrong bits are always found. All 18,528 cases are tried.
 - That up to four wrong bits never turn a block into another. A search of all the cases shows that any two blocks differ in at least seven bits.
-- That a mixture of intact, damaged and wrongly repaired pieces gives the same events as a plain model.
+- That a move withdraws warnings in the order that they were listed. Every mixture of urgencies in four slots is tried.
+- That a mixture of moves and intact, damaged and wrongly repaired pieces gives the same events as a plain model.
 - That a loop of equally urgent warnings ends with all of them announced.
 - Which of several equally urgent messages gives way. That's compared with a plain model.
 - That no single dropout or burst on a steady line is taken for a block.
