@@ -45,7 +45,7 @@ A warning's old text is withdrawn at the first piece of its revision, since its 
 ### Moving
 When the listener moves, a message that covers the new district keeps its slot and its pieces, with no event. Every other message loses its slot at once. Those on the display are withdrawn as `moved`, in the order that `each_warning` listed them. **`moved` isn't an all clear.** The warning may still be in force where the listener was, and the new district may have warnings that the radio has yet to collect.
 
-Those are collected from the pieces that arrive after the move. A block that's partway in is judged by the district at its last bit. The receiver still knows what it has heard of the region's revisions, so one that it announced before is `restored` with no second alert, and one that was revised or cancelled stays away. A move isn't a block, and the counts for quiet, fresh and stale carry on.
+Those are collected from the pieces that arrive after the move. A block that's partway in is judged by the district at its last bit. The receiver still knows what it has heard of the region's revisions, so one that was revised or cancelled stays away. One that it announced before competes for a slot as a displaced one does, and if it gets one, it's `restored` with no second alert. A move isn't a block, and the counts for quiet, fresh and stale carry on.
 
 **Another region still needs a new receiver,** which starts with an empty display.
 
@@ -60,7 +60,7 @@ This is how long a listener who tunes in waits for a 160-character emergency in 
 | 1% | 6:22 | 1:00 | 9:51 | 1:35 |
 | 2% | 47:31 | 4:23 | 77:48 | 7:06 |
 
-**A repair can be wrong.** A block with up to four wrong bits is read as it was sent, or ignored. With five or more, about one in 230,000 is within two bits of other bits that pass the CRC. If those are printable and fill a gap, the radio stores a piece that nobody sent. Even if they always did, that would affect about one such warning in 250,000 with 1% of bits wrong, and one in 12,000 with 2%. The risk grows quickly on a worse signal.
+**A repair can be wrong.** With up to four wrong bits, a block's own 192 bits are read as they were sent, or ignored. With five or more, about one in 230,000 is within two bits of other bits that pass the CRC. If those are printable and fill a gap, the radio stores a piece that nobody sent. Even if they always did, that would affect about one such warning in 250,000 with 1% of bits wrong, and one in 12,000 with 2%. The risk grows quickly on a worse signal.
 
 So with repair on, **a warning can be announced with wrong text**, of up to 12 characters for each wrong repair. That piece may even be made from another revision's bits. The warning's number, revision, urgency, area and size always come from an intact block. The promise that the text is what the station sent covers only the pieces that have come intact.
 
@@ -95,26 +95,31 @@ Each block is 192 bits, and carries 12 characters. The top of block.stet has its
 - A station should loop its cancellations too, even when it has nothing else to send.
 
 ## What's proved
-These hold for any bits, and any mixture of calls to a `Receiver`. rules.stet, board.stet and proved.stet have their exact terms. To tell what's quiet, fresh or stale, blocks are counted modulo 2^32, which is 21 years of signal.
+These hold for any bits, and any mixture of calls to a `Receiver`. rules.stet, board.stet and proved.stet have their exact terms. A piece's *heading* is its message's region, number, revision, districts, urgency and size. A message is *current* until the radio hears it revised or cancelled. To tell what's quiet, fresh or stale, blocks are counted modulo 2^32, which is 21 years of signal.
+
+**It isn't proved that a station sent what the radio hears.** Any 192 bits that pass the CRC and fit the format count as an intact block, even if they overlap another. Such a *false block* can revise or cancel a real warning, and keep it off the display until the station sends a higher revision than the false one.
+- Two wrong bits can turn one region's block into a false block for another, one bit early or late. This is a known bug, with repair on or off. In a loop that carried such a pair of regions, with 1% of bits wrong, it cancelled an emergency on 11 days in 200. REVIEWS.md has the cases.
+- Anyone who can broadcast can forge a block.
+- By an estimate, pure static or the bits that straddle two undamaged blocks make one less than once in 2^32 positions, so a station needn't check its loop for those. Two blocks can be crafted to do it on every pass.
 
 **Finding blocks**
-- The receiver acts on every intact block that a plain search would find, which works out CRC-32/BZIP2 afresh at every bit. With repair off, it acts on no others. Below, a "block" may also be a repaired piece.
+- The receiver acts on every intact block, at whichever bit it starts. With repair off, it acts on nothing else. Below, a "block" may also be a repaired piece.
 - The events don't depend on how the bits are split among calls.
 - A block that survives is received, whatever comes before or after it.
 - `station.encode` accepts just the messages that fit the format and name a district. Its blocks carry the whole text and the right heading, and each reads back as it was sent.
 
 **Repairs**
 - A repaired piece is one or two bits from the latest 192, and only fills a gap. It never starts, revises, cancels or displaces a message, or changes a character that a slot has.
-- Whenever the search for one or two wrong bits gives a piece that fills a gap, it's repaired, if repair is on. That the search finds them all is only tested.
-- The first intact copy of a repaired piece replaces it, and stays. That never announces or restores a warning on the display, which is corrected just when its text changes.
+- With repair on, the receiver uses every repair that it finds, if that fills a gap. That it finds every piece with one or two wrong bits is only tested.
+- The first intact copy of a repaired piece replaces it, and stays. If that changes a text on the display, the event is `corrected`, with no alert. Otherwise there's no event.
 
 **What the display is told**
 - A warning that's announced, restored or corrected is complete and covers the listener's area. Every character came in a block with the same heading, so revisions are never mixed, except by a wrong repair.
-- If the station sends one text for each revision, and no repair is wrong, what's shown is the whole of that text. A wrong repair spoils only its own piece, until an intact copy arrives.
+- If the station sends one text for each revision, and there's no wrong repair or false block, what's shown is the whole of that text. A wrong repair spoils only its own piece, until an intact copy arrives.
 - A revision is announced at most once, and only restored after that.
 - Once a block has revised or cancelled a warning, its old text is off the display, and never returns.
-- A warning that leaves the display is reported as withdrawn, and no other is. So following the events gives just what `each_warning` visits, which is each warning once, the most urgent first.
-- A warning is only reported as revised, cancelled or displaced just after a block that revises it, cancels it, or is at least as urgent. Only `drop_stale` reports one as stale, and only `move_to` as moved, and they report nothing else.
+- A warning is reported as withdrawn just when it leaves the display. A display that follows the events shows the same warnings as `each_warning`, which visits each once, the most urgent first.
+- A withdrawal gives the right reason. `revised` and `cancelled` follow a block that does so, and `displaced` follows one that's at least as urgent. Only `drop_stale` gives `stale`, only `move_to` gives `moved`, and they report nothing else.
 
 **Collecting pieces**
 - A message with a slot keeps every piece that arrives, and is announced or restored when it has them all. That's unless it's revised, cancelled, displaced, dropped as stale or left behind by a move. Until it has been announced, only a more urgent message can displace it, or an equally urgent one while it's quiet.
@@ -122,7 +127,8 @@ These hold for any bits, and any mixture of calls to a `Receiver`. rules.stet, b
 - `is_assembling` is true just when a slot's message is incomplete.
 
 **Sharing the slots**
-- A current message for the listener's area gets a slot if one is free or holds something less urgent. Failing that, it takes the slot of an equally urgent one just when that's quiet, or else when the newcomer hasn't been announced, and the other has been and isn't fresh.
+- When an intact piece arrives, a current message for the listener's area gets a slot if one is free or holds something less urgent. That's unless a station has reused its revision, and the other message has a slot.
+- Failing that, it takes an equally urgent message's slot in just two cases. Either that message is quiet, or it has been announced and isn't fresh, while the newcomer hasn't been announced.
 - So a quiet message never keeps out another warning that's at least as urgent.
 - A warning that's announced or restored stays on the display for the next 200 blocks, unless it's revised, cancelled, dropped as stale, left behind by a move or displaced by a more urgent one.
 - A message is only displaced by a current one that's at least as urgent and takes its slot, and only if no slot is free or holds something less urgent. While it keeps its slot, it keeps its pieces.
@@ -138,7 +144,7 @@ The proofs don't cover what your own closures do. No rule is left to a check at 
 
 ## What's only tested
 - That one or two wrong bits are always found. All 18,528 cases are tried.
-- That up to four wrong bits never turn a block into another. A search of all the cases shows that any two blocks differ in at least seven bits.
+- That up to four wrong bits never turn a block's own 192 bits into another block. A search of all the cases shows that any two blocks differ in at least seven bits. That doesn't cover a false block that starts a bit early or late.
 - That a move withdraws warnings in the order that they were listed. Every mixture of urgencies in four slots is tried.
 - That a mixture of moves and intact, damaged and wrongly repaired pieces gives the same events as a plain model.
 - That a loop of equally urgent warnings ends with all of them announced.
@@ -149,8 +155,6 @@ The proofs don't cover what your own closures do. No rule is left to a check at 
 - That a receiver takes under 2,000 bytes with its stack. test/memory.sh checks the stack of an optimized build, apart from what your closures use.
 - That the claims' definitions of the CRC and the format match bytes that were worked out elsewhere.
 - That the most urgent warnings end up on the display once a bad signal clears. That's tried on random broadcasts with flipped, lost and extra bits, and texts of any size.
-
-The proofs take any 192 bits that pass the CRC and fit the format for an intact block. The CRC makes that unlikely for noise, but doesn't stop someone who forges a broadcast. Blocks that overlap are both accepted, so bits that straddle two real blocks can be taken for a third, on every pass of the loop. Two blocks can be crafted to do that, but by chance it's rarer than once in 2^32 positions, so a station needn't check its loop.
 
 ## Speed
 bench/main.stet feeds a receiver a week of signal at 1,200 bits a second. On one x86-64 core, a clean loop of 64 of the longest warnings takes about 0.4 s, and pure static about 0.3 s, with repair on or off. That's under 1 ns a bit.
