@@ -1,0 +1,60 @@
+// Examples of damaged blocks that pass the check a bit early or late.
+
+import codec
+import warncast { Area, Receiver, Region }
+import ../signal { flip_bits, to_bits }
+import ../station { Label, Message }
+import ./helpers { alert, describe, fillers, hear, home, piece, tidy, warning, whole }
+
+fn cancellation(label: Label, wrong: [Int] = []) -> List<Bool> {
+  var bytes = station.encode_cancellation(label)
+  flip_bits(edit bytes, wrong)
+  to_bits(bytes)
+}
+
+fn hear_bits(edit receiver: Receiver, bits: [Bool]) -> List<Text> {
+  var lines = List<Text>()
+  for bit in bits { receiver.feed_bit(bit, event => lines.push(describe(event))) }
+  lines
+}
+
+test "two wrong bits in any region's block don't cancel or revise my warning" {
+  var showing = Receiver.new(home)
+  expect hear(edit showing, whole([2])) == [alert(2)]
+  for candidate in 0..2048 {
+    label = Label { region: Region.of(candidate) else continue, number: 33, revision: 2 }
+    omeo = Message { ..warning(33), label, text: "Fire near Omeo. Call 000." }
+    for bits in [cancellation(label, [32, 160]), to_bits(piece(omeo, 2, [32, 160]))] {
+      var receiver = copy showing
+      expect hear_bits(edit receiver, bits + [true]).is_empty()
+    }
+  }
+}
+
+test "1023 is the last region, for a radio and for a station" {
+  var receiver = Receiver.new(Area { region: 1023, district: 3 }), message = warning(1)
+  message.label.region = 1023
+  expect hear(edit receiver, station.encode(message)) == [alert(1)]
+  reserved = each(1024, 1176, 2046, 2047)
+  expect Region.of(reserved) is none and station.Region.of(reserved) is none
+}
+
+test "bits that name a reserved region aren't a block, whether they were sent or came by damage" {
+  var receiver = Receiver.new(home)
+  expect hear(edit receiver, whole([2])) == [alert(2)]
+  reserved = try codec.from_hex("9310800100000000000000000000000000000000f36ff8af")
+  damaged = cancellation(Label { region: 305, number: 1, revision: 2 }, [31, 159])
+  expect hear_bits(edit receiver, to_bits(reserved) + [true] + damaged).is_empty()
+  expect tidy(edit receiver, 0).is_empty()
+  expect hear(edit receiver, fillers(1)).is_empty()
+  expect tidy(edit receiver, 0) == ["stale 2"]
+}
+
+test "a real cancellation still counts after a stray bit" {
+  var receiver = Receiver.new(home)
+  expect hear(edit receiver, whole([2])) == [alert(2)]
+  damaged = cancellation(Label { region: 152, number: 33, revision: 2 }, [32, 160])
+  expect hear_bits(edit receiver, damaged + [true]).is_empty()
+  real = cancellation(Label { region: 305, number: 2, revision: 6 })
+  expect hear_bits(edit receiver, [true] + real) == ["cancelled 2"]
+}
