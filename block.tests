@@ -1,4 +1,7 @@
 import codec
+import crc
+import random
+import ./signal { flip_bits, to_bits, to_bytes }
 
 const label = Label { region: 305, number: 7, revision: 2 }
 const heading = Heading { label, districts: 0b1_1000, urgency: :emergency, size: 22 }
@@ -62,4 +65,56 @@ test "a piece of an empty text is refused" {
   frame[6] &= 0b1110_0000
   frame[7] = 0
   expect decode(frame) is none
+}
+
+const reference = crc.HighCrc.of(0x04c1_1db7, 32)
+
+fn right_check(frame: [u8]) -> u32 { ~reference.update_raw(0xffff_ffff, frame[..20]) }
+
+// Returns 0 for a frame that passes the check. A wrong bit always changes this in the same way.
+fn check_error(frame: [u8]) -> u32 { frame.load_be32(20) ^ right_check(frame) }
+
+fn errors_of_up_to_two_bits() -> Set<u32> {
+  singles = List.filled_by(192, at => {
+    var frame = encode(:piece(piece))
+    flip_bits(edit frame, [at])
+    check_error(frame)
+  })
+
+  Set.of([u32(0)] + singles + singles.flat_map(one => singles.map(other => one ^ other)))
+}
+
+// Returns a piece and a cancellation for each of the 2,048 openings, unless a radio refuses them.
+fn blocks_for_every_region() -> List<Frame> {
+  var rng = random.new(1), frames = List<Frame>()
+  for opening in 0..2048 {
+    for block in [Block.piece(piece), Block.cancellation(label)] {
+      var frame = encode(block)
+      frame.store_be32(0, u32((opening << 21) + rng.below(1 << 21)))
+      frame.store_be32(20, right_check(frame))
+      if decode(frame) is not none { frames.push(frame) }
+    }
+  }
+
+  frames
+}
+
+// Of a block and a false one that overlaps it, one starts first, and a radio would accept either.
+// So it's enough that the bits which start later are never within four of passing the check.
+test "up to four wrong bits never make a false block that starts up to three bits early or late" {
+  shift = each(1..=3)
+  var errors = Map<(Int, Int), u32>()
+  for frame in blocks_for_every_region() {
+    for following in 0..1 << shift {
+      later = to_bytes(to_bits(frame)[shift..] + to_bits([u8(following)])[8 - shift..])
+
+      // Only the bits that leave and enter matter, so these blocks stand for all the others.
+      ends = (Int(frame[0] >> (8 - shift)), following)
+      expect errors.get_or_insert(ends, check_error(later)) == check_error(later)
+    }
+  }
+
+  halves = errors_of_up_to_two_bits()
+  mistakable = errors.filter((_, error) => halves.any(half => halves.has(error ^ half)))
+  expect not errors.is_empty() and mistakable.keys() == []
 }
