@@ -18,6 +18,7 @@
 12. An intact copy always replaces a repaired piece, and that never alerts me again.
 13. From the moment that I move, my display has only warnings that cover my new district.
 14. A move never takes away a warning that covers my new district, or any piece of it.
+15. Up to four wrong bits never turn a block that a station may send into a false one that starts up to three bits early or late, whatever bits are beside it.
 
 Five or more wrong bits can, rarely, be repaired into a piece that nobody sent. The owner accepts that, given rule 12. Rule 1 goes by the heading that a piece has once it's repaired.
 

@@ -66,7 +66,7 @@ So with repair on, **a warning can be announced with wrong text**, of up to 12 c
 
 The first intact copy of a repaired piece replaces it, and stays. If that changes a text on the display, the event is `corrected`: show it in place of the old text, with no alert. The warning keeps its place in the list, and doesn't become fresh again. On average, that copy takes 7 passes of the loop to arrive with 1% of bits wrong, and 48 with 2%.
 
-Repair is tried at every bit, and one bit early or late, even an intact block can be two bits from a piece for another region. That's a wrong repair too, but only if the block's shifted heading is exactly that of a message with a gap. The end of tests/repair.tests has a pair that was crafted to do so.
+Repair is tried at every bit, so a block that's read early or late can be two bits from a piece for another region. One bit away, that takes at least three wrong bits, but ten bits away it can happen to an intact block. That's a wrong repair too, but only if the block's shifted heading is exactly that of a message with a gap. The end of tests/repair.tests has a pair that was crafted to do so.
 
 ### When the slots are full
 A new message takes a free slot if there is one, and otherwise the least urgent message's. It never displaces a more urgent one. Equally urgent messages give way in this order, and within each kind, the one that was heard longest ago goes.
@@ -85,8 +85,9 @@ A displaced warning doesn't take turns on the display. If it gets a slot back, i
 
 ## The broadcast
 Each block is 192 bits, and carries 12 characters. The top of block.stet has its layout.
-- Regions run from 0 to 2,046, and each has 16 districts and 64 warning numbers. A warning covers any districts of one region, so send one for each region that a fire reaches.
-- Region 2047 is reserved, so that a dropout on an idle line can't pass for a cancellation. It isn't a `Region`, and bits that name it do nothing and don't count as a block.
+- Regions run from 0 to 1,023, and each has 16 districts and 64 warning numbers. A warning covers any districts of one region, so send one for each region that a fire reaches.
+- Regions 1024 to 2047 are reserved. They aren't `Region`s, and bits that name one do nothing and don't count as a block. Otherwise a dropout on an idle line could pass for a cancellation, and so could a block that's read a bit early or late, with two bits wrong.
+  - **A station must stop sending those regions,** and give their listeners lower ones. Radios ignore their warnings. And with two wrong bits, a block for one of them can be exactly a stray bit and a real block for a lower region, so no radio can keep it from revising or cancelling a warning there.
 - A text is 1 to 255 characters of printable ASCII.
 - Every change to a warning, and every reuse of its number, needs a higher revision. Revisions run to 65,535 and don't wrap. A radio never forgets one, so a station has to keep its counts across restarts.
   - If it loses them, radios ignore its lower revisions and their cancellations until they restart.
@@ -98,7 +99,7 @@ Each block is 192 bits, and carries 12 characters. The top of block.stet has its
 These hold for any bits, and any mixture of calls to a `Receiver`. rules.stet, board.stet and proved.stet have their exact terms. A piece's *heading* is its message's region, number, revision, districts, urgency and size. A message is *current* until the radio hears it revised or cancelled. To tell what's quiet, fresh or stale, blocks are counted modulo 2^32, which is 21 years of signal.
 
 **It isn't proved that a station sent what the radio hears.** Any 192 bits that pass the CRC and fit the format count as an intact block, even if they overlap another. Such a *false block* can revise or cancel a real warning, and keep it off the display until the station sends a higher revision than the false one.
-- Two wrong bits can turn one region's block into a false block for another, one bit early or late. This is a known bug, with repair on or off. In a loop that carried such a pair of regions, with 1% of bits wrong, it cancelled an emergency on 11 days in 200. REVIEWS.md has the cases.
+- Up to four wrong bits never turn a block that a station may send into a false one that starts up to three bits early or late. That's only tested. **A false block is still possible at a greater offset, or with more wrong bits,** with repair on or off. tests/false_blocks.tests has one that's four bits late with four wrong, and one that's two bits late with five. Ten bits away, two wrong bits can be enough.
 - Anyone who can broadcast can forge a block.
 - By an estimate, pure static or the bits that straddle two undamaged blocks make one less than once in 2^32 positions, so a station needn't check its loop for those. Two blocks can be crafted to do it on every pass.
 
@@ -144,7 +145,8 @@ The proofs don't cover what your own closures do. No rule is left to a check at 
 
 ## What's only tested
 - That one or two wrong bits are always found. All 18,528 cases are tried.
-- That up to four wrong bits never turn a block's own 192 bits into another block. A search of all the cases shows that any two blocks differ in at least seven bits. That doesn't cover a false block that starts a bit early or late.
+- That up to four wrong bits never turn a block's own 192 bits into another block. A search of all the cases shows that any two blocks differ in at least seven bits.
+- That they never make a false block that starts up to three bits early or late, whatever bits are beside it. That's a search of all the cases too.
 - That a move withdraws warnings in the order that they were listed. Every mixture of urgencies in four slots is tried.
 - That a mixture of moves and intact, damaged and wrongly repaired pieces gives the same events as a plain model.
 - That a loop of equally urgent warnings ends with all of them announced.

@@ -1,6 +1,6 @@
 // The format of a block: 24 bytes, sent highest bit first, with nothing to mark where it starts.
 //
-//   11 bits  region, from 0 to 2,046
+//   11 bits  region, from 0 to 1,023
 //    6 bits  the warning's number within that region
 //   16 bits  its revision
 //   16 bits  the districts that it covers, with district 0 in the lowest bit
@@ -33,9 +33,10 @@ const check_start = text_start + piece_size
 // A block as it's sent.
 pub type Frame = [u8; frame_size]
 
-// Region 2047 is reserved, since a line of ones that drops to 0 for 128 bits passes the check, and
-// would be a cancellation there.
-pub type Region = u16 where it < 2047
+// Regions from 1024 up are reserved, so that every block starts with a 0. One that started with a 1
+// would pass the check again a bit later, with just two bits wrong. And a line of ones that drops
+// to 0 for 128 bits passes it too, and would be a cancellation in region 2047.
+pub type Region = u16 where it < 1024
 
 pub type District = u8 where it < 16
 pub type Number = u8 where it < number_count

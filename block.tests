@@ -45,10 +45,10 @@ test "a cancellation with any stray bit is refused" {
   }
 }
 
-expect Region.of(2046) == 2046 and Region.of(2047) is none
+expect Region.of(1023) == 1023 and Region.of(1024) is none
 
-test "a block for region 2046 is read, and one that names 2047 is refused" {
-  last = Label { ..label, region: 2046 }
+test "a block is read if it names a region up to 1023, and refused if it names a higher one" {
+  last = Label { ..label, region: 1023 }
   block = each(
     Block.cancellation(last),
     Block.piece(Piece { ..piece, heading: Heading { ..heading, label: last } }),
@@ -56,8 +56,10 @@ test "a block for region 2046 is read, and one that names 2047 is refused" {
 
   var frame = encode(block)
   expect decode(frame) == block
-  frame[1] |= 0b0010_0000
-  expect decode(frame) is none
+  for region in 1024..2048 {
+    frame.store_be16(0, (u16(region) << 5) | (frame.load_be16(0) & 31))
+    expect decode(frame) is none
+  }
 }
 
 test "a piece of an empty text is refused" {

@@ -58,3 +58,28 @@ test "a real cancellation still counts after a stray bit" {
   real = cancellation(Label { region: 305, number: 2, revision: 6 })
   expect hear_bits(edit receiver, [true] + real) == ["cancelled 2"]
 }
+
+// README.md gives these limits. Each is an intact piece for another region, crafted to show one.
+test "a false block is still possible four bits late, or with five wrong bits" {
+  (sent, following, wrong, label) = each(
+    (
+      "00fa6906b341d2c2353746645774504577636763207c5cef",
+      [true, true, false, true][..],
+      [25, 88, 117, 159][..],
+      Label { region: 125, number: 13, revision: 1 },
+    ),
+    (
+      "13e4418ce9e3dfc44a525359555a5a5a5352575439270a96",
+      [true, true][..],
+      [41, 43, 49, 167, 174][..],
+      Label { region: 636, number: 34, revision: 1 },
+    ),
+  )
+
+  var receiver = Receiver.new(Area { region: label.region, district: 3 })
+  var bytes = try codec.from_hex(sent)
+  flip_bits(edit bytes, wrong)
+  expect hear(edit receiver, station.encode(Message { ..warning(0), label }))
+    == [alert(label.number)]
+  expect hear_bits(edit receiver, to_bits(bytes) + following) == ["revised {label.number}"]
+}

@@ -104,25 +104,39 @@ test "a quiet message is repaired, but not one that has been dropped" {
   expect hear(edit receiver, second(1, [70]) + second(2, [70])) == [alert(2)]
 }
 
-// A block that starts with a 1 and is followed by a 1 passes the check again one bit later, once
-// bits 31 and 159 are flipped. These are crafted so that the first piece of one then reads as the
-// first piece of the other.
+// These two are crafted so that piece 10 of the first, read ten bits late, is two bits from piece 1
+// of the second.
+const far_text = "DSLZWRUTPNIY".repeat(15) + "..."
+const near_text = "M1i]IUQA9%d^".repeat(6)
+
 const far = Message {
-  label: Label { region: 1176, number: 33, revision: 1 },
-  districts: [2, 15],
-  urgency: :advice,
-  text: "44264422642 4",
+  label: Label { region: 228, number: 21, revision: 50_113 },
+  districts: [2, 4, 6, 7, 8, 9, 11, 13, 14],
+  urgency: :emergency,
+  text: far_text,
 }
 
-const near = Message { ..warning(2, :watch_and_act), text: "hhdlhhddlhdA, and so on..." }
+const near = Message {
+  label: Label { region: 348, number: 15, revision: 1455 },
+  districts: [0, 1, 2, 4, 5, 7, 8, 9, 12, 14],
+  urgency: :advice,
+  text: near_text,
+}
 
-test "a piece is repaired even if it ends a bit after an intact block" {
-  bits = to_bits(piece(far, 0)) + [true]
-  expect to_bytes(bits[1..]) == piece(near, 0, [31, 159])
-  var receiver = Receiver.new(home)
-  _ = hear(edit receiver, piece(near, 1) + piece(near, 2) + whole([1]))
+fn all_but(message: Message, index: Int) -> List<u8> {
+  var bytes = station.encode(message)
+  bytes.remove_range(24 * index, 24 * index + 24)
+  bytes
+}
+
+test "a piece is repaired even if it ends ten bits after an intact block" {
+  bits = to_bits(piece(far, 10)) + to_bits(piece(near, 1, [59, 176]))[182..]
+  expect to_bytes(bits[10..]) == piece(near, 1, [59, 176])
+  var receiver = Receiver.new(Area { region: 348, district: 2 })
+  other = Message { ..near, label: Label { ..near.label, number: 1 } }
+  _ = hear(edit receiver, all_but(near, 1) + station.encode(other))
   expect hear(edit receiver, to_bytes(List.filled(each(0..8), false) + bits))
-    == [alert(2, near.text)]
+    == ["announced 15.1455 {near.text}"]
 
   // Both were counted, and the repair came second.
   expect tidy(edit receiver, 2).is_empty()
@@ -130,13 +144,13 @@ test "a piece is repaired even if it ends a bit after an intact block" {
   expect tidy(edit receiver, 0).is_empty()
 }
 
-test "an intact block is heard even if it ends a bit after a repaired piece" {
-  bits = [true] + to_bits(piece(near, 0))
-  expect to_bytes(bits[..192]) == piece(far, 0, [32, 160])
-  var receiver = Receiver.new(Area { region: 1176, district: 2 })
-  _ = hear(edit receiver, piece(far, 1))
+test "an intact block is heard even if it ends ten bits after a repaired piece" {
+  bits = to_bits(piece(far, 10))[..10] + to_bits(piece(near, 1))
+  expect to_bytes(bits[..192]) == piece(far, 10, [69, 186])
+  var receiver = Receiver.new(Area { region: 228, district: 2 })
+  _ = hear(edit receiver, all_but(far, 10))
   expect hear(edit receiver, to_bytes(List.filled(each(0..8), false) + bits))
-    == [alert(33, far.text)]
+    == ["announced 21.50113 {far.text}"]
   expect tidy(edit receiver, 1).is_empty()
-  expect tidy(edit receiver, 0) == ["stale 33"]
+  expect tidy(edit receiver, 0) == ["stale 21"]
 }
