@@ -1,0 +1,32 @@
+#!/bin/sh
+# Releases radios as their makers would, from a project of their own that adds this package. That
+# sees what this project's own proofs and builds can't, since it doesn't prove the package's claims.
+set -eu
+
+package=$PWD
+radios=$package/test/radios
+project=$(mktemp -d)
+trap 'rm -rf "$project"' EXIT
+cd "$project"
+cp "$package/package.stet" .
+stet add "$package" radio/warncast >/dev/null
+
+# Warning 1, as numbers for host.c.
+warning=26208000800462e046697265206e6561722044614709f8b2
+warning=${warning}26208000800462e172676f2e204c656176652e20913d8631
+bytes=$(for byte in $(echo $warning | sed 's/../0x& /g'); do echo $((byte)); done)
+bits=$(for byte in $bytes; do for at in 7 6 5 4 3 2 1 0; do echo $((byte >> at & 1)); done; done)
+
+# Takes a radio's file, a sed script that varies it, and the input that should make it beep once.
+try_radio() {
+  echo "$1 $2"
+  sed -e 's|^import warncast.*|&\n\nmust not panic|' -e 's|^import |&radio/|' -e "$2" \
+    "$radios/$1" >radio.stet
+  stet release radio.stet --lib c -o out
+  cc -iquote out "$radios/host.c" out/radio_rt.c out/libradio.a -pthread -o radio
+  test "$(echo "$3" | ./radio)" = beep
+}
+
+try_radio bits.stet '' "$bits"
+try_radio bits.stet 's/district: 3 }/&, repair: false/' "$bits"
+try_radio bits.stet 's/feed_bit(next == 1/feed([u8.wrap(next)]/' "$bytes"
