@@ -3,6 +3,13 @@
 # sees what this project's own proofs and builds can't, since it doesn't prove the package's claims.
 set -eu
 
+for method in $(sed -n 's/^pub fn Receiver\.\([a-z_]*\).*/\1/p' warncast.stet); do
+  grep -qi "receiver\.$method(" test/radios/every_call.stet || {
+    echo "test/radios/every_call.stet has to call $method, so that a release checks it."
+    exit 1
+  }
+done
+
 package=$PWD
 radios=$package/test/radios
 project=$(mktemp -d)
@@ -27,6 +34,7 @@ try_radio() {
   test "$(echo "$3" | ./radio)" = beep
 }
 
+try_radio every_call.stet '' "3 $bytes"
 try_radio bits.stet '' "$bits"
 try_radio bits.stet 's/district: 3 }/&, repair: false/' "$bits"
 try_radio bits.stet 's/feed_bit(next == 1/feed([u8.wrap(next)]/' "$bytes"
