@@ -155,6 +155,7 @@ The proofs don't cover what your own closures do. No rule is left to a check at 
 - That the default patience is an hour of clean signal.
 - Which reason `station.encode` gives for a refusal, and that it pads with spaces.
 - That a receiver takes under 2,000 bytes with its stack. test/memory.sh checks the stack of an optimized build, apart from what your closures use.
+- That a radio which says `must not panic` can be released, whichever of the receiver's calls it makes. test/radios.sh does that from a project of its own.
 - That the claims' definitions of the CRC and the format match bytes that were worked out elsewhere.
 - That the most urgent warnings end up on the display once a bad signal clears. That's tried on random broadcasts with flipped, lost and extra bits, and texts of any size.
 

@@ -10,9 +10,7 @@ pub module
 part rules, proofs/warncast
 
 import ./block { Block, Condition, Frame, Heading, Label, PieceIndex }
-import ./board {
-  Board, Completion, Outcome, SlotIndex, ends, overrules, repair_is_tried, rivals, slot_count,
-}
+import ./board { Board, Outcome, SlotIndex, ends, overrules, repair_is_tried, rivals, slot_count }
 import ./check { Lag, Stride }
 import ./scanner { Scanner, listed }
 import ./slot { Slot }
@@ -251,9 +249,7 @@ inline fn deliver(edit board: Board, edit log: Log, arrival: Arrival, report: fn
 
   outcome = accept(edit board, edit log, arrival)
   if outcome.withdrawn is some(withdrawal) { log.tell(board.area, :withdrawn(withdrawal), report) }
-  if outcome.completed is some(completion) {
-    log.tell(board.area, event_for(completion, board), report)
-  }
+  if event_for(outcome, board) is some(event) { log.tell(board.area, event, report) }
 }
 
 // This and the next two only tie the board to the log. They take no closure, so that their
@@ -329,23 +325,16 @@ fn Log.tell(edit self, _area: Area, event: Event, report: fn(Event)) {
   @events = proof_only(@events + [event])
 }
 
-fn event_for(completion: Completion, board: Board) -> Event {
-  spec event = completion_in(Outcome { completed: completion }, board)
+// A completed slot always has a warning, as `accept` claims. This doesn't panic if it hasn't, since
+// a radio that says `must not panic` couldn't then be released.
+fn event_for(outcome: Outcome, board: Board) -> Event? {
+  claim result == completion_in(outcome, board) and result is not some(:withdrawn(_))
 
-  proved require event is not none
-  claim result == event and result is not :withdrawn(_)
-
-  match completion {
-    :announced(at) => :announced(completed_at(board, at))
-    :restored(at) => :restored(completed_at(board, at))
-    :corrected(at) => :corrected(completed_at(board, at))
+  match try outcome.completed {
+    :announced(at) => :announced(try warning_at(board, at))
+    :restored(at) => :restored(try warning_at(board, at))
+    :corrected(at) => :corrected(try warning_at(board, at))
   }
-}
-
-fn completed_at(board: Board, at: SlotIndex) -> Warning {
-  proved require warning_at(board, at) is not none
-
-  warning_at(board, at) else panic("a completed slot has a warning")
 }
 
 fn warning_at(board: Board, at: SlotIndex) -> Warning? {
