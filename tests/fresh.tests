@@ -1,0 +1,61 @@
+// Examples of how long a warning stays fresh when much of the signal is lost.
+
+import random
+import warncast { Receiver }
+import ../signal { to_bits, to_bytes }
+import ../station { Message }
+import ./helpers { alert, fillers, first, hear, home, second, tidy, warning, whole }
+
+// Returns the events that follow four alerts and some zero bits, wherever the bytes begin.
+fn events_after(zeros: Size, blocks: [u8], strays: Size) -> List<Text> {
+  var receiver = Receiver.new(home)
+  bits = List.filled(strays, false) + to_bits(whole([1, 2, 3, 4])) + List.filled(zeros, false)
+  lines = hear(edit receiver, to_bytes(bits + to_bits(blocks)))
+  expect lines[..4] == [alert(1), alert(2), alert(3), alert(4)]
+  copy lines[4..]
+}
+
+test "an emergency gives way to a block that ends 38,401 bits after its alert" {
+  strays = each(0..8)
+  expect events_after(37_057, first(5), strays) == ["displaced 1"]
+  expect events_after(37_057, whole([5]), strays) == ["displaced 1", alert(5)]
+}
+
+test "an emergency doesn't give way a bit sooner" {
+  strays = each(0..8)
+  expect events_after(37_056, first(5), strays).is_empty()
+  expect events_after(37_056, whole([5]), strays) == ["displaced 1"]
+  expect events_after(37_056, whole([5]) + first(5), strays) == ["displaced 1", alert(5)]
+}
+
+test "static ends a warning's freshness, but makes nothing quiet or stale" {
+  var receiver = Receiver.new(home)
+  expect hear(edit receiver, whole([1]) + first(2) + first(3) + first(4)) == [alert(1)]
+  expect hear(edit receiver, List.filled(400_000 / 8, u8(0)) + whole([5]))
+    == ["displaced 1", alert(5)]
+  expect hear(edit receiver, whole([6])).is_empty()
+  expect tidy(edit receiver, 6).is_empty()
+  expect hear(edit receiver, second(2)) == [alert(2)]
+}
+
+test "with 2% of bits wrong, four fresh emergencies delay a fifth by at most 32 seconds' signal" {
+  var rng = random.new(each(u64(1), 2, 3)), full = Receiver.new(home), empty = Receiver.new(home)
+  _ = hear(edit full, whole([1, 2, 3, 4]))
+  pass =
+    station.encode(Message { ..warning(5), text: "Fire near Dargo.".repeat(10) }) + fillers(111)
+
+  // The radio with free slots tunes in 32 seconds late.
+  var heard = 0, full_alerts = 0, empty_alerts = 0
+  while empty_alerts == 0 {
+    var byte = pass[heard % pass.size]
+    for at in 0..8 { byte ^= u8(rng.chance(0.02)) << at }
+    full.feed([byte], event => { full_alerts += Int(event is :announced(_)) })
+    if heard >= 32 * 1200 / 8 {
+      empty.feed([byte], _ => { empty_alerts += 1 })
+    }
+
+    heard += 1
+  }
+
+  expect full_alerts == 1
+}
