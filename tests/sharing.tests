@@ -1,5 +1,5 @@
 // Compares how a receiver shares its slots, repairs pieces and moves with a plain model, on random
-// broadcasts whose gaps are long enough for messages to go quiet.
+// broadcasts whose gaps and static are long enough for messages to go quiet, or stop being fresh.
 
 import random
 import warncast { Area, District, Event, Number, Receiver, Urgency }
@@ -17,6 +17,7 @@ data Issue { label: Label, districts: List<District>, urgency: Urgency }
 // how many bits away that is.
 data Heard { index: Int, text: Text, distance: Int }
 
+// `heard_at` counts blocks, and `shown_at` counts bits.
 data Held { issue: Issue, pieces: Map<Int, Heard> = Map(), heard_at: Int, shown_at: Int? = none }
 
 fn Held.text(self) -> Text { @pieces[0].text + @pieces[1].text }
@@ -25,6 +26,7 @@ type Model {
   repair: Bool,
   district: District = home.district,
   blocks: Int = 0,
+  bits: Int = 0,
   slots: List<Held> = [],
   announced: Set<Label> = Set(),
 }
@@ -32,7 +34,7 @@ type Model {
 // Returns a message's row in README.md's table of who gives way.
 fn Model.kind(self, held: Held) -> Int {
   if held.shown_at is some(shown_at) {
-    return if @blocks - shown_at > 200 { 3 } else { 4 }
+    return if @bits - shown_at > 32 * 1200 { 3 } else { 4 }
   }
 
   if @blocks - held.heard_at > 1875 { return 1 }
@@ -57,6 +59,7 @@ fn Model.find(self, number: Number) -> Int? {
 }
 
 fn Model.hear(edit self, issue: Issue, piece: Heard) -> List<Text> {
+  @bits += 192
   has_gap = @slots.any(held => held.issue == issue and not held.pieces.has(piece.index))
   if piece.distance > 0 and not (@repair and piece.distance <= 2 and has_gap) { return [] }
 
@@ -85,7 +88,7 @@ fn Model.hear(edit self, issue: Issue, piece: Heard) -> List<Text> {
   held.pieces[piece.index] = piece
   if held.shown_at is not none and has_changed { lines.push("corrected {number} {held.text()}") }
   if held.shown_at is none and held.pieces.size == 2 {
-    held.shown_at = @blocks
+    held.shown_at = @bits
     verb = if @announced.has(issue.label) { "restored" } else { "announced" }
     lines.push("{verb} {number} {held.text()}")
     @announced.add(issue.label)
@@ -124,6 +127,19 @@ fn hear_split(edit receiver: Receiver, block: [u8], singles: Int) -> List<Text> 
   bits = to_bits(block)
   for bit in bits[..singles] { receiver.feed_bit(bit, _ => panic("no block ends here")) }
   hear(edit receiver, to_bytes(bits[singles..]))
+}
+
+fn hear_static(edit receiver: Receiver, size: Size) {
+  for _ in 0..size % 8 { receiver.feed_bit(false, _ => panic("no block ends here")) }
+  expect hear(edit receiver, List.filled(size / 8, u8(0))).is_empty()
+}
+
+// Returns enough static for one of the next few blocks to end just as a warning stops being fresh,
+// give or take a bit, or just after a 16-bit count of its age would have wrapped.
+fn Model.random_static(self, edit rng: random.Rng) -> Size {
+  shown_at = rng.choice(@slots)?.shown_at else return 0
+  end = shown_at + [32 * 1200, 32 * 1200, 1 << 16][rng.below(3)] + rng.below(4) - 1
+  max(end - 192 * (1 + rng.below(2)) - @bits, 0)
 }
 
 fn describe(event: Event) -> Text {
@@ -208,6 +224,13 @@ fn compare_with_model(
       gap = [200, 200, 1875][rng.below(3)] - rng.below(12)
       expect hear(edit receiver, filler.repeat(gap)).is_empty()
       model.blocks += gap
+      model.bits += 192 * gap
+    }
+
+    if rng.chance(0.1) {
+      size = model.random_static(edit rng)
+      hear_static(edit receiver, size)
+      model.bits += size
     }
 
     if rng.chance(0.1) {
@@ -228,8 +251,10 @@ fn compare_with_model(
     copies.push(([], Heard { index, text: halves[index], distance: 0 }))
     rng.shuffle(edit copies)
     for (wrong, piece) in copies {
-      expect hear_split(edit receiver, issue.block(piece.index, wrong), rng.below(16))
+      singles = rng.below(16)
+      expect hear_split(edit receiver, issue.block(piece.index, wrong), singles)
         == model.hear(issue, piece)
+      model.bits += singles % 8
     }
 
     // This is tried on copies, so that the slots stay full.
