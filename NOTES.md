@@ -12,7 +12,7 @@
 6. Wherever I tune in, and whatever noise came before, my radio finds the blocks that survive.
 7. No signal crashes the receiver, or makes it use two kilobytes of RAM. That counts its stack, and not the read-only tables.
 8. A half-heard message that has gone quiet never keeps an equally urgent warning from me.
-9. A warning stays on my display for 200 blocks before an equally urgent one can push it off.
+9. A warning is fresh for 32 seconds of air time, which is 38,400 bits, and no longer, however weak the signal. While it's fresh, an equally urgent one can't push it off my display.
 10. A repair only fills a gap. It never revises, cancels or displaces a warning, or changes a piece that my radio already has.
 11. A block with up to four wrong bits is either read just as it was sent, or ignored. That's about its own 192 bits: a piece is repaired even where it overlaps another block.
 12. An intact copy always replaces a repaired piece, and that never alerts me again.

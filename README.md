@@ -1,7 +1,7 @@
 # warncast
 A Stet package for battery radios, which assembles fire and flood warnings from the data bits that are carried beside the sound. The bits have no start markers, so it slides a table-driven CRC along them until a block lines up. It collects whichever pieces survive each pass of the station's loop in four fixed slots, repairs those with one or two wrong bits, and gives the display the complete warnings for the listener's area.
 
-A receiver takes 1,488 bytes, and a call to it needs about 480 bytes of stack on x86-64, so it fits in two kilobytes of RAM. Its tables take another 480 bytes, which are read-only and needn't be in RAM. It uses no heap, clock or other port.
+A receiver takes 1,480 bytes, and a call to it needs about 480 bytes of stack on x86-64, so it fits in two kilobytes of RAM. Its tables take another 480 bytes, which are read-only and needn't be in RAM. It uses no heap, clock or other port.
 
 ## Using it
 Add it to your project with `stet add PATH/TO/THIS/FOLDER radio/warncast`.
@@ -76,10 +76,12 @@ A new message takes a free slot if there is one, and otherwise the least urgent 
 | 1 | *Quiet:* incomplete, with more than 1,875 blocks heard since its last piece | Any |
 | 2 | Announced before, and being collected again | One that hasn't been announced |
 | 3 | On the display, and not fresh | One that hasn't been announced |
-| 4 | *Fresh:* announced or restored at most 200 blocks ago. Repeats don't renew that | None |
+| 4 | *Fresh:* announced or restored at most 38,400 bits ago. Repeats don't renew that | None |
 | 5 | Not yet announced | None |
 
-On a clean signal at 1,200 bits a second, 1,875 blocks take five minutes, and 200 take 32 seconds. Both counts take in every region's blocks, and the one that has just arrived, but no static. A piece that gets no slot is ignored, so its message has to wait for a later pass. A quiet message keeps its pieces until it loses its slot, which gives no event. A more urgent message, a revision, a cancellation, `drop_stale` and `move_to` all act on a fresh warning at once.
+Fresh goes by air time, and at 1,200 bits a second it lasts 32 seconds, however weak the signal. Every bit counts, static too, from the last bit of the block that announced or restored the warning to the last bit of the newcomer's. So keep feeding the receiver when the signal fades. Quiet goes by blocks heard, and 1,875 take five minutes on a clean signal. That takes in every region's blocks, and the one that has just arrived, but no static.
+
+A piece that gets no slot is ignored, so its message has to wait for a later pass. A quiet message keeps its pieces until it loses its slot, which gives no event. A more urgent message, a revision, a cancellation, `drop_stale` and `move_to` all act on a fresh warning at once.
 
 A displaced warning doesn't take turns on the display. If it gets a slot back, it's `restored`, with no second alert. One that's `displaced` or `stale` may still be in force, so don't show that as an all clear. `is_assembling` doesn't count it.
 
@@ -96,7 +98,7 @@ Each block is 192 bits, and carries 12 characters. The top of block.stet has its
 - A station should loop its cancellations too, even when it has nothing else to send.
 
 ## What's proved
-These hold for any bits, and any mixture of calls to a `Receiver`. rules.stet, board.stet and proved.stet have their exact terms. A piece's *heading* is its message's region, number, revision, districts, urgency and size. A message is *current* until the radio hears it revised or cancelled. To tell what's quiet, fresh or stale, blocks are counted modulo 2^32, which is 21 years of signal.
+These hold for any bits, and any mixture of calls to a `Receiver`. rules.stet, board.stet and proved.stet have their exact terms. A piece's *heading* is its message's region, number, revision, districts, urgency and size. A message is *current* until the radio hears it revised or cancelled. To tell what's quiet or stale, blocks are counted modulo 2^32, which is 21 years of signal.
 
 **It isn't proved that a station sent what the radio hears.** Any 192 bits that pass the CRC and fit the format count as an intact block, even if they overlap another. Such a *false block* can revise or cancel a real warning, and keep it off the display until the station sends a higher revision than the false one.
 - Up to four wrong bits never turn a block that a station may send into a false one that starts up to three bits early or late. That's only tested. **A false block is still possible at a greater offset, or with more wrong bits,** with repair on or off. tests/false_blocks.tests has one that's four bits late with four wrong, and one that's two bits late with five. Ten bits away, two wrong bits can be enough.
@@ -131,7 +133,7 @@ These hold for any bits, and any mixture of calls to a `Receiver`. rules.stet, b
 - When an intact piece arrives, a current message for the listener's area gets a slot if one is free or holds something less urgent. That's unless a station has reused its revision, and the other message has a slot.
 - Failing that, it takes an equally urgent message's slot in just two cases. Either that message is quiet, or it has been announced and isn't fresh, while the newcomer hasn't been announced.
 - So a quiet message never keeps out another warning that's at least as urgent.
-- A warning that's announced or restored stays on the display for the next 200 blocks, unless it's revised, cancelled, dropped as stale, left behind by a move or displaced by a more urgent one.
+- A warning that's announced or restored stays on the display for the next 38,400 bits, unless it's revised, cancelled, dropped as stale, left behind by a move or displaced by a more urgent one. It's fresh for no longer than that, whatever the bits hold, and however long it stays.
 - A message is only displaced by a current one that's at least as urgent and takes its slot, and only if no slot is free or holds something less urgent. While it keeps its slot, it keeps its pieces.
 
 **Moving**

@@ -17,6 +17,7 @@
 
 part proofs/block
 
+import hint
 import ./check
 
 must not panic
@@ -123,6 +124,7 @@ pub fn decode(frame: Frame) -> Block? {
     if block.is_well_formed() and spells(frame, block) { result == block }
   }
 
+  hint.no_inline()  // Or its locals would stay on the stack while a frame is repaired.
   bits = frame.load_be64(0)
   body = frame[text_start..check_start]
   label = try Label.from_bits(bits)

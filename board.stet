@@ -1,6 +1,7 @@
 // Decides what each block means for one listener: which messages get slots, when one is announced,
 // and when it's withdrawn.
 
+import arrays
 import ./block {
   Area, Block, Condition, District, Frame, Heading, Label, Number, Piece, PieceIndex, Urgency,
   may_be_for, may_bear, number_count, repair,
@@ -11,9 +12,9 @@ must not panic
 
 pub const slot_count = 4
 
-// These count blocks. The times are for a clean signal, at 1,200 bits a second.
-const quiet_after: u32 = 1875  // Five minutes.
-const fresh_for: u32 = 200     // 32 seconds.
+// The times are for 1,200 bits a second.
+const quiet_after: u32 = 1875  // In blocks heard, which is five minutes of clean signal.
+const fresh_for: u16 = 38_400  // In bits, which is 32 seconds of any signal.
 
 pub type SlotIndex = Int where 0 <= it < slot_count
 
@@ -45,12 +46,13 @@ pub type Board {
   // Every number in the region has an entry, so nothing is forgotten when a warning leaves its
   // slot.
   latest: [Latest; number_count],
-  // Time is counted in blocks heard. It wraps, so only differences mean anything.
+  // How many blocks have been heard. It wraps, so only differences mean anything.
   clock: u32 = 0,
   // When a piece of each slot's message was last heard.
   heard_at: [u32; slot_count] = [0; slot_count],
-  // When each slot's message was announced or restored, if it's complete.
-  shown_at: [u32; slot_count] = [0; slot_count],
+  // How many bits ago each slot's message was announced or restored, if it's complete. The count
+  // stops at its highest value, since one that wrapped would make an old warning fresh again.
+  ages: [u16; slot_count] = [0; slot_count],
 }
   claim every pub method {
     if (old self).is_valid() { @is_valid() }
@@ -91,11 +93,18 @@ pub fn Board.lacks(self, piece: Piece) -> Bool {
   }
 }
 
+// Counts bits toward each warning's age, whatever they hold. A block's come before it's accepted.
+pub fn Board.pass_time(edit self, bits: u16) {
+  claim identical(self, (old self).aged(bits))
+
+  for edit age in @ages { age = age.saturating_add(bits) }
+}
+
 // This isn't `pub`, or every radio's build would prove its condition again.
 internal fn Board.accept(edit self, block: Block, condition: Condition = :intact) -> Outcome {
   proved require @may_accept(block, condition)
 
-  // The block that has just arrived counts toward what's quiet or fresh.
+  // The block that has just arrived counts toward what's quiet.
   spec on_arrival = Board { ..old self, clock: old @clock +% 1 }
 
   // A message keeps its slot, unless the block replaces it or is at least as urgent.
@@ -290,14 +299,14 @@ internal fn Board.accept(edit self, block: Block, condition: Condition = :intact
     }
   }
 
-  // A complete message's age is the number of blocks since it was announced or restored.
+  // A message's age starts again just when it's announced or restored.
   claim if (old self).is_valid() {
     every at in 0..slot_count {
       @age(at)
         == if result.completed == :announced(at) or result.completed == :restored(at) {
           0
         } else {
-          (old self).age(at) +% 1
+          (old self).age(at)
         }
     }
   }
@@ -460,8 +469,8 @@ fn Board.is_news(self, heading: Heading) -> Bool { @latest[heading.label.number]
 // Returns how many blocks have been heard since the last one for this slot.
 pub fn Board.silence(self, at: SlotIndex) -> u32 { @clock -% @heard_at[at] }
 
-// Returns how many blocks have been heard since this slot's message went on the display.
-pub fn Board.age(self, at: SlotIndex) -> u32 { @clock -% @shown_at[at] }
+// Returns how many bits have arrived since this slot's message went on the display, up to 65,535.
+pub fn Board.age(self, at: SlotIndex) -> u16 { @ages[at] }
 
 // Adds a piece to its message, if that has a slot.
 fn Board.store(edit self, piece: Piece, condition: Condition) -> Completion? {
@@ -476,7 +485,7 @@ fn Board.store(edit self, piece: Piece, condition: Condition) -> Completion? {
 
   slot.add(piece, condition)
   if not slot.is_complete() { return none }
-  @shown_at[at] = @clock
+  @ages[at] = 0
   if @latest[number].stage is not :awaited { return :restored(at) }
   @latest[number].stage = :announced
   :announced(at)
@@ -627,8 +636,15 @@ spec fn Board.is_quiet(self, at: SlotIndex) -> Bool {
   @slot(at) is some(held) and not held.is_complete() and @silence(at) > 1875
 }
 
-spec fn Board.is_fresh(self, at: SlotIndex) -> Bool {
-  @slot(at) is some(held) and held.is_complete() and @age(at) <= 200
+pub spec fn Board.is_fresh(self, at: SlotIndex) -> Bool {
+  @slot(at) is some(held) and held.is_complete() and @age(at) <= 38_400
+}
+
+// Returns the board after some bits have arrived, and before any block that they end.
+pub spec fn Board.aged(self, bits: Int) -> Board {
+  require bits >= 0
+
+  Board { ..self, ages: arrays.map(@ages, age => u16(min(age + bits, 65_535))) }
 }
 
 // Whether the counts that tell what's quiet, fresh and stale are the same.

@@ -18,6 +18,7 @@ fn second_revision() -> Message { message(7, 2, "Fire: south. Go north.") }
 fn Board.hear(edit self, blocks: [Block], condition: Condition = :intact) -> List<Text> {
   var lines = List<Text>()
   for block in blocks {
+    @pass_time(192)
     outcome = @accept(block, condition)
     if outcome.withdrawn is some(gone) { lines.push("{gone.reason.name} {gone.number}") }
     match outcome.completed {
@@ -219,6 +220,19 @@ test "a warning is fresh for 200 blocks, even as the clock wraps" {
   fire = message(9, 1, "Fire").blocks()
   expect board.hear(fillers(196) + fire).is_empty()
   expect board.hear(fire) == ["displaced 0", "Fire"]
+}
+
+test "a warning never becomes fresh again, however many bits arrive" {
+  var board = full_board([:emergency; 4])
+  _ = board.hear(fillers(200))
+  fire = message(9, 1, "Fire").blocks()
+
+  // That's over 2^32 bits.
+  for _ in 0..150_000 {
+    board.pass_time(30_000)
+    var later = copy board
+    expect later.accept(fire[0]).withdrawn == Withdrawal { number: 0, reason: :displaced }
+  }
 }
 
 test "a message goes quiet despite pieces with another heading, even as the clock wraps" {

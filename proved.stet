@@ -8,7 +8,13 @@ import ./slot { Slot }
 import ./stream { bits_of }
 import ./warncast { Event, Receiver, Warning, blocks_in, is_moved, is_stale, shown, unless_outside }
 
-pub type Step = hear(Block) | repair(Piece) | drop_if_stale(SlotIndex, u32) | move_to(District)
+// `pass_time` is for every bit that arrives, including those of the blocks.
+pub type Step =
+  | pass_time(u16)
+  | hear(Block)
+  | repair(Piece)
+  | drop_if_stale(SlotIndex, u32)
+  | move_to(District)
 
 pub proof fn reads_back(block: Block) {
   claim if block.is_well_formed() { decode(encode(block)) == block }
@@ -129,36 +135,42 @@ pub fn hear_between(
   board
 }
 
-// A warning that's announced or restored stays on the display for 200 more blocks, unless one of
-// them ends it or is more urgent, or the listener leaves its area. If `last` completes a warning,
-// this returns the step that takes it off the display, and how many blocks later that is.
-pub fn time_on_display(edit board: Board, last: Piece, steps: [Step]) -> (Step, Int)? {
+// A warning that's announced or restored stays on the display for 38,400 more bits, unless a block
+// ends it or is more urgent, or the listener leaves its area. It's fresh for no longer than that.
+// If `last` completes a warning, this returns the step that takes it off the display, if any does,
+// and how many bits had arrived by then.
+pub fn time_on_display(edit board: Board, last: Piece, steps: [Step]) -> (Step?, Int)? {
   proved require board.is_valid()
-  claim if result is some((:hear(block), blocks)) {
-    blocks > 200 or overrules(block, last.heading, board.area)
+  claim if result is some((some(:hear(block)), bits)) {
+    bits > 38_400 or overrules(block, last.heading, board.area)
   }
 
-  claim result is not some((:repair(_), _))
-  claim if result is some((:move_to(_), _)) { not last.heading.covers(board.area) }
+  claim result is not some((some(:pass_time(_) | :repair(_)), _))
+  claim if result is some((some(:move_to(_)), _)) { not last.heading.covers(board.area) }
+  claim if result is some((none, bits)) {
+    any at in 0..slot_count {
+      board.shows(at, last.heading.label) and board.is_fresh(at) == (bits <= 38_400)
+    }
+  }
 
   at = match try board.accept(:piece(last)).completed {
     :announced(completed) | :restored(completed) => completed
     :corrected(_) => return none
   }
 
-  var blocks = 0
+  var bits = 0
   for step in steps {
-    invariant board.is_valid() and board.age(at) <= blocks
+    invariant board.is_valid() and board.age(at) == min(bits, 65_535)
     invariant board.slot(at) is some(held) and held.heading == last.heading and held.is_complete()
 
-    if step is :hear(_) or (step is :repair(piece) and board.lacks(piece)) { blocks += 1 }
+    if step is :pass_time(count) { bits += count }
     _ = take_step(edit board, step)
     if not (board.slot(at) is some(slot) and slot.heading == last.heading and slot.is_complete()) {
-      return (step, blocks)
+      return (step, bits)
     }
   }
 
-  none
+  (none, bits)
 }
 
 // The Receiver's claims speak of its `events`. These four show that those are exactly what its
@@ -265,6 +277,7 @@ fn record<T: Copy>(edit list: ProofOnly<List<T>>, item: T) { list = proof_only(l
 // Returns the revision that the step announces.
 fn take_step(edit board: Board, step: Step) -> Label? {
   match step {
+    :pass_time(bits) => board.pass_time(bits)
     :hear(block) => if board.accept(block).completed is some(:announced(at)) {
       return board.slot(at)?.heading.label
     }

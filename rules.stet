@@ -196,10 +196,10 @@ internal spec fn Reception.after(self, bits: [Bool]) -> Reception {
 spec fn Reception.after_bit(self, bit: Bool) -> Reception {
   opaque
 
-  heard = @heard + [bit]
-  arrival = arrival_in(latest_frame(heard), @board, @may_repair)
-    else return Reception { ..self, heard }
-  (board, outcome) = after_arrival(@board, arrival)
+  (heard, aged) = (@heard + [bit], @board.aged(1))
+  arrival = arrival_in(latest_frame(heard), aged, @may_repair)
+    else return Reception { ..self, heard, board: aged }
+  (board, outcome) = after_arrival(aged, arrival)
   events = with_outcome(@events, outcome, board)
   Reception { ..self, heard, board, blocks: @blocks + [arrival.block], events }
 }

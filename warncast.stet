@@ -203,6 +203,7 @@ inline fn Receiver.step(edit self, bits: u8, stride: Stride, report: fn(Event)) 
   proof rules_are_kept(start, taken)
   may_have_passed = @scanner.push(bits, stride)
   if not may_have_passed and not @is_repairing {
+    @board.pass_time(u16(stride))
     proof static_is_skipped(start, taken)
     return
   }
@@ -212,6 +213,7 @@ inline fn Receiver.step(edit self, bits: u8, stride: Stride, report: fn(Event)) 
     invariant start.after(taken[..done]).matches(@board, @log)
 
     proof next_bit_follows(start, taken, done)
+    @board.pass_time(1)
     if arrival_at(@scanner, stride - 1 - done, @board, @is_repairing) is some(arrival) {
       deliver(edit @board, edit @log, arrival, report)
       @is_repairing = @may_repair and @board.is_assembling()

@@ -313,5 +313,5 @@ test "no dropout or burst on a steady line is taken for a block" {
 test "a receiver and the check's tables take under two kilobytes" {
   table_size = 480  // check.tests measures this.
   expect size_of(Receiver.new(home)) + table_size < 2000
-  expect size_of(Receiver.new(home)) == 1488  // README.md gives this figure.
+  expect size_of(Receiver.new(home)) == 1480  // README.md gives this figure.
 }

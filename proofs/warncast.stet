@@ -270,6 +270,11 @@ proof fn rules_are_kept(start: Reception, bits: [Bool]) {
   }
 }
 
+proof fn time_keeps_rules(board: Board, blocks: [Block], events: [Event]) {
+  require agrees(board, blocks, events)
+  claim agrees(board.aged(1), blocks, events) and progresses(board, blocks, board.aged(1), blocks)
+}
+
 proof fn bit_keeps_rules(start: Reception, bit: Bool) {
   require start.keeps_rules()
 
@@ -277,9 +282,12 @@ proof fn bit_keeps_rules(start: Reception, bit: Bool) {
 
   claim end.keeps_rules() and progresses(start.board, start.blocks, end.board, end.blocks)
 
-  if arrival_in(latest_frame(end.heard), start.board, start.may_repair) is some(arrival) {
-    arrival_is_due(start.board, start.blocks, start.events, arrival)
-    arrival_makes_progress(start.board, start.blocks, arrival)
+  aged = start.board.aged(1)
+  time_keeps_rules(start.board, start.blocks, start.events)
+  if arrival_in(latest_frame(end.heard), aged, start.may_repair) is some(arrival) {
+    arrival_is_due(aged, start.blocks, start.events, arrival)
+    arrival_makes_progress(aged, start.blocks, arrival)
+    progress_adds_up(start.board, start.blocks, aged, start.blocks, end.board, end.blocks)
   }
 }
 
@@ -288,25 +296,30 @@ proof fn next_bit_follows(start: Reception, bits: [Bool], done: Int) {
 
   spec now = start.after(bits[..done])
 
-  claim agrees(now.board, now.blocks, now.events) and now.board.is_valid()
+  claim agrees(now.board.aged(1), now.blocks, now.events) and now.board.aged(1).is_valid()
   claim (start.heard + bits)[..start.heard.size + done + 1] == now.heard + [bits[done]]
   claim identical(start.after(bits[..done + 1]), now.after_bit(bits[done]))
 
   rules_are_kept(start, bits[..done])
+  time_keeps_rules(now.board, now.blocks, now.events)
 }
 
 spec fn Reception.matches(self, board: Board, log: Log) -> Bool {
   identical(board, @board) and log.blocks == @blocks and log.events == @events
 }
 
-// With no gap to fill, only a sound frame does anything.
+// With no gap to fill, only a sound frame does more than take time.
 proof fn static_is_skipped(start: Reception, bits: [Bool]) {
   spec heard = start.heard + bits
 
   require not (start.may_repair and start.board.is_assembling())
   require every lag in 0..bits.size { scanner.frame_ending(heard, heard.size - lag) is none }
 
-  claim identical(start.after(bits), Reception { ..start, heard })
+  claim identical(start.after(bits), Reception {
+    ..start,
+    heard,
+    board: start.board.aged(bits.size),
+  })
 
   if bits.last() is some(last) {
     earlier = start.heard + bits[..bits.size - 1]
@@ -319,7 +332,8 @@ proof fn static_is_skipped(start: Reception, bits: [Bool]) {
     static_is_skipped(start, bits[..bits.size - 1])
     prove earlier + [last] == heard
     prove scanner.frame_ending(heard, heard.size - 0) is none
-    prove arrival_in(latest_frame(heard), start.board, start.may_repair) is none
+    prove identical(start.board.aged(bits.size - 1).aged(1), start.board.aged(bits.size))
+    prove arrival_in(latest_frame(heard), start.board.aged(bits.size), start.may_repair) is none
   }
 }
 
