@@ -1,6 +1,7 @@
 #!/bin/sh
-# Releases radios as their makers would, from a project of their own that adds this package. That
-# sees what this project's own proofs and builds can't, since it doesn't prove the package's claims.
+# Releases radios as their makers would, from a project of their own that adds this package. Each
+# keeps its receiver on the stack, and has to fit in two kilobytes. It has to be accepted if it
+# promises never to panic, though such a project doesn't go by the package's own proofs.
 set -eu
 
 for method in $(sed -n 's/^pub fn Receiver\.\([a-z_]*\).*/\1/p' warncast.stet); do
@@ -26,15 +27,18 @@ bits=$(for byte in $bytes; do for at in 7 6 5 4 3 2 1 0; do echo $((byte >> at &
 
 # Takes a radio's file, a sed script that varies it, and the input that should make it beep once.
 try_radio() {
-  echo "$1 $2"
-  sed -e 's|^import warncast.*|&\n\nmust not panic|' -e 's|^import |&radio/|' -e "$2" \
-    "$radios/$1" >radio.stet
-  stet release radio.stet --lib c -o out
-  cc -iquote out "$radios/host.c" out/radio_rt.c out/libradio.a -pthread -o radio
-  test "$(echo "$3" | ./radio)" = beep
+  for promise in '' 'must not panic'; do
+    sed -e "s|^import \(warncast.*\)|import radio/\1\n\n$promise|" -e "$2" "$radios/$1" >radio.stet
+    stet release radio.stet --lib c -o out >release.log 2>&1 || { cat release.log; exit 1; }
+    stack=$(sed -n 's/^#define radio_stet_own_stack //p' out/radio.h)
+    echo "${stack:?} bytes: $1 $2 $promise"
+    test "$stack" -lt 2048
+    cc -iquote out "$radios/host.c" out/radio_rt.c out/libradio.a -pthread -o radio
+    test "$(echo "$3" | ./radio)" = beep
+  done
 }
 
-try_radio every_call.stet '' "3 $bytes"
 try_radio bits.stet '' "$bits"
 try_radio bits.stet 's/district: 3 }/&, repair: false/' "$bits"
 try_radio bits.stet 's/feed_bit(next == 1/feed([u8.wrap(next)]/' "$bytes"
+try_radio every_call.stet '' "3 $bytes"
