@@ -3,8 +3,6 @@
 
 import warncast { Area, District, Event, Receiver, Warning }
 
-const home = Area { region: 305, district: 3 }
-
 pub type Radio { receiver: Receiver }
 
 // The display is left to C, so that the compiler can't skip the work of making its events.
@@ -13,7 +11,14 @@ pub port Display {
   show(warning: Warning)
 }
 
-export fn Radio.new() -> Radio { Radio { receiver: Receiver.new(home) } }
+// The area isn't a constant, so that the compiler can't make the receiver ahead of time.
+export fn Radio.new(area: Area, repair: Bool) -> Radio {
+  Radio { receiver: Receiver.new(area, repair) }
+}
+
+export fn Radio.start_again(edit self, area: Area, repair: Bool) {
+  @receiver = Receiver.new(area, repair)
+}
 
 export fn Radio.feed(edit self, bytes: [u8]) {
   @receiver.feed(bytes, event => Display.update(event))
