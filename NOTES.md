@@ -10,7 +10,7 @@
 4. A less urgent message never pushes a more urgent one out of its slot, even a quiet one.
 5. Once my radio has heard that a warning was revised or cancelled, the old text never comes back.
 6. Wherever I tune in, and whatever noise came before, my radio finds the blocks that survive.
-7. No signal crashes the receiver, or makes it use two kilobytes of RAM. That counts its stack, and not the read-only tables.
+7. No signal crashes the receiver, or makes it use two kilobytes of RAM. That counts its stack, whether my radio keeps it in a local variable or holds it from outside, and not the read-only tables.
 8. A half-heard message that has gone quiet never keeps an equally urgent warning from me.
 9. A warning is fresh for 32 seconds of air time, which is 38,400 bits, and no longer, however weak the signal. While it's fresh, an equally urgent one can't push it off my display.
 10. A repair only fills a gap. It never revises, cancels or displaces a warning, or changes a piece that my radio already has.

@@ -1,7 +1,7 @@
 # warncast
 A Stet package for battery radios, which assembles fire and flood warnings from the data bits that are carried beside the sound. The bits have no start markers, so it slides a table-driven CRC along them until a block lines up. It collects whichever pieces survive each pass of the station's loop in four fixed slots, repairs those with one or two wrong bits, and gives the display the complete warnings for the listener's area.
 
-A receiver takes 1,480 bytes, and a call to it needs about 480 bytes of stack on x86-64, so it fits in two kilobytes of RAM. Its tables take another 480 bytes, which are read-only and needn't be in RAM. It uses no heap, clock or other port.
+A receiver and its stack fit in two kilobytes of RAM, as [Memory](#memory) sets out. It uses no heap, clock or other port.
 
 ## Using it
 Add it to your project with `stet add PATH/TO/THIS/FOLDER radio/warncast`.
@@ -156,10 +156,24 @@ The proofs don't cover what your own closures do. No rule is left to a check at 
 - That no single dropout or burst on a steady line is taken for a block.
 - That the default patience is an hour of clean signal.
 - Which reason `station.encode` gives for a refusal, and that it pads with spaces.
-- That a receiver takes under 2,000 bytes with its stack. test/memory.sh checks the stack of an optimized build, apart from what your closures use.
+- That a receiver and its stack fit in two kilobytes. test/radios.sh checks radios that keep it in a local variable, and test/memory.sh one that holds it from outside.
 - That a radio which says `must not panic` can be released, whichever of the receiver's calls it makes. test/radios.sh does that from a project of its own.
 - That the claims' definitions of the CRC and the format match bytes that were worked out elsewhere.
 - That the most urgent warnings end up on the display once a bad signal clears. That's tried on random broadcasts with flipped, lost and extra bits, and texts of any size.
+
+## Memory
+A receiver takes 1,480 bytes. Its tables take another 480, which are read-only and needn't be in RAM. These are the bytes that a radio needs for its receiver and its stack together, by the compiler's count, in an ordinary release as a C library.
+
+| The radio | x86-64 | aarch64 |
+|-|-|-|
+| Keeps its receiver in a local variable, and calls `feed_bit`, with repair on or off (test/radios/bits.stet) | 1,712 | 1,632 |
+| The same, calling `feed` with a byte at a time | 1,840 | 1,856 |
+| The same, reading its area as it runs, and making every call (test/radios/every_call.stet) | 1,904 | 1,920 |
+| Has C hold its receiver, makes every call, and passes each event to C (test/firmware.stet) | 1,944 | 1,976 |
+
+The first three have one receiver and a few numbers, and their closures only beep. `must not panic` doesn't change their figures. The tests hold the x86-64 column under two kilobytes. The aarch64 radios were built but not run, and no other target or kind of build is covered.
+
+**To find your own figure,** run `stet release radio.stet --lib c -o out`, with `--target` for another machine. For each export it prints "its own frames take about N bytes of stack", and `radio_stet_own_stack` in out/radio.h is the most for any call. That counts your Stet code, its closures and a receiver in a local variable. If C holds the receiver, add the `sizeof` of its handle. Then add what your C functions and interrupt handlers use, which isn't counted. A buffer or a copy of the receiver can take a radio over two kilobytes, so look again after each change, and with each new compiler.
 
 ## Speed
 bench/main.stet feeds a receiver a week of signal at 1,200 bits a second. On one x86-64 core, a clean loop of 64 of the longest warnings takes about 0.4 s, and pure static about 0.3 s, with repair on or off. That's under 1 ns a bit.

@@ -66,7 +66,12 @@ pub fn Board.new(area: Area) -> Board {
   claim result.is_valid()
   claim every label: Label { result.awaits(label) }
 
-  Board { area, slots: [Slot.unused(); slot_count], latest: [Latest {}; number_count] }
+  // Each slot is made in its place. `[slot; slot_count]` would need a fifth one on the stack.
+  Board {
+    area,
+    slots: [Slot.unused(), Slot.unused(), Slot.unused(), Slot.unused()],
+    latest: [Latest {}; number_count],
+  }
 }
 
 // Returns a slot's message, or none if it's free.

@@ -9,6 +9,7 @@ pub module
 
 part rules, proofs/warncast
 
+import hint
 import ./block { Block, Condition, Frame, Heading, Label, PieceIndex }
 import ./board { Board, Outcome, SlotIndex, ends, overrules, repair_is_tried, rivals, slot_count }
 import ./check { Lag, Stride }
@@ -43,6 +44,8 @@ pub type Event =
   // Stop showing a warning.
   | withdrawn(Withdrawal)
 
+// `new` and the methods that take a closure are never inlined. If they were, all their locals would
+// stay in the radio's own frame, beside the receiver, and take it over two kilobytes.
 pub type Receiver {
   scanner: Scanner,
   board: Board,
@@ -77,6 +80,7 @@ pub fn Receiver.new(area: Area, repair: Bool = true) -> Receiver {
   claim every at in 0..slot_count { result.slot(at) is none }
   claim result.may_repair == repair
 
+  hint.no_inline()
   Receiver { scanner: Scanner.new(), board: Board.new(area), may_repair: repair, log: Log {} }
 }
 
@@ -87,6 +91,7 @@ pub fn Receiver.feed(edit self, bytes: [u8], report: fn(Event)) {
   claim @has_collected(old self)
   claim identical(@reception(), (old self).reception().after(bits_of(bytes)))
 
+  hint.no_inline()
   spec start = @reception()
   for at, byte in bytes {
     invariant identical(@reception(), start.after(bits_of(bytes[..at])))
@@ -104,6 +109,7 @@ pub fn Receiver.feed_bit(edit self, bit: Bool, report: fn(Event)) {
   claim @has_collected(old self)
   claim identical(@reception(), (old self).reception().after([bit]))
 
+  hint.no_inline()
   prove low_bits(u8(bit), 1) == [bit]
   @step(u8(bit), 1, report)
   proof progress_is_collected(old self, [bit], self)
@@ -118,6 +124,7 @@ pub fn Receiver.drop_stale(edit self, report: fn(Event), patience: u32 = default
     identical(@slot(at), (old self).slot_unless_stale(at, patience))
   }
 
+  hint.no_inline()
   for at in 0..slot_count {
     invariant every other in 0..slot_count {
       identical(
@@ -155,6 +162,7 @@ pub fn Receiver.move_to(edit self, district: District, report: fn(Event)) {
   claim @board.has_counts_of(old @board)
   claim if @area() == (old self).area() { identical(@reception(), (old self).reception()) }
 
+  hint.no_inline()
   area = Area { ..@board.area, district }
   for position, urgency in reverse Urgency.all {
     invariant is_moving((old self).reception(), area, @board, @log)
@@ -179,6 +187,7 @@ pub fn Receiver.move_to(edit self, district: District, report: fn(Event)) {
 
 // Visits the warnings that the display should show now, the most urgent first.
 pub fn Receiver.each_warning(self, visit: fn(Warning)) {
+  hint.no_inline()
   for urgency in reverse Urgency.all {
     for at in 0..slot_count {
       if warning_at(@board, at) is some(warning) and warning.urgency == urgency { visit(warning) }
@@ -241,8 +250,7 @@ inline fn arrival_at(scanner: Scanner, lag: Lag, board: Board, is_repairing: Boo
   if board.lacks(piece) { Arrival { block: :piece(piece), condition: :repaired } } else { none }
 }
 
-// Inlining this saves `feed` about 100 bytes of stack.
-inline fn deliver(edit board: Board, edit log: Log, arrival: Arrival, report: fn(Event)) {
+fn deliver(edit board: Board, edit log: Log, arrival: Arrival, report: fn(Event)) {
   proved require agrees(board, log.blocks, log.events)
   proved require board.may_accept(arrival.block, arrival.condition)
   claim log.blocks == old log.blocks + [arrival.block]
