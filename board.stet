@@ -102,7 +102,7 @@ pub fn Board.lacks(self, piece: Piece) -> Bool {
 pub fn Board.pass_time(edit self, bits: u16) {
   claim identical(self, (old self).aged(bits))
 
-  for edit age in @ages { age = age.saturating_add(bits) }
+  @ages = arrays.map(@ages, age => age.saturating_add(bits))
 }
 
 // This isn't `pub`, or every radio's build would prove its condition again.
