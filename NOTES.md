@@ -1,7 +1,7 @@
 # Notes
 
 ## Open questions
-- Should a listener who returns to a district be alerted again? Its warnings are to be picked up "as if the radio had just been switched on there", and "announced", but a radio that forgot what it had heard would break rules 2 and 5, and SPEC.md's "once per revision". So those rules win. After a move, a revision that was announced before is `restored` with no alert, and competes for a slot as a displaced one does. One that the radio heard revised or cancelled stays away, even if it heard that in another district.
+None.
 
 ## Rules that must always hold
 1. I never read a warning that mixes pieces from different revisions.

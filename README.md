@@ -85,6 +85,20 @@ A piece that gets no slot is ignored, so its message has to wait for a later pas
 
 A displaced warning doesn't take turns on the display. If it gets a slot back, it's `restored`, with no second alert. One that's `displaced` or `stale` may still be in force, so don't show that as an all clear. `is_assembling` doesn't count it.
 
+### On a weak signal, or none
+**Quiet and stale take far longer on a weak signal.** They count only the blocks that are heard, since a weak radio can't tell a message that has gone from one that it keeps missing. bench/weak.stet measures these median waits, with repair on, for 160-character emergencies in a 20-second loop.
+
+| Wait | Clean | 1% of bits wrong | 2% |
+|-|-|-|-|
+| For an alert, with a free slot | 13 s | 57 s | 4.4 min |
+| The same, just after four others were announced, and are *fresh* | 39 s | 87 s | 4.8 min |
+| The same, after four half-heard ones left the air, and have to go *quiet* | 5 min | 35 min | 4 hours |
+| For `drop_stale` to drop a warning whose cancellation was missed, as *stale* | 1 hour | 7 hours | 48 hours |
+
+**Frequent revisions can keep a warning off a weak radio,** since each one starts the collection again. When such an emergency was revised every five minutes, with 2% of bits wrong, 36% of its revisions were never announced, and there was text for 33% of the time. With 1% wrong, all were announced, and there was text for 82%.
+
+**A radio that loses the station keeps its warnings,** for as long as it hears no blocks, even if they've been cancelled. No call or event says that the station has gone. The radio has to notice that itself, as from its demodulator, and tell the listener that the display may be out of date.
+
 ## The broadcast
 Each block is 192 bits, and carries 12 characters. The top of block.stet has its layout.
 - Regions run from 0 to 1,023, and each has 16 districts and 64 warning numbers. A warning covers any districts of one region, so send one for each region that a fire reaches.
@@ -176,6 +190,6 @@ The first three have one receiver and a few numbers, and their closures only bee
 **To find your own figure,** run `stet release radio.stet --lib c -o out`, with `--target` for another machine. For each export it prints "its own frames take about N bytes of stack", and `radio_stet_own_stack` in out/radio.h is the most for any call. That counts your Stet code, its closures and a receiver in a local variable. If C holds the receiver, add the `sizeof` of its handle. Then add what your C functions and interrupt handlers use, which isn't counted. A buffer or a copy of the receiver can take a radio over two kilobytes, so look again after each change, and with each new compiler.
 
 ## Speed
-bench/main.stet feeds a receiver a week of signal at 1,200 bits a second. On one x86-64 core, a clean loop of 64 of the longest warnings takes about 0.4 s, and pure static about 0.3 s, with repair on or off. That's under 1 ns a bit.
+bench/main.stet feeds a receiver a week of signal at 1,200 bits a second. On one x86-64 core, a clean loop of 64 of the longest warnings takes about 1 s, and pure static about 0.6 s, with repair on or off. That's 1 to 2 ns a bit. `feed_bit` takes about 8 ns a bit.
 
-Repair only costs time while a message is incomplete. With four incomplete throughout, and only their pieces on the air, a week takes about 4 s with 1% of bits wrong, and 5 s with 2%. That's 6 to 7 ns a bit.
+Repair only costs time while a message is incomplete. With four incomplete throughout, and only their pieces on the air, a week takes about 7 s with 1% of bits wrong, and 8 s with 2%. That's about 10 ns a bit.
