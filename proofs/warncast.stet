@@ -287,7 +287,6 @@ proof fn bit_keeps_rules(start: Reception, bit: Bool) {
   if arrival_in(latest_frame(end.heard), aged, start.may_repair) is some(arrival) {
     arrival_is_due(aged, start.blocks, start.events, arrival)
     arrival_makes_progress(aged, start.blocks, arrival)
-    progress_adds_up(start.board, start.blocks, aged, start.blocks, end.board, end.blocks)
   }
 }
 
