@@ -181,13 +181,13 @@ A receiver takes 1,480 bytes. Its tables take another 480, which are read-only a
 | The radio | x86-64 | aarch64 |
 |-|-|-|
 | Keeps its receiver in a local variable, and calls `feed_bit`, with repair on or off (test/radios/bits.stet) | 1,712 | 1,632 |
-| The same, calling `feed` with a byte at a time | 1,840 | 1,856 |
+| The same, calling `feed` with a byte at a time | 1,856 | 1,856 |
 | The same, reading its area as it runs, and making every call (test/radios/every_call.stet) | 1,904 | 1,920 |
 | Has C hold its receiver, makes every call, and passes each event to C (test/firmware.stet) | 1,944 | 1,976 |
 
 The first three have one receiver and a few numbers, and their closures only beep. `must not panic` doesn't change their figures. The tests hold the x86-64 column under two kilobytes. The aarch64 radios were built but not run, and no other target or kind of build is covered.
 
-**To find your own figure,** run `stet release radio.stet --lib c -o out`, with `--target` for another machine. For each export it prints "its own frames take about N bytes of stack", and `radio_stet_own_stack` in out/radio.h is the most for any call. That counts your Stet code, its closures and a receiver in a local variable. If C holds the receiver, add the `sizeof` of its handle. Then add what your C functions and interrupt handlers use, which isn't counted. A buffer or a copy of the receiver can take a radio over two kilobytes, so look again after each change, and with each new compiler.
+**To find your own figure,** run `stet release radio.stet --lib c -o out`, with `--target` for another machine. For each export it prints "its own frames take about N bytes of stack", and `radio_stet_own_stack` in out/radio.h is the most for any call. That counts your Stet code, its closures and a receiver in a local variable. If C holds the receiver, add the `sizeof` of its handle. Then add what your C functions and interrupt handlers use, which isn't counted. A buffer or a copy of the receiver can take a radio over two kilobytes, so look again after each change, and with each new compiler. The package relies on `hint.no_inline` to keep its locals out of your frame.
 
 ## Speed
 bench/main.stet feeds a receiver a week of signal at 1,200 bits a second. On one x86-64 core, a clean loop of 64 of the longest warnings takes about 1 s, and pure static about 0.6 s, with repair on or off. That's 1 to 2 ns a bit. `feed_bit` takes about 8 ns a bit.

@@ -1,7 +1,6 @@
 // Decides what each block means for one listener: which messages get slots, when one is announced,
 // and when it's withdrawn.
 
-import arrays
 import ./block {
   Area, Block, Condition, District, Frame, Heading, Label, Number, Piece, PieceIndex, Urgency,
   may_be_for, may_bear, number_count, repair,
@@ -102,7 +101,14 @@ pub fn Board.lacks(self, piece: Piece) -> Bool {
 pub fn Board.pass_time(edit self, bits: u16) {
   claim identical(self, (old self).aged(bits))
 
-  @ages = arrays.map(@ages, age => age.saturating_add(bits))
+  // Changing them in place is slower, since each then waits for the one before.
+  [a, b, c, d] = @ages
+  @ages = [
+    a.saturating_add(bits),
+    b.saturating_add(bits),
+    c.saturating_add(bits),
+    d.saturating_add(bits),
+  ]
 }
 
 // This isn't `pub`, or every radio's build would prove its condition again.
@@ -649,7 +655,9 @@ pub spec fn Board.is_fresh(self, at: SlotIndex) -> Bool {
 pub spec fn Board.aged(self, bits: Int) -> Board {
   require bits >= 0
 
-  Board { ..self, ages: arrays.map(@ages, age => u16(min(age + bits, 65_535))) }
+  var board = self
+  for at in 0..slot_count { board.ages[at] = u16(min(@ages[at] + bits, 65_535)) }
+  board
 }
 
 // Whether the counts that tell what's quiet, fresh and stale are the same.
