@@ -66,7 +66,7 @@ So with repair on, **a warning can be announced with wrong text**, of up to 12 c
 
 The first intact copy of a repaired piece replaces it, and stays. If that changes a text on the display, the event is `corrected`: show it in place of the old text, with no alert. The warning keeps its place in the list, and doesn't become fresh again. On average, that copy takes 7 passes of the loop to arrive with 1% of bits wrong, and 48 with 2%.
 
-Repair is tried at every bit, so a block that's read early or late can be two bits from a piece for another region. One bit away, that takes at least three wrong bits, but ten bits away it can happen to an intact block. That's a wrong repair too, but only if the block's shifted heading is exactly that of a message with a gap. The end of tests/repair.tests has a pair that was crafted to do so.
+Repair is tried at every bit, so a block that's read early or late can be two bits from a piece for another region. One bit away, that takes at least three wrong bits, but ten bits away it can happen to an intact block. That's a wrong repair too, but only if the block's shifted heading is exactly that of a message with a gap. The end of test/repair.tests has a pair that was crafted to do so.
 
 ### When the slots are full
 A new message takes a free slot if there is one, and otherwise the least urgent message's. It never displaces a more urgent one. Equally urgent messages give way in this order, and within each kind, the one that was heard longest ago goes.
@@ -115,7 +115,7 @@ Each block is 192 bits, and carries 12 characters. The top of block.stet has its
 These hold for any bits, and any mixture of calls to a `Receiver`. rules.stet, board.stet and proved.stet have their exact terms. A piece's *heading* is its message's region, number, revision, districts, urgency and size. A message is *current* until the radio hears it revised or cancelled. To tell what's quiet or stale, blocks are counted modulo 2^32, which is 21 years of signal.
 
 **It isn't proved that a station sent what the radio hears.** Any 192 bits that pass the CRC and fit the format count as an intact block, even if they overlap another. Such a *false block* can revise or cancel a real warning, and keep it off the display until the station sends a higher revision than the false one.
-- Up to four wrong bits never turn a block that a station may send into a false one that starts up to three bits early or late. That's only tested. **A false block is still possible at a greater offset, or with more wrong bits,** with repair on or off. tests/false_blocks.tests has one that's four bits late with four wrong, and one that's two bits late with five. Ten bits away, two wrong bits can be enough.
+- Up to four wrong bits never turn a block that a station may send into a false one that starts up to three bits early or late. That's only tested. **A false block is still possible at a greater offset, or with more wrong bits,** with repair on or off. test/false_blocks.tests has one that's four bits late with four wrong, and one that's two bits late with five. Ten bits away, two wrong bits can be enough.
 - Anyone who can broadcast can forge a block.
 - By an estimate, pure static or the bits that straddle two undamaged blocks make one less than once in 2^32 positions, so a station needn't check its loop for those. Two blocks can be crafted to do it on every pass.
 

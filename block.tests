@@ -1,7 +1,7 @@
 import codec
 import crc
 import random
-import ./signal { flip_bits, to_bits, to_bytes }
+import ./test/helpers/signal { flip_bits, to_bits, to_bytes }
 
 const label = Label { region: 305, number: 7, revision: 2 }
 const heading = Heading { label, districts: 0b1_1000, urgency: :emergency, size: 22 }

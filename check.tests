@@ -1,7 +1,7 @@
 import crc
 import random
-import ./footprint { size_of }
-import ./signal { flip_bits, random_places }
+import ./test/helpers/footprint { size_of }
+import ./test/helpers/signal { flip_bits, random_places }
 
 const reference = crc.HighCrc.of(0x04c1_1db7, 32)
 

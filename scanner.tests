@@ -1,6 +1,6 @@
 import crc
 import random
-import ./signal { to_bits, to_bytes }
+import ./test/helpers/signal { to_bits, to_bytes }
 
 const reference = crc.HighCrc.of(0x04c1_1db7, 32)
 

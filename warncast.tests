@@ -1,7 +1,7 @@
 import codec
 import random
-import ./footprint { size_of }
-import ./signal { to_bits, to_bytes }
+import ./test/helpers/footprint { size_of }
+import ./test/helpers/signal { to_bits, to_bytes }
 import ./station { Message }
 
 const home = Area { region: 305, district: 3 }

@@ -1,9 +1,9 @@
 // Examples of what a move to another district keeps, drops and picks up.
 
 import warncast { District, Number, Receiver, Urgency }
-import ../signal { to_bits }
+import ./helpers/signal { to_bits }
 import ../station { Label, Message }
-import ./helpers {
+import ./helpers/examples {
   alert, dargo, describe, fillers, first, garbled, hear, home, listed, misleading, piece, second,
   tidy, warning, whole,
 }

@@ -1,9 +1,9 @@
 // Examples of what's repaired, what isn't, and how a wrong repair is put right.
 
 import warncast { Area, Event, Number, Receiver, Urgency }
-import ../signal { flip_bits, to_bits, to_bytes }
+import ./helpers/signal { flip_bits, to_bits, to_bytes }
 import ../station { Label, Message }
-import ./helpers {
+import ./helpers/examples {
   alert, dargo, describe, fillers, first, garbled, hear, home, listed, misleading, piece, second,
   tidy, warning, whole,
 }

@@ -1,8 +1,8 @@
 // Helpers for examples that send warnings about a fire near Dargo, each in two pieces.
 
 import warncast { Area, Event, Number, Receiver, Urgency }
-import ../signal { flip_bits, to_bits }
-import ../station { Label, Message }
+import ./signal { flip_bits, to_bits }
+import ../../station { Label, Message }
 
 pub const home = Area { region: 305, district: 3 }
 pub const dargo = "Fire near Dargo. Leave."

@@ -3,7 +3,7 @@
 
 import random
 import warncast { Area, District, Event, Number, Receiver, Urgency }
-import ../signal { flip_bits, random_places, to_bits, to_bytes }
+import ./helpers/signal { flip_bits, random_places, to_bits, to_bytes }
 import ../station { Label, Message }
 
 const home = Area { region: 305, district: 3 }

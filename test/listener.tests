@@ -3,7 +3,7 @@
 
 import random
 import warncast { Area, Event, Receiver, Urgency, Warning }
-import ../signal { to_bits, to_bytes }
+import ./helpers/signal { to_bits, to_bytes }
 import ../station { Label, Message }
 
 const home = Area { region: 305, district: 3 }
@@ -71,7 +71,7 @@ fn Listener.see(edit self, event: Event, on_air: Issue) {
       @alerts.add(key)
       @show(warning)
     }
-    // This channel is far too good for a wrong repair to be likely. sharing.tests makes them.
+    // This channel is far too good for a wrong repair to be likely. model.tests makes them.
     :corrected(_) => panic("a repair was wrong")
     :withdrawn(gone) => {
       revision = @display.swap_remove(gone.number) else panic("it wasn't on the display")
@@ -206,7 +206,7 @@ test "the rules hold when a warning is still fresh as the signal clears" {
 
 // `tidiness` is the chance that the radio drops stale warnings after each damaged message. It has
 // to be 0 with `repair`, since the listener can't tell which damaged blocks were counted.
-// sharing.tests has a model that can.
+// model.tests has a model that can.
 fn listen_through_bad_day(seed: u64, longest: Int, tidiness: F64, repair: Bool) {
   var rng = random.new(seed), receiver = Receiver.new(home, repair), issues = List<Issue>()
   var listener = Listener { choices: random.new(~seed) }

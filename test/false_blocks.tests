@@ -2,9 +2,9 @@
 
 import codec
 import warncast { Area, Receiver, Region }
-import ../signal { flip_bits, to_bits }
+import ./helpers/signal { flip_bits, to_bits }
 import ../station { Label, Message }
-import ./helpers { alert, describe, fillers, hear, home, piece, tidy, warning, whole }
+import ./helpers/examples { alert, describe, fillers, hear, home, piece, tidy, warning, whole }
 
 fn cancellation(label: Label, wrong: [Int] = []) -> List<Bool> {
   var bytes = station.encode_cancellation(label)

@@ -2,9 +2,9 @@
 
 import random
 import warncast { Receiver }
-import ../signal { to_bits, to_bytes }
+import ./helpers/signal { to_bits, to_bytes }
 import ../station { Message }
-import ./helpers { alert, fillers, first, hear, home, second, tidy, warning, whole }
+import ./helpers/examples { alert, fillers, first, hear, home, second, tidy, warning, whole }
 
 // Returns the events that follow four alerts and some zero bits, wherever the bytes begin.
 fn events_after(zeros: Size, blocks: [u8], strays: Size) -> List<Text> {
