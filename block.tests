@@ -1,7 +1,7 @@
 import codec
-import crc
 import random
-import ./test/helpers/signal { flip_bits, to_bits, to_bytes }
+import ./test/helpers/reference { check_error, errors_of_one_bit, framed }
+import ./test/helpers/signal { to_bits, to_bytes }
 
 const label = Label { region: 305, number: 7, revision: 2 }
 const heading = Heading { label, districts: 0b1_1000, urgency: :emergency, size: 22 }
@@ -69,20 +69,8 @@ test "a piece of an empty text is refused" {
   expect decode(frame) is none
 }
 
-const reference = crc.HighCrc.of(0x04c1_1db7, 32)
-
-fn right_check(frame: [u8]) -> u32 { ~reference.update_raw(0xffff_ffff, frame[..20]) }
-
-// Returns 0 for a frame that passes the check. A wrong bit always changes this in the same way.
-fn check_error(frame: [u8]) -> u32 { frame.load_be32(20) ^ right_check(frame) }
-
 fn errors_of_up_to_two_bits() -> Set<u32> {
-  singles = List.filled_by(192, at => {
-    var frame = encode(:piece(piece))
-    flip_bits(edit frame, [at])
-    check_error(frame)
-  })
-
+  singles = errors_of_one_bit()
   Set.of([u32(0)] + singles + singles.flat_map(one => singles.map(other => one ^ other)))
 }
 
@@ -93,7 +81,7 @@ fn blocks_for_every_region() -> List<Frame> {
     for block in [Block.piece(piece), Block.cancellation(label)] {
       var frame = encode(block)
       frame.store_be32(0, u32((opening << 21) + rng.below(1 << 21)))
-      frame.store_be32(20, right_check(frame))
+      frame = framed(frame[..20])
       if decode(frame) is not none { frames.push(frame) }
     }
   }

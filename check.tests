@@ -1,15 +1,13 @@
-import crc
 import random
 import ./test/helpers/footprint { size_of }
+import ./test/helpers/reference { errors_of_one_bit, framed, reference_check }
 import ./test/helpers/signal { flip_bits, random_places }
 
-const reference = crc.HighCrc.of(0x04c1_1db7, 32)
-
 // The catalogued check value, which shows that the reference is the CRC that the format names.
-expect ~reference.update_raw(0xffff_ffff, "123456789") == 0xfc89_1918
+expect reference_check("123456789") == 0xfc89_1918
 
 test "the checksum is CRC-32/BZIP2" (payload: [u8; 20]) {
-  expect checksum(payload) == ~reference.update_raw(0xffff_ffff, payload)
+  expect checksum(payload) == reference_check(payload)
 }
 
 test "a step of a byte equals eight steps of a bit" (start: u32, entering: u8, leaving: u8) {
@@ -52,13 +50,6 @@ test "the tables take 480 bytes" {
   expect size_of((overflowed, departed, sound_after, sieve)) == 480
 }
 
-fn framed(payload: [u8]) -> [u8; 24] {
-  var frame = [u8(0); 24]
-  frame[..20].copy_from(payload)
-  frame.store_be32(20, ~reference.update_raw(0xffff_ffff, payload))
-  frame
-}
-
 const sample = framed("any twenty bytes do.")
 
 test "every frame with one or two wrong bits is mended" {
@@ -87,12 +78,7 @@ test "a frame with up to four wrong bits is mended or left alone" (payload: [u8;
 // If two differed in six bits or fewer, half of those would spoil the check just as the rest do.
 // So four wrong bits never leave a frame within two of another.
 test "any two sound frames differ in at least seven bits" {
-  singles = List.filled_by(192, at => {
-    var frame = sample
-    flip_bits(edit frame, [at])
-    frame.load_be32(20) ^ framed(frame[..20]).load_be32(20)
-  })
-
+  singles = errors_of_one_bit()
   var errors: List<u32> = [0]
   for first, one in singles {
     errors.push(one)

@@ -1,19 +1,13 @@
-import crc
 import random
+import ./test/helpers/reference { check_error, framed }
 import ./test/helpers/signal { to_bits, to_bytes }
-
-const reference = crc.HighCrc.of(0x04c1_1db7, 32)
-
-fn framed(payload: [u8]) -> List<u8> {
-  concat([payload, (~reference.update_raw(0xffff_ffff, payload)).be_bytes()])
-}
 
 // The plain version works out the CRC afresh at every position, and skips none.
 fn plain_scan(bits: [Bool]) -> List<List<u8>> {
   var frames = List<List<u8>>()
   for end in 192..=bits.size {
     candidate = to_bytes(bits[end - 192..end])
-    if candidate == framed(candidate[..20]) { frames.push(candidate) }
+    if check_error(candidate) == 0 { frames.push(candidate) }
   }
 
   frames
@@ -33,8 +27,8 @@ fn scan(bits: [Bool], stride: Stride) -> List<List<u8>> {
   frames
 }
 
-const first = framed("the first 20 bytes..")
-const second = framed("and twenty more here")
+const first: List<u8> = framed("the first 20 bytes..")
+const second: List<u8> = framed("and twenty more here")
 
 type Stretch =
   | whole([u8; 20])
@@ -126,5 +120,5 @@ test "of all the dropouts and bursts on a steady line, just one passes the check
 test "bits that pass the check across two blocks don't hide the second" {
   straddling = framed(concat([first[12..], "8 others"]))
   next = framed(concat([straddling[12..], "8 others"]))
-  expect scan(to_bits(first + next), each(1, 8)) == [first, straddling, next]
+  expect scan(to_bits(first + next), each(1, 8)) == [first, straddling[..], next[..]]
 }
