@@ -2,21 +2,10 @@
 
 import codec
 import warncast { Area, Receiver, Region }
-import ./helpers/signal { flip_bits, to_bits }
 import ../station { Label, Message }
-import ./helpers/examples { alert, describe, fillers, hear, home, piece, tidy, warning, whole }
-
-fn cancellation(label: Label, wrong: [Int] = []) -> List<Bool> {
-  var bytes = station.encode_cancellation(label)
-  flip_bits(edit bytes, wrong)
-  to_bits(bytes)
-}
-
-fn hear_bits(edit receiver: Receiver, bits: [Bool]) -> List<Text> {
-  var lines = List<Text>()
-  for bit in bits { receiver.feed_bit(bit, event => lines.push(describe(event))) }
-  lines
-}
+import ./helpers/broadcast { cancellation, fillers, home, piece, warning, whole }
+import ./helpers/display { alert, drop_stale, feed_bits, hear }
+import ./helpers/signal { flip_bits, to_bits }
 
 test "two wrong bits in any region's block don't cancel or revise my warning" {
   var showing = Receiver.new(home)
@@ -24,9 +13,9 @@ test "two wrong bits in any region's block don't cancel or revise my warning" {
   for candidate in 0..2048 {
     label = Label { region: Region.of(candidate) else continue, number: 33, revision: 2 }
     omeo = Message { ..warning(33), label, text: "Fire near Omeo. Call 000." }
-    for bits in [cancellation(label, [32, 160]), to_bits(piece(omeo, 2, [32, 160]))] {
+    for damaged in [cancellation(label, [32, 160]), piece(omeo, 2, [32, 160])] {
       var receiver = copy showing
-      expect hear_bits(edit receiver, bits + [true]).is_empty()
+      expect feed_bits(edit receiver, to_bits(damaged) + [true]).is_empty()
     }
   }
 }
@@ -44,24 +33,24 @@ test "bits that name a reserved region aren't a block, whether they were sent or
   expect hear(edit receiver, whole([2])) == [alert(2)]
   reserved = try codec.from_hex("9310800100000000000000000000000000000000f36ff8af")
   damaged = cancellation(Label { region: 305, number: 1, revision: 2 }, [31, 159])
-  expect hear_bits(edit receiver, to_bits(reserved) + [true] + damaged).is_empty()
-  expect tidy(edit receiver, 0).is_empty()
+  expect feed_bits(edit receiver, to_bits(reserved) + [true] + to_bits(damaged)).is_empty()
+  expect drop_stale(edit receiver, 0).is_empty()
   expect hear(edit receiver, fillers(1)).is_empty()
-  expect tidy(edit receiver, 0) == ["stale 2"]
+  expect drop_stale(edit receiver, 0) == ["stale 2"]
 }
 
 test "a real cancellation still counts after a stray bit" {
   var receiver = Receiver.new(home)
   expect hear(edit receiver, whole([2])) == [alert(2)]
   damaged = cancellation(Label { region: 152, number: 33, revision: 2 }, [32, 160])
-  expect hear_bits(edit receiver, damaged + [true]).is_empty()
+  expect feed_bits(edit receiver, to_bits(damaged) + [true]).is_empty()
   real = cancellation(Label { region: 305, number: 2, revision: 6 })
-  expect hear_bits(edit receiver, [true] + real) == ["cancelled 2"]
+  expect feed_bits(edit receiver, [true] + to_bits(real)) == ["cancelled 2"]
 }
 
 // README.md gives these limits. Each is an intact piece for another region, crafted to show one.
 test "a false block is still possible four bits late, or with five wrong bits" {
-  (sent, following, wrong, label) = each(
+  (hex, following, wrong, label) = each(
     (
       "00fa6906b341d2c2353746645774504577636763207c5cef",
       [true, true, false, true][..],
@@ -77,9 +66,9 @@ test "a false block is still possible four bits late, or with five wrong bits" {
   )
 
   var receiver = Receiver.new(Area { region: label.region, district: 3 })
-  var bytes = try codec.from_hex(sent)
+  var bytes = try codec.from_hex(hex)
   flip_bits(edit bytes, wrong)
   expect hear(edit receiver, station.encode(Message { ..warning(0), label }))
     == [alert(label.number)]
-  expect hear_bits(edit receiver, to_bits(bytes) + following) == ["revised {label.number}"]
+  expect feed_bits(edit receiver, to_bits(bytes) + following) == ["revised {label.number}"]
 }

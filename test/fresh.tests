@@ -2,9 +2,10 @@
 
 import random
 import warncast { Receiver }
-import ./helpers/signal { to_bits, to_bytes }
 import ../station { Message }
-import ./helpers/examples { alert, fillers, first, hear, home, second, tidy, warning, whole }
+import ./helpers/broadcast { fillers, first, first_pieces, home, second, warning, whole }
+import ./helpers/display { alert, drop_stale, hear }
+import ./helpers/signal { to_bits, to_bytes }
 
 // Returns the events that follow four alerts and some zero bits, wherever the bytes begin.
 fn events_after(zeros: Size, blocks: [u8], strays: Size) -> List<Text> {
@@ -30,11 +31,11 @@ test "an emergency doesn't give way a bit sooner" {
 
 test "static ends a warning's freshness, but makes nothing quiet or stale" {
   var receiver = Receiver.new(home)
-  expect hear(edit receiver, whole([1]) + first(2) + first(3) + first(4)) == [alert(1)]
+  expect hear(edit receiver, whole([1]) + first_pieces([2, 3, 4])) == [alert(1)]
   expect hear(edit receiver, List.filled(400_000 / 8, u8(0)) + whole([5]))
     == ["displaced 1", alert(5)]
   expect hear(edit receiver, whole([6])).is_empty()
-  expect tidy(edit receiver, 6).is_empty()
+  expect drop_stale(edit receiver, 6).is_empty()
   expect hear(edit receiver, second(2)) == [alert(2)]
 }
 

@@ -2,11 +2,11 @@
 // what the station sent and what the display was told, and nothing of how the receiver works.
 
 import random
-import warncast { Area, Event, Receiver, Urgency, Warning }
-import ./helpers/signal { to_bits, to_bytes }
+import warncast { Event, Receiver, Urgency, Warning }
 import ../station { Label, Message }
+import ./helpers/broadcast { fillers, home }
+import ./helpers/signal { to_bits, to_bytes }
 
-const home = Area { region: 305, district: 3 }
 const numbers = 8
 const revisions = 3
 
@@ -159,8 +159,7 @@ fn Listener.compare_display(self, receiver: Receiver) {
 
 // Sends 200 blocks for another region, so that no warning is fresh at the next.
 fn leave_time_to_read(edit receiver: Receiver) {
-  filler = station.encode_cancellation(Label { region: home.region + 1, number: 0, revision: 0 })
-  receiver.feed(filler.repeat(200), _ => panic("a filler changes nothing"))
+  receiver.feed(fillers(200), _ => panic("a filler changes nothing"))
 }
 
 // Flips, loses or adds one bit for every two blocks, on average.

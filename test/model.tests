@@ -2,11 +2,12 @@
 // broadcasts whose gaps and static are long enough for messages to go quiet, or stop being fresh.
 
 import random
-import warncast { Area, District, Event, Number, Receiver, Urgency }
-import ./helpers/signal { flip_bits, random_places, to_bits, to_bytes }
+import warncast { District, Number, Receiver, Urgency }
 import ../station { Label, Message }
+import ./helpers/broadcast { dargo, fillers, home, label, piece }
+import ./helpers/display { drop_stale, feed, feed_bits, move_to }
+import ./helpers/signal { random_places, to_bits, to_bytes }
 
-const home = Area { region: 305, district: 3 }
 const numbers = 8
 const halves: List<Text> = ["Fire near Da", "rgo. Leave."]
 
@@ -20,7 +21,11 @@ data Heard { index: Int, text: Text, distance: Int }
 // `heard_at` counts blocks, and `shown_at` counts bits.
 data Held { issue: Issue, pieces: Map<Int, Heard> = Map(), heard_at: Int, shown_at: Int? = none }
 
-fn Held.text(self) -> Text { @pieces[0].text + @pieces[1].text }
+// Returns a complete message as the display should be told of it.
+fn Held.details(self) -> Text {
+  text = @pieces[0].text + @pieces[1].text
+  "{@issue.label.number}.{@issue.label.revision} {@issue.urgency.name} {text}"
+}
 
 type Model {
   repair: Bool,
@@ -58,10 +63,10 @@ fn Model.find(self, number: Number) -> Int? {
   @slots.find_where(held => held.issue.label.number == number)
 }
 
-fn Model.hear(edit self, issue: Issue, piece: Heard) -> List<Text> {
+fn Model.hear(edit self, issue: Issue, heard: Heard) -> List<Text> {
   @bits += 192
-  has_gap = @slots.any(held => held.issue == issue and not held.pieces.has(piece.index))
-  if piece.distance > 0 and not (@repair and piece.distance <= 2 and has_gap) { return [] }
+  has_gap = @slots.any(held => held.issue == issue and not held.pieces.has(heard.index))
+  if heard.distance > 0 and not (@repair and heard.distance <= 2 and has_gap) { return [] }
 
   @blocks += 1
   number = issue.label.number
@@ -83,14 +88,14 @@ fn Model.hear(edit self, issue: Issue, piece: Heard) -> List<Text> {
   at = @find(number) else panic("it has a slot")
   edit held = @slots[at]
   held.heard_at = @blocks
-  if held.pieces.get(piece.index) is some(earlier) and earlier.distance == 0 { return lines }
-  has_changed = held.pieces.get(piece.index)?.text != piece.text
-  held.pieces[piece.index] = piece
-  if held.shown_at is not none and has_changed { lines.push("corrected {number} {held.text()}") }
+  if held.pieces.get(heard.index) is some(earlier) and earlier.distance == 0 { return lines }
+  has_changed = held.pieces.get(heard.index)?.text != heard.text
+  held.pieces[heard.index] = heard
+  if held.shown_at is not none and has_changed { lines.push("corrected {held.details()}") }
   if held.shown_at is none and held.pieces.size == 2 {
     held.shown_at = @bits
     verb = if @announced.has(issue.label) { "restored" } else { "announced" }
-    lines.push("{verb} {number} {held.text()}")
+    lines.push("{verb} {held.details()}")
     @announced.add(issue.label)
   }
 
@@ -116,22 +121,16 @@ fn Model.move_to(edit self, district: District) -> List<Text> {
   lines
 }
 
-fn hear(edit receiver: Receiver, bytes: [u8]) -> List<Text> {
-  var lines = List<Text>()
-  receiver.feed(bytes, event => lines.push(describe(event)))
-  lines
-}
-
 // Feeds the first few bits singly, so that the block ends within a byte, before some stray zeros.
 fn hear_split(edit receiver: Receiver, block: [u8], singles: Int) -> List<Text> {
   bits = to_bits(block)
-  for bit in bits[..singles] { receiver.feed_bit(bit, _ => panic("no block ends here")) }
-  hear(edit receiver, to_bytes(bits[singles..]))
+  expect feed_bits(edit receiver, bits[..singles]).is_empty()
+  feed(edit receiver, to_bytes(bits[singles..]))
 }
 
 fn hear_static(edit receiver: Receiver, size: Size) {
-  for _ in 0..size % 8 { receiver.feed_bit(false, _ => panic("no block ends here")) }
-  expect hear(edit receiver, List.filled(size / 8, u8(0))).is_empty()
+  expect feed_bits(edit receiver, List.filled(size % 8, false)).is_empty()
+  expect feed(edit receiver, List.filled(size / 8, u8(0))).is_empty()
 }
 
 // Returns enough static for one of the next few blocks to end just as a warning stops being fresh,
@@ -142,21 +141,8 @@ fn Model.random_static(self, edit rng: random.Rng) -> Size {
   max(end - 192 * (1 + rng.below(2)) - @bits, 0)
 }
 
-fn describe(event: Event) -> Text {
-  match event {
-    :announced(warning) => "announced {warning.number} {warning.text}"
-    :restored(warning) => "restored {warning.number} {warning.text}"
-    :corrected(warning) => "corrected {warning.number} {warning.text}"
-    :withdrawn(gone) => "{gone.reason.name} {gone.number}"
-  }
-}
-
-fn Issue.block(self, piece: Int, wrong: [Int]) -> List<u8> {
-  text = halves.join("")
-  message = Message { label: @label, districts: @districts, urgency: @urgency, text }
-  var bytes = copy station.encode(message)[24 * piece..][..24]
-  flip_bits(edit bytes, wrong)
-  bytes
+fn Issue.message(self) -> Message {
+  Message { label: @label, districts: @districts, urgency: @urgency, text: dargo }
 }
 
 // Returns which bits of a piece go wrong, and what that makes of it.
@@ -185,7 +171,7 @@ fn random_issue(
 ) -> Issue {
   center = districts[rng.below(districts.size)]
   Issue {
-    label: Label { region: home.region, number: u8(number), revision },
+    label: label(u8(number), revision),
     districts: districts.filter(district => district == center or rng.chance(0.7)),
     urgency: if rng.chance(0.8) { usual } else { Urgency.all[rng.below(3)] },
   }
@@ -217,12 +203,11 @@ fn compare_with_model(
   var rng = random.new(seed), receiver = Receiver.new(home, repair), model = Model { repair }
   var on_air =
     List.filled_by(numbers, number => random_issue(edit rng, number, 0, usual, districts))
-  filler = station.encode_cancellation(Label { region: 306, number: 0, revision: 0 })
   for _ in 0..200 {
     // A gap stops just short of a limit, so that the next few pieces fall on both sides of it.
     if rng.chance(0.06) {
       gap = [200, 200, 1875][rng.below(3)] - rng.below(12)
-      expect hear(edit receiver, filler.repeat(gap)).is_empty()
+      expect feed(edit receiver, fillers(gap)).is_empty()
       model.blocks += gap
       model.bits += 192 * gap
     }
@@ -235,9 +220,7 @@ fn compare_with_model(
 
     if rng.chance(0.1) {
       district = districts[rng.below(districts.size)]
-      var lines = List<Text>()
-      receiver.move_to(district, event => lines.push(describe(event)))
-      expect lines.sorted() == model.move_to(district).sorted()
+      expect move_to(edit receiver, district).sorted() == model.move_to(district).sorted()
       expect receiver.is_assembling() == model.slots.any(held => held.shown_at is none)
     }
 
@@ -250,17 +233,17 @@ fn compare_with_model(
     var copies = List.filled_by(damaged_copies, _ => random_damage(edit rng))
     copies.push(([], Heard { index, text: halves[index], distance: 0 }))
     rng.shuffle(edit copies)
-    for (wrong, piece) in copies {
+    for (wrong, heard) in copies {
       singles = rng.below(16)
-      expect hear_split(edit receiver, issue.block(piece.index, wrong), singles)
-        == model.hear(issue, piece)
+      expect hear_split(edit receiver, piece(issue.message(), heard.index, wrong), singles)
+        == model.hear(issue, heard)
       model.bits += singles % 8
     }
 
     // This is tried on copies, so that the slots stay full.
     patience = rng.below(20)
-    var tidied = copy receiver, tidied_model = copy model, lines = List<Text>()
-    tidied.drop_stale(event => lines.push(describe(event)), u32(patience))
-    expect lines.sorted() == tidied_model.drop_stale(patience).sorted()
+    var tidied = copy receiver, tidied_model = copy model
+    expect drop_stale(edit tidied, u32(patience)).sorted()
+      == tidied_model.drop_stale(patience).sorted()
   }
 }

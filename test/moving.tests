@@ -1,38 +1,24 @@
 // Examples of what a move to another district keeps, drops and picks up.
 
-import warncast { District, Number, Receiver, Urgency }
+import warncast { Receiver, Urgency }
+import ./helpers/broadcast {
+  cancellation, dargo, fillers, first, garbled, home, label, misleading, piece, second, warning,
+  whole,
+}
+import ./helpers/display { alert, drop_stale, feed_bits, hear, move_to, on_display, send }
 import ./helpers/signal { to_bits }
-import ../station { Label, Message }
-import ./helpers/examples {
-  alert, dargo, describe, fillers, first, garbled, hear, home, listed, misleading, piece, second,
-  tidy, warning, whole,
-}
-
-fn covering(number: Number, districts: [District], urgency: Urgency = :emergency) -> Message {
-  Message { ..warning(number, urgency), districts }
-}
-
-fn send(edit receiver: Receiver, messages: [Message]) -> List<Text> {
-  hear(edit receiver, messages.flat_map(message => station.encode(message)))
-}
-
-fn move_to(edit receiver: Receiver, district: District) -> List<Text> {
-  var lines = List<Text>()
-  receiver.move_to(district, event => lines.push(describe(event)))
-  lines
-}
 
 test "a move withdraws just the warnings that don't cover the new district" {
   var receiver = Receiver.new(home)
-  expect send(edit receiver, [covering(1, [3]), covering(2, [3, 4])]) == [alert(1), alert(2)]
+  expect send(edit receiver, [warning(1), warning(2, districts: [3, 4])]) == [alert(1), alert(2)]
   expect move_to(edit receiver, 4) == ["moved 1"]
-  expect listed(receiver) == ["2 {dargo}"]
-  expect send(edit receiver, [covering(1, [3])]).is_empty()
+  expect on_display(receiver) == ["2 {dargo}"]
+  expect send(edit receiver, [warning(1)]).is_empty()
 }
 
 test "the new district's warnings are collected from the pieces that arrive after the move" {
   var receiver = Receiver.new(home)
-  ahead = covering(1, [0])
+  ahead = warning(1, districts: [0])
   expect send(edit receiver, [ahead]).is_empty()
   expect move_to(edit receiver, 0).is_empty()
   expect not receiver.is_assembling()
@@ -43,7 +29,7 @@ test "the new district's warnings are collected from the pieces that arrive afte
 test "a partly heard message is kept or silently dropped, and repair stays on or off" {
   repair = each(true, false)
   var receiver = Receiver.new(home, repair)
-  both = covering(2, [3, 4])
+  both = warning(2, districts: [3, 4])
   expect hear(edit receiver, first(1) + piece(both, 0)).is_empty()
   expect move_to(edit receiver, 4).is_empty()
   expect hear(edit receiver, second(1, [70]) + second(1)).is_empty()
@@ -55,7 +41,7 @@ test "a partly heard message is kept or silently dropped, and repair stays on or
 test "staying put does nothing, and a move withdraws the most urgent warning first" {
   var receiver = Receiver.new(home)
   expect send(edit receiver, [warning(1, :advice), warning(2), warning(3, :watch_and_act)])
-    == [alert(1), alert(2), alert(3)]
+    == [alert(1, :advice), alert(2), alert(3, :watch_and_act)]
   expect move_to(edit receiver, 3).is_empty()
   expect move_to(edit receiver, 15) == ["moved 2", "moved 3", "moved 1"]
 }
@@ -73,49 +59,51 @@ test "warnings are withdrawn in the order that they were listed, whatever their 
 
 test "a block that's partway in is judged by the district at its last bit" {
   var receiver = Receiver.new(home)
-  ahead = covering(1, [4])
+  ahead = warning(1, districts: [4])
   (bits, before) = (to_bits(piece(ahead, 0)), each(0..=192))
-  for bit in bits[..before] { receiver.feed_bit(bit, _ => panic("nothing is complete")) }
+  expect feed_bits(edit receiver, bits[..before]).is_empty()
   expect move_to(edit receiver, 4).is_empty()
-  for bit in bits[before..] { receiver.feed_bit(bit, _ => panic("nothing is complete")) }
+  expect feed_bits(edit receiver, bits[before..]).is_empty()
   expected: List<Text> = if before < 192 { [alert(1)] } else { [] }
   expect hear(edit receiver, piece(ahead, 1)) == expected
 }
 
 test "a wrong repair is still put right after a move" {
   var receiver = Receiver.new(home)
-  both = covering(1, [3, 4])
-  expect hear(edit receiver, piece(both, 0) + piece(both, 1, misleading)) == [alert(1, garbled)]
+  both = warning(1, districts: [3, 4])
+  expect hear(edit receiver, piece(both, 0) + piece(both, 1, misleading))
+    == [alert(1, text: garbled)]
   expect move_to(edit receiver, 4).is_empty()
-  expect hear(edit receiver, piece(both, 1)) == ["corrected 1.1 {dargo}"]
+  expect hear(edit receiver, piece(both, 1)) == ["corrected 1.1 emergency {dargo}"]
 }
 
 test "a warning is fresh for just as long across a move" {
   var receiver = Receiver.new(home)
-  expect send(edit receiver, [1, 2, 3, 4].map(number => covering(u8(number), [3, 4])))
+  expect send(edit receiver, [1, 2, 3, 4].map(number => warning(u8(number), districts: [3, 4])))
     == [alert(1), alert(2), alert(3), alert(4)]
   expect hear(edit receiver, fillers(193)).is_empty()
   expect move_to(edit receiver, 4).is_empty()
-  expect hear(edit receiver, piece(covering(5, [3, 4]), 0)).is_empty()
-  expect hear(edit receiver, piece(covering(5, [3, 4]), 1)) == ["displaced 1"]
+  expect hear(edit receiver, piece(warning(5, districts: [3, 4]), 0)).is_empty()
+  expect hear(edit receiver, piece(warning(5, districts: [3, 4]), 1)) == ["displaced 1"]
 }
 
 test "a warning goes stale just as soon across a move" {
   var receiver = Receiver.new(home)
-  expect hear(edit receiver, station.encode(covering(1, [3, 4])) + fillers(10)) == [alert(1)]
+  expect send(edit receiver, [warning(1, districts: [3, 4])]) == [alert(1)]
+  expect hear(edit receiver, fillers(10)).is_empty()
   expect move_to(edit receiver, 4).is_empty()
-  expect tidy(edit receiver, 10).is_empty()
-  expect tidy(edit receiver, 9) == ["stale 1"]
+  expect drop_stale(edit receiver, 10).is_empty()
+  expect drop_stale(edit receiver, 9) == ["stale 1"]
 }
 
 test "a slot that a move frees can go to a less urgent warning" {
   var receiver = Receiver.new(home)
-  ahead = covering(5, [4], :advice)
-  shared = [2, 3, 4].map(number => covering(u8(number), [3, 4]))
-  expect send(edit receiver, [covering(1, [3])] + shared + [ahead])
+  ahead = warning(5, :advice, districts: [4])
+  shared = [2, 3, 4].map(number => warning(u8(number), districts: [3, 4]))
+  expect send(edit receiver, [warning(1)] + shared + [ahead])
     == [alert(1), alert(2), alert(3), alert(4)]
   expect move_to(edit receiver, 4) == ["moved 1"]
-  expect send(edit receiver, [ahead]) == [alert(5)]
+  expect send(edit receiver, [ahead]) == [alert(5, :advice)]
 }
 
 test "a listener who comes back collects a warning again, with no second alert" {
@@ -124,13 +112,12 @@ test "a listener who comes back collects a warning again, with no second alert" 
   expect move_to(edit receiver, 4) == ["moved 1"]
   expect move_to(edit receiver, 3).is_empty()
   expect hear(edit receiver, second(1) + second(2)).is_empty()
-  expect hear(edit receiver, first(1) + first(2)) == ["restored 1.1 {dargo}", alert(2)]
+  expect hear(edit receiver, first(1) + first(2)) == ["restored 1.1 emergency {dargo}", alert(2)]
 }
 
 test "a move doesn't bring back a warning that was revised or cancelled, wherever that was heard" {
   var receiver = Receiver.new(home)
-  label = Label { ..warning(1).label, revision: 2 }
-  ending = each(station.encode_cancellation(label), piece(Message { ..warning(1), label }, 0))
+  ending = each(cancellation(label(1, 2)), piece(warning(1, revision: 2), 0))
   expect move_to(edit receiver, each(3, 4)).is_empty()
   expect hear(edit receiver, ending).is_empty()
   expect move_to(edit receiver, 4).is_empty()
