@@ -1,11 +1,12 @@
-// Examples of damaged blocks that pass the check a bit early or late.
+// Examples of bits that pass the check though no station sent them as a block: damaged blocks that
+// are read a bit early or late, and dropouts on a steady line.
 
 import codec
 import warncast { Area, Receiver, Region }
 import ../station { Label, Message }
 import ./helpers/broadcast { cancellation, fillers, home, piece, warning, whole }
 import ./helpers/display { alert, drop_stale, feed_bits, hear }
-import ./helpers/signal { flip_bits, to_bits }
+import ./helpers/signal { flip_bits, to_bits, to_bytes }
 
 test "two wrong bits in any region's block don't cancel or revise my warning" {
   var showing = Receiver.new(home)
@@ -71,4 +72,45 @@ test "a false block is still possible four bits late, or with five wrong bits" {
   expect hear(edit receiver, station.encode(Message { ..warning(0), label }))
     == [alert(label.number)]
   expect feed_bits(edit receiver, to_bits(bytes) + following) == ["revised {label.number}"]
+}
+
+// Returns a line of ones that drops to 0 for 128 bits.
+fn dropout() -> List<u8> { concat([[u8(255); 24], [u8(0); 16], [u8(255); 24]]) }
+
+test "a dropout cancels nothing, in any region that a radio can be given" {
+  for candidate in 0..=2048 {
+    region = Region.of(candidate) else continue
+    var receiver = Receiver.new(Area { region, district: 3 })
+    var message = Message {
+      label: Label { region, number: 63, revision: 1 },
+      districts: [3],
+      urgency: :emergency,
+      text: "Go",
+    }
+
+    expect hear(edit receiver, station.encode(message) + dropout())
+      == ["announced 63.1 emergency Go"]
+    message.label.revision = 2
+    expect hear(edit receiver, station.encode(message))
+      == ["revised 63", "announced 63.2 emergency Go"]
+  }
+}
+
+test "a dropout doesn't count as a block" {
+  var receiver = Receiver.new(home)
+  expect hear(edit receiver, whole([1]) + dropout()) == [alert(1)]
+  expect drop_stale(edit receiver, 0).is_empty()
+  expect hear(edit receiver, fillers(1)).is_empty()
+  expect drop_stale(edit receiver, 0) == ["stale 1"]
+}
+
+// Any block, for any region, would make the warning stale. A longer fault than these never has both
+// of its ends in one block.
+test "no dropout or burst on a steady line is taken for a block" {
+  (level, size) = (each(false, true), each(0..=192))
+  steady = List.filled(192, level)
+  var receiver = Receiver.new(home)
+  _ = hear(edit receiver, whole([1]))
+  expect hear(edit receiver, to_bytes(steady + List.filled(size, not level) + steady)).is_empty()
+  expect drop_stale(edit receiver, 0).is_empty()
 }

@@ -1,11 +1,50 @@
-// Examples of how long a warning stays fresh when much of the signal is lost.
+// Examples of how long a warning stays fresh, on a clean signal and on a weak one.
 
 import random
-import warncast { Receiver }
+import warncast { Number, Receiver }
 import ../station { Message }
-import ./helpers/broadcast { fillers, first, first_pieces, home, second, warning, whole }
+import ./helpers/broadcast { dargo, fillers, first, first_pieces, home, second, warning, whole }
 import ./helpers/display { alert, drop_stale, hear }
 import ./helpers/signal { to_bits, to_bytes }
+
+test "an emergency on the display gives way to another after half a minute" {
+  var receiver = Receiver.new(home)
+  expect hear(edit receiver, whole([1, 2, 3, 4])) == [alert(1), alert(2), alert(3), alert(4)]
+  expect hear(edit receiver, fillers(194) + whole([5])) == ["displaced 1", alert(5)]
+}
+
+test "an emergency on the display doesn't give way a block sooner" {
+  var receiver = Receiver.new(home)
+  expect hear(edit receiver, whole([1, 2, 3, 4])) == [alert(1), alert(2), alert(3), alert(4)]
+  expect hear(edit receiver, fillers(193) + first(5)).is_empty()
+  expect hear(edit receiver, second(5)) == ["displaced 1"]
+  expect hear(edit receiver, first(5)) == [alert(5)]
+}
+
+test "a warning that has had its time gives way before a fresh one, even if it has just repeated" {
+  var receiver = Receiver.new(home)
+  expect hear(edit receiver, whole([1]) + fillers(300) + whole([2, 3, 4]))
+    == [alert(1), alert(2), alert(3), alert(4)]
+  expect hear(edit receiver, whole([1, 5])) == ["displaced 1", alert(5)]
+}
+
+test "a fresh warning gives way to a more urgent one at once" {
+  var receiver = Receiver.new(home)
+  numbers: [Number; 4] = [1, 2, 3, 4]
+  expect hear(edit receiver, whole(numbers, :watch_and_act))
+    == numbers.map(number => alert(number, :watch_and_act))
+  expect hear(edit receiver, whole([5])) == ["displaced 1", alert(5)]
+}
+
+test "a restored warning gets its half a minute again" {
+  var receiver = Receiver.new(home)
+  _ = hear(edit receiver, whole([1]) + fillers(300))
+  expect drop_stale(edit receiver, 0) == ["stale 1"]
+  expect hear(edit receiver, first_pieces([2, 3, 4]) + whole([1]))
+    == ["restored 1.1 emergency {dargo}"]
+  expect hear(edit receiver, fillers(199) + first(5)).is_empty()
+  expect hear(edit receiver, first(5)) == ["displaced 1"]
+}
 
 // Returns the events that follow four alerts and some zero bits, wherever the bytes begin.
 fn events_after(zeros: Size, blocks: [u8], strays: Size) -> List<Text> {

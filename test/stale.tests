@@ -1,0 +1,53 @@
+// Examples of what `drop_stale` drops, and when.
+
+import random
+import warncast { Receiver }
+import ../station
+import ./helpers/broadcast { bushfire, cancellation, home, label, piece, warning }
+import ./helpers/display { describe, drop_stale, hear, send }
+
+test "warnings that have left the loop are dropped, which makes room for less urgent ones" {
+  var receiver = Receiver.new(home)
+  for number in 0..4 {
+    _ = send(edit receiver, [warning(u8(number), :emergency, "Fire")])
+  }
+
+  pass = [warning(2, :emergency, "Fire"), warning(9, :advice, "Smoke")]
+  for _ in 0..6 { expect send(edit receiver, pass).is_empty() }
+  expect drop_stale(edit receiver, 10) == ["stale 0", "stale 1", "stale 3"]
+  expect send(edit receiver, pass) == ["announced 9.1 advice Smoke"]
+  expect send(edit receiver, [warning(0, :emergency, "Fire")]) == ["restored 0.1 emergency Fire"]
+}
+
+test "partly heard messages that have left the loop are dropped silently, and make room" {
+  var receiver = Receiver.new(home)
+  for number in 0..4 {
+    _ = hear(edit receiver, piece(warning(u8(number), :emergency, bushfire), 0))
+  }
+
+  leave = station.encode(warning(9, :emergency, "Go"))
+  expect hear(edit receiver, leave).is_empty() and receiver.is_assembling()
+  expect drop_stale(edit receiver, 0).is_empty()
+  expect not receiver.is_assembling()
+  expect hear(edit receiver, leave) == ["announced 9.1 emergency Go"]
+}
+
+test "by default, a warning is stale after an hour of clean signal, and no sooner" {
+  var receiver = Receiver.new(home), lines = List<Text>()
+  other = cancellation(label(9, 1))
+  hour_size = 3600 * 1200 / 8
+  _ = send(edit receiver, [warning(7, :emergency, bushfire)])
+  _ = hear(edit receiver, other.repeat(hour_size / other.size))
+  receiver.drop_stale(event => lines.push(describe(event)))
+  expect lines.is_empty()
+  _ = hear(edit receiver, other)
+  receiver.drop_stale(event => lines.push(describe(event)))
+  expect lines == ["stale 7"]
+}
+
+test "losing the station doesn't make a warning stale" {
+  var receiver = Receiver.new(home), rng = random.new(1)
+  _ = send(edit receiver, [warning(7, :emergency, bushfire)])
+  _ = hear(edit receiver, rng.bytes(10_000))
+  expect drop_stale(edit receiver, 0).is_empty()
+}
