@@ -1,18 +1,8 @@
-// What a receiver tells the display as warnings are announced, revised and cancelled. Each other
-// subject has a file in test/.
+// What a receiver says is on the display. Each other subject has a file in test/.
 
 import ./station { Message }
 import ./test/helpers/broadcast { bushfire, cancellation, home, label, warning }
 import ./test/helpers/display { hear, on_display, send }
-
-test "a warning is announced, revised and cancelled" {
-  var receiver = Receiver.new(home)
-  expect send(edit receiver, [warning(7, :advice, "Smoke")]) == ["announced 7.1 advice Smoke"]
-  expect send(edit receiver, [warning(7, :emergency, "Go", revision: 2)])
-    == ["revised 7", "announced 7.2 emergency Go"]
-  expect hear(edit receiver, cancellation(label(7, 2))) == ["cancelled 7"]
-  expect on_display(receiver).is_empty()
-}
 
 test "the display has only complete warnings, the most urgent first" {
   var receiver = Receiver.new(home)
@@ -20,6 +10,17 @@ test "the display has only complete warnings, the most urgent first" {
   _ = hear(edit receiver, station.encode(warning(3, :emergency, bushfire))[..48])
   _ = send(edit receiver, [warning(4, :watch_and_act, "Flood")])
   expect on_display(receiver) == ["2 Fire", "4 Flood", "1 Smoke"]
+}
+
+test "a warning for somewhere else takes no slot" {
+  var receiver = Receiver.new(home)
+  elsewhere = each(warning(7, districts: [2, 4]), Message {
+    ..warning(7),
+    label: Label { ..label(7), region: 306 },
+  })
+
+  expect send(edit receiver, [elsewhere]).is_empty()
+  expect on_display(receiver).is_empty() and not receiver.is_assembling()
 }
 
 test "the gap between two revisions can be told from an all clear" {

@@ -2,7 +2,7 @@
 
 import random
 import warncast { Receiver }
-import ../station
+import ../station { Message }
 import ./helpers/broadcast { bushfire, cancellation, home, label, piece, warning }
 import ./helpers/display { describe, drop_stale, hear, send }
 
@@ -50,4 +50,20 @@ test "losing the station doesn't make a warning stale" {
   _ = send(edit receiver, [warning(7, :emergency, bushfire)])
   _ = hear(edit receiver, rng.bytes(10_000))
   expect drop_stale(edit receiver, 0).is_empty()
+}
+
+test "only a piece with the slot's own heading keeps its message from going stale" {
+  var receiver = Receiver.new(home)
+  held = warning(7, districts: [3, 4])
+  _ = send(edit receiver, [held])
+  other = each(
+    Message { ..held, districts: [3] },
+    Message { ..held, urgency: :advice },
+    Message { ..held, text: "Fire." },
+    Message { ..held, label: label(7, 0) },
+    Message { ..held, label: label(8) },
+  )
+
+  _ = hear(edit receiver, piece(other, 0))
+  expect drop_stale(edit receiver, 0) == ["stale 7"]
 }
