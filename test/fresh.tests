@@ -4,7 +4,7 @@ import random
 import warncast { Number, Receiver }
 import ../station { Message }
 import ./helpers/broadcast { dargo, fillers, first, first_pieces, home, second, warning, whole }
-import ./helpers/display { alert, drop_stale, hear }
+import ./helpers/display { alert, drop_stale, feed_bits, hear }
 import ./helpers/signal { to_bits, to_bytes }
 
 test "an emergency on the display gives way to another after half a minute" {
@@ -66,6 +66,32 @@ test "an emergency doesn't give way a bit sooner" {
   expect events_after(37_056, first(5), strays).is_empty()
   expect events_after(37_056, whole([5]), strays) == ["displaced 1"]
   expect events_after(37_056, whole([5]) + first(5), strays) == ["displaced 1", alert(5)]
+}
+
+// Returns the events for some zero bits and then a piece of warning 5.
+fn newcomer_after(zeros: Size, edit receiver: Receiver) -> List<Text> {
+  feed_bits(edit receiver, List.filled(zeros % 8, false))
+    + hear(edit receiver, List.filled(zeros / 8, u8(0)) + first(5))
+}
+
+test "a warning that a repair completes is fresh for just as long" {
+  var receiver = Receiver.new(home)
+  expect hear(edit receiver, first(1) + second(1, [70]) + whole([2, 3, 4]))
+    == [alert(1), alert(2), alert(3), alert(4)]
+  var twin = copy receiver
+  expect newcomer_after(37_056, edit receiver).is_empty()
+  expect newcomer_after(37_057, edit twin) == ["displaced 1"]
+}
+
+test "a restored warning is fresh for just as long" {
+  var receiver = Receiver.new(home)
+  expect hear(edit receiver, whole([1]) + fillers(1)) == [alert(1)]
+  expect drop_stale(edit receiver, 0) == ["stale 1"]
+  expect hear(edit receiver, first_pieces([2, 3, 4]) + whole([1]))
+    == ["restored 1.1 emergency {dargo}"]
+  var twin = copy receiver
+  expect newcomer_after(38_208, edit receiver).is_empty()
+  expect newcomer_after(38_209, edit twin) == ["displaced 1"]
 }
 
 test "static ends a warning's freshness, but makes nothing quiet or stale" {

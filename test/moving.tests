@@ -124,3 +124,13 @@ test "a move doesn't bring back a warning that was revised or cancelled, whereve
   expect move_to(edit receiver, 3).is_empty()
   expect hear(edit receiver, whole([1])).is_empty()
 }
+
+test "a slot that a move has emptied isn't emptied again" {
+  var receiver = Receiver.new(home)
+  expect hear(edit receiver, whole([1]) + first(2)) == [alert(1)]
+  expect move_to(edit receiver, 4) == ["moved 1"]
+  expect hear(edit receiver, fillers(1)).is_empty()
+  expect drop_stale(edit receiver, 0).is_empty()
+  expect move_to(edit receiver, 5).is_empty()
+  expect on_display(receiver).is_empty() and not receiver.is_assembling()
+}

@@ -2,6 +2,7 @@
 
 import warncast { Receiver }
 import ../station { Label, Message }
+import ./helpers/reference { framed }
 import ./helpers/broadcast { cancellation, first, home, label, piece, second, warning, whole }
 import ./helpers/display { alert, hear, on_display, send }
 
@@ -25,6 +26,13 @@ test "pieces from different passes make a warning, which is announced once" {
   expect hear(edit receiver, whole([7, 7])).is_empty()
 }
 
+test "a piece's padding may be any printable character, and isn't part of the text" {
+  var receiver = Receiver.new(home)
+  padded = framed(concat([second(1)[..19], "!"]))
+  expect hear(edit receiver, first(1) + padded) == [alert(1)]
+  expect hear(edit receiver, second(1)).is_empty()
+}
+
 test "revisions aren't mixed, and a late piece of the old one is ignored" {
   var receiver = Receiver.new(home)
   mixture = piece(earlier, 0) + piece(later, 1) + piece(earlier, 1) + piece(earlier, 0)
@@ -43,6 +51,15 @@ test "a revision that no longer covers the listener withdraws the warning" {
   var receiver = Receiver.new(home)
   _ = send(edit receiver, [earlier])
   expect send(edit receiver, [Message { ..later, districts: [4] }, earlier]) == ["revised 7"]
+}
+
+test "a revision that covers no district withdraws the warning, and takes no slot" {
+  var receiver = Receiver.new(home)
+  expect hear(edit receiver, whole([1])) == [alert(1)]
+  nowhere = framed(piece(warning(1, revision: 2), 0, [45])[..20])  // Bit 45 is district 3.
+  expect hear(edit receiver, nowhere) == ["revised 1"]
+  expect on_display(receiver).is_empty() and not receiver.is_assembling()
+  expect hear(edit receiver, whole([1])).is_empty()
 }
 
 test "a cancelled warning stays away, until its number is used for a higher revision" {

@@ -3,8 +3,8 @@
 import random
 import warncast { Receiver }
 import ../station { Message }
-import ./helpers/broadcast { bushfire, cancellation, home, label, piece, warning }
-import ./helpers/display { describe, drop_stale, hear, send }
+import ./helpers/broadcast { bushfire, cancellation, fillers, home, label, piece, warning }
+import ./helpers/display { alert, describe, drop_stale, hear, send }
 
 test "warnings that have left the loop are dropped, which makes room for less urgent ones" {
   var receiver = Receiver.new(home)
@@ -66,4 +66,13 @@ test "only a piece with the slot's own heading keeps its message from going stal
 
   _ = hear(edit receiver, piece(other, 0))
   expect drop_stale(edit receiver, 0) == ["stale 7"]
+}
+
+test "stale warnings aren't dropped in order of urgency, and the longest patience drops none" {
+  var receiver = Receiver.new(home)
+  expect send(edit receiver, [warning(1, :advice), warning(2), warning(3, :watch_and_act)])
+    == [alert(1, :advice), alert(2), alert(3, :watch_and_act)]
+  expect hear(edit receiver, fillers(1)).is_empty()
+  expect drop_stale(edit receiver, 4_294_967_295).is_empty()
+  expect drop_stale(edit receiver, 0) == ["stale 1", "stale 2", "stale 3"]
 }
