@@ -183,7 +183,7 @@ A receiver takes 1,480 bytes. Its tables take another 480, which are read-only a
 | Keeps its receiver in a local variable, and calls `feed_bit`, with repair on or off (test/radios/bits.stet) | 1,712 | 1,632 |
 | The same, calling `feed` with a byte at a time | 1,856 | 1,856 |
 | The same, reading its area as it runs, and making every call (test/radios/every_call.stet) | 1,904 | 1,920 |
-| Has C hold its receiver, makes every call, and passes each event to C (test/firmware.stet) | 1,944 | 1,976 |
+| Has C hold its receiver, makes every call, and passes each event to C (test/radios/firmware.stet) | 1,944 | 1,976 |
 
 The first three have one receiver and a few numbers, and their closures only beep. `must not panic` doesn't change their figures. The tests hold the x86-64 column under two kilobytes. The aarch64 radios were built but not run, and no other target or kind of build is covered.
 

@@ -1,15 +1,17 @@
 #!/bin/sh
-# Checks that a receiver and the stack of any call to it take under two kilobytes of RAM.
+# Checks that a receiver which C holds, and the stack of any call to it, take under two kilobytes
+# of RAM. radios.sh checks those that are kept in a local variable.
 set -eu
 
-for method in $(sed -n 's/^pub fn Receiver\.\([a-z_]*\).*/\1/p' warncast.stet); do
-  grep -q "^export fn Radio\.$method(" test/firmware.stet || {
-    echo "test/firmware.stet has to call $method, so that its stack is counted."
+methods=$(sed -n 's/^pub fn Receiver\.\([a-z_]*\).*/\1/p' warncast.stet)
+for method in ${methods:?}; do
+  grep -q "^export fn Radio\.$method(" test/radios/firmware.stet || {
+    echo "test/radios/firmware.stet has to call $method, so that its stack is counted."
     exit 1
   }
 done
 
-stet build test/firmware.stet --lib c -o tmp/firmware
+stet build test/radios/firmware.stet --lib c -o tmp/firmware
 header=tmp/firmware/firmware.h
 
 words=$(sed -n 's/.*uint64_t stet_private\[\([0-9]*\)\]; } firmware_Radio;/\1/p' $header)

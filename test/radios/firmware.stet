@@ -1,5 +1,5 @@
-// Makes every call that a radio's firmware can make to a receiver. memory.sh builds it as a C
-// library, since that kind of build says how much stack it needs.
+// A radio whose receiver is held by C, with every call that its firmware can make. test/memory.sh
+// builds it as a C library, since that kind of build says how much stack it needs.
 
 import warncast { Area, District, Event, Receiver, Warning }
 
