@@ -1,7 +1,7 @@
 // Decides what each block means for one listener: which messages get slots, when one is announced,
-// and when it's withdrawn. board_terms.stet defines the terms that its claims use.
+// and when it's withdrawn.
 
-part board_terms
+part board_rules, board_terms
 
 import ./block {
   Area, Block, Condition, District, Frame, Heading, Label, Number, Piece, PieceIndex, Urgency,
@@ -113,216 +113,44 @@ pub fn Board.pass_time(edit self, bits: u16) {
   ]
 }
 
-// This isn't `pub`, or every radio's build would prove its condition again.
+// Acts on a block, and returns what that changes on the display. board_rules.stet spells out its
+// claims. It isn't `pub`, or every radio's build would prove its condition again.
 internal fn Board.accept(edit self, block: Block, condition: Condition = :intact) -> Outcome {
-  proved require @may_accept(block, condition)
+  proved require @is_valid() and @may_accept(block, condition)
 
-  // The block that has just arrived counts toward what's quiet.
-  spec on_arrival = Board { ..old self, clock: old @clock +% 1 }
+  spec call = Call { before: old self, block, condition }
 
-  // A message keeps its slot, unless the block replaces it or is at least as urgent.
-  claim if (old self).is_valid() {
-    every at in 0..slot_count {
-      if (old self).slot(at) is some(held) {
-        @slot(at)?.heading == held.heading
-          or ends(block, held.heading.label)
-          or (block is :piece(piece)
-            and piece.heading.covers(@area)
-            and piece.heading.urgency.level >= held.heading.urgency.level)
-      }
-    }
-  }
+  // Revisions
+  claim call.ends_only_what_it_is_told_to(self, result)
+  claim call.never_mixes_headings(self)
 
-  // A current message for this area does get a slot, if one is free or holds something less urgent.
-  // It can also take the slot of an equally urgent one that's quiet, or until it's announced, of
-  // one that has been and isn't fresh.
-  claim if (old self).is_valid()
-      and block is :piece(piece)
-      and (old self).wants(piece.heading)
-      and on_arrival.has_room_for(piece.heading) {
-    any at in 0..slot_count { @slot(at)?.heading.label == piece.heading.label }
-  }
+  // Who gets a slot
+  claim call.admits_if_there_is_room(self)
+  claim call.admits_despite_quiet_messages(self)
 
-  // A quiet message never keeps out a current one that's at least as urgent. That gets a slot,
-  // unless its revision has one already.
-  claim if (old self).is_valid() and block is :piece(piece) and (old self).wants(piece.heading) {
-    every at in 0..slot_count {
-      if (old self).slot(at) is some(held)
-          and on_arrival.is_quiet(at)
-          and held.heading.urgency.level <= piece.heading.urgency.level {
-        any other in 0..slot_count {
-          @slot(other)?.heading == piece.heading
-            or (old self).slot(other)?.heading.label == piece.heading.label
-        }
-      }
-    }
-  }
+  // Who loses a slot
+  claim call.never_displaces_for_less_urgent(self)
+  claim call.displaces_only_the_least_urgent(self)
+  claim call.displaces_only_what_gives_way(self)
+  claim call.lets_unannounced_messages_finish(self)
 
-  // Only a complete message for this area is reported, and it's announced just the first time.
-  claim if (old self).is_valid() and result.completed is some(:announced(at) | :restored(at)) {
-    @shows(at, block.label())
-      and not @awaits(block.label())
-      and (result.completed is some(:announced(_))) == (old self).awaits(block.label())
-  }
+  // Pieces and repairs
+  claim call.stores_the_piece(self)
+  claim call.keeps_pieces(self)
+  claim call.keeps_best_copies(self)
+  claim call.repairs_only_gaps(self, result)
 
-  // No message becomes complete without being reported.
-  claim if (old self).is_valid() {
-    every at in 0..slot_count {
-      if @slot(at) is some(slot) and slot.is_complete() {
-        (old self).shows(at, slot.heading.label)
-          or result.completed == :announced(at)
-          or result.completed == :restored(at)
-      }
-    }
-  }
+  // What the display is told
+  claim call.announces_once(self, result)
+  claim call.reports_every_completion(self, result)
+  claim call.corrects_changed_texts(self, result)
+  claim call.corrects_nothing_else(self, result)
+  claim call.withdraws_what_is_lost(self, result)
+  claim call.withdraws_nothing_else(self, result)
 
-  // Each character in a slot was there already, or has just come in a piece with the same heading.
-  claim every at in 0..slot_count {
-    if @slot(at) is some(slot) { is_made_from(slot, (old self).slot(at), block) }
-  }
-
-  // A message that keeps its slot keeps its pieces. A complete one stays just as it is, unless this
-  // is a copy of a piece that was repaired.
-  claim if (old self).is_valid() {
-    every at in 0..slot_count {
-      if (old self).slot(at) is some(held)
-          and @slot(at) is some(slot)
-          and slot.heading == held.heading {
-        has_pieces_of(slot, held)
-          and if held.is_complete() and not replaces_repair(block, held) { identical(slot, held) }
-      }
-    }
-  }
-
-  // A repair only fills a gap. It moves no message, and changes nothing that a slot has.
-  claim if (old self).is_valid() and condition is :repaired {
-    result.withdrawn is none
-      and result.completed is not some(:corrected(_))
-      and @has_only_filled_gaps(old self)
-  }
-
-  // A slot keeps a piece's first intact copy, or until there is one, its first repair.
-  claim if (old self).is_valid() { @keeps_best_copies(old self, block, condition) }
-
-  // A warning that stays on the display is never announced or restored again. It's corrected just
-  // when its text changes.
-  claim if (old self).is_valid() {
-    every at in 0..slot_count {
-      if (old self).slot(at) is some(held)
-          and held.is_complete()
-          and @slot(at) is some(slot)
-          and slot.heading == held.heading {
-        slot.is_complete()
-          and result.completed != :announced(at)
-          and result.completed != :restored(at)
-          and (result.completed == :corrected(at)) == not slot.reads_like(held)
-      }
-    }
-  }
-
-  // Nothing else is corrected, and a correction comes alone.
-  claim if (old self).is_valid() and result.completed is some(:corrected(at)) {
-    result.withdrawn is none and (old self).shows(at, block.label()) and @shows(at, block.label())
-  }
-
-  // A piece is stored if its message has a slot.
-  claim if (old self).is_valid() and block is :piece(piece) {
-    every at in 0..slot_count {
-      if @slot(at) is some(slot) and slot.heading == piece.heading { not slot.lacks(piece.index) }
-    }
-  }
-
-  // Until it has been announced, a message only gives way to an equally urgent one if it's quiet.
-  claim if (old self).is_valid() {
-    every at in 0..slot_count {
-      if (old self).slot(at) is some(held) and (old self).awaits(held.heading.label) {
-        @slot(at)?.heading == held.heading
-          or overrules(block, held.heading, @area)
-          or (rivals(block, held.heading, @area) and on_arrival.is_quiet(at))
-      }
-    }
-  }
-
-  // A message is only displaced if no slot is free, and none holds anything less urgent.
-  claim if (old self).is_valid() {
-    every at in 0..slot_count {
-      if (old self).slot(at) is some(held)
-          and @slot(at)?.heading != held.heading
-          and not ends(block, held.heading.label) {
-        every other in 0..slot_count {
-          ((old self).slot(other)?.heading.urgency.level else 0) >= held.heading.urgency.level
-        }
-      }
-    }
-  }
-
-  // It's only displaced by a message that it has to give way to, which had no slot and takes this
-  // one. So two that have been announced never take turns on the display.
-  claim if (old self).is_valid() {
-    every at in 0..slot_count {
-      if (old self).slot(at) is some(held)
-          and @slot(at)?.heading != held.heading
-          and not ends(block, held.heading.label) {
-        block is :piece(piece)
-          and on_arrival.gives_way(at, piece.heading)
-          and @slot(at)?.heading == piece.heading
-          and every other in 0..slot_count { (old self).slot(other)?.heading != piece.heading }
-      }
-    }
-  }
-
-  // A complete message that loses its slot is withdrawn, with the true reason, and nothing else is.
-  claim if (old self).is_valid() {
-    every at in 0..slot_count {
-      if @has_lost(old self, at) and (old self).slot(at) is some(held) {
-        result.withdrawn == Withdrawal {
-          number: held.heading.label.number,
-          reason: reason_for(block, held.heading.label),
-        }
-      }
-    }
-  }
-
-  claim if (old self).is_valid() and result.withdrawn is not none {
-    any at in 0..slot_count { @has_lost(old self, at) }
-  }
-
-  // Only a block can end a revision, and only its announcement or its end stops the wait for it.
-  claim every label: Label {
-    if label.region == @area.region {
-      @has_ended(label) == ((old self).has_ended(label) or ends(block, label))
-        and @awaits(label)
-          == ((old self).awaits(label)
-            and not ends(block, label)
-            and not (label == block.label() and result.completed is some(:announced(_))))
-    }
-  }
-
-  // A message's silence is the number of blocks since a piece with its own heading.
-  claim if (old self).is_valid() {
-    every at in 0..slot_count {
-      if @slot(at) is some(slot) {
-        @silence(at)
-          == if block is :piece(piece) and piece.heading == slot.heading {
-            0
-          } else {
-            (old self).silence(at) +% 1
-          }
-      }
-    }
-  }
-
-  // A message's age starts again just when it's announced or restored.
-  claim if (old self).is_valid() {
-    every at in 0..slot_count {
-      @age(at)
-        == if result.completed == :announced(at) or result.completed == :restored(at) {
-          0
-        } else {
-          (old self).age(at)
-        }
-    }
-  }
+  // The counts for quiet, stale and fresh
+  claim call.counts_blocks_unheard(self)
+  claim call.restarts_bits_shown(self, result)
 
   @clock = @clock +% 1
   if not @is_relevant(block.label()) { return Outcome {} }
@@ -330,6 +158,7 @@ internal fn Board.accept(edit self, block: Block, condition: Condition = :intact
     :cancellation(label) => Outcome { withdrawn: @cancel(label) }
     :piece(piece) => {
       revised = @note_revision(piece.heading.label)
+      prove if call.on_arrival().has_room_for(piece.heading) { @has_room_for(piece.heading) }
       displaced = @admit(piece.heading)
 
       // A revision that withdraws a warning frees a slot, so it never displaces one as well.

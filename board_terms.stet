@@ -55,6 +55,10 @@ pub spec fn reason_for(block: Block, label: Label) -> Reason {
   if block is :cancellation(_) { :cancelled } else { :revised }
 }
 
+spec fn Outcome.puts_on_display(self, at: SlotIndex) -> Bool {
+  @completed == :announced(at) or @completed == :restored(at)
+}
+
 // Whether a slot had a complete message, and no longer has it.
 spec fn Board.has_lost(self, earlier: Board, at: SlotIndex) -> Bool {
   earlier.slot(at) is some(held) and held.is_complete() and @slot(at)?.heading != held.heading
@@ -81,18 +85,6 @@ spec fn Board.has_only_filled_gaps(self, earlier: Board) -> Bool {
 spec fn has_text_of(slot: Slot, earlier: Slot) -> Bool {
   every at in 0..earlier.heading.size {
     earlier.character(at) is none or slot.character(at) == earlier.character(at)
-  }
-}
-
-spec fn Board.keeps_best_copies(self, earlier: Board, block: Block, condition: Condition) -> Bool {
-  every at in 0..slot_count {
-    if @slot(at) is some(slot) {
-      if earlier.slot(at) is some(held) and held.heading == slot.heading {
-        is_updated(slot, held, block, condition)
-      } else {
-        is_updated(slot, Slot.new(slot.heading), block, condition)
-      }
-    }
   }
 }
 

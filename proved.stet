@@ -92,7 +92,6 @@ pub fn count_alerts(area: Area, steps: [Step], label: Label) -> (Board, Int) {
 
   var board = Board.new(area), alerts = 0
   for step in steps {
-    // The Board's own claims only speak of a valid one.
     invariant board.is_valid() and board.area.region == area.region
 
     // An alert ends the wait for a revision, and nothing starts it again.
@@ -276,6 +275,8 @@ fn record<T: Copy>(edit list: ProofOnly<List<T>>, item: T) { list = proof_only(l
 
 // Returns the revision that the step announces.
 fn take_step(edit board: Board, step: Step) -> Label? {
+  proved require board.is_valid()
+
   match step {
     :pass_time(bits) => board.pass_time(bits)
     :hear(block) => if board.accept(block).completed is some(:announced(at)) {

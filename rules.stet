@@ -220,6 +220,7 @@ spec fn after_arrival(board: Board, arrival: Arrival) -> (Board, Outcome) {
 
   require board.may_accept(arrival.block, arrival.condition)
 
+  if not board.is_valid() { return (board, Outcome {}) }  // A receiver's always is.
   var next = board
   outcome = next.accept(arrival.block, arrival.condition)
   (next, outcome)
