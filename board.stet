@@ -167,50 +167,37 @@ internal fn Board.accept(edit self, block: Block, condition: Condition = :intact
   }
 }
 
-// Empties a slot if more than `patience` blocks have been heard since its message was.
-pub fn Board.drop_if_stale(edit self, at: SlotIndex, patience: u32) -> Withdrawal? {
-  spec is_stale = (old self).silence(at) > patience
+// Whether more than `patience` blocks have been heard since this slot's message was.
+pub fn Board.is_stale(self, at: SlotIndex, patience: u32) -> Bool { @silence(at) > patience }
 
-  claim every other in 0..slot_count {
-    identical(@slot(other), if other == at and is_stale { none } else { (old self).slot(other) })
-      and @silence(other) == (old self).silence(other)
-      and @age(other) == (old self).age(other)
-  }
-
-  claim result
-    == if is_stale and (old self).slot(at) is some(held) and held.is_complete() {
-      some(Withdrawal { number: held.heading.label.number, reason: :stale })
-    } else {
-      none
-    }
-
-  claim @latest == old @latest
-
-  if @silence(at) > patience { @vacate(at, :stale) } else { none }
+// Whether a slot holds a message that doesn't cover this area.
+pub fn Board.is_outside(self, at: SlotIndex, area: Area) -> Bool {
+  @slot(at) is some(slot) and not slot.heading.covers(area)
 }
 
-// Empties a slot if its message doesn't cover the area that the listener is moving to.
-pub fn Board.drop_if_outside(edit self, at: SlotIndex, area: Area) -> Withdrawal? {
-  spec is_outside = (old self).slot(at) is some(slot) and not slot.heading.covers(area)
-
+// Empties a slot. Only a complete warning needs a withdrawal, since the display has seen no other.
+pub fn Board.vacate(edit self, at: SlotIndex, reason: Reason) -> Withdrawal? {
   claim every other in 0..slot_count {
-    identical(@slot(other), if other == at and is_outside { none } else { (old self).slot(other) })
+    identical(@slot(other), if other == at { none } else { (old self).slot(other) })
   }
 
   claim result
-    == if is_outside and (old self).slot(at) is some(held) and held.is_complete() {
-      some(Withdrawal { number: held.heading.label.number, reason: :moved })
+    == if (old self).slot(at) is some(held) and held.is_complete() {
+      some(Withdrawal { number: held.heading.label.number, reason })
     } else {
       none
     }
 
   claim @latest == old @latest and @has_counts_of(old self)
 
-  if @slots[at].heading.covers(area) { none } else { @vacate(at, :moved) }
+  if not replace(edit @is_taken[at], false) { return none }
+  slot = @slots[at]
+  if slot.is_complete() { Withdrawal { number: slot.heading.label.number, reason } } else { none }
 }
 
-// Finishes a move, once each slot has been through `drop_if_outside`. What's known of the region's
-// revisions is kept, so a listener who comes back gets no second alert, and no outdated text.
+// Finishes a move, once the slots that are outside the new area have been emptied. What's known of
+// the region's revisions is kept, so a listener who comes back gets no second alert, and no
+// outdated text.
 internal fn Board.move_to(edit self, district: District) {
   proved require every at in 0..slot_count {
     if @slot(at) is some(slot) { slot.heading.covers(Area { ..@area, district }) }
@@ -331,13 +318,6 @@ fn Board.store(edit self, piece: Piece, condition: Condition) -> Completion? {
   if @latest[number].stage is not :awaited { return :restored(at) }
   @latest[number].stage = :announced
   :announced(at)
-}
-
-// Empties a slot. Only a complete warning needs a withdrawal, since the display has seen no other.
-fn Board.vacate(edit self, at: SlotIndex, reason: Reason) -> Withdrawal? {
-  if not replace(edit @is_taken[at], false) { return none }
-  slot = @slots[at]
-  if slot.is_complete() { Withdrawal { number: slot.heading.label.number, reason } } else { none }
 }
 
 fn Board.find(self, number: Number) -> SlotIndex? {

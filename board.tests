@@ -43,9 +43,10 @@ fn four_held() -> List<u8> {
 test "a warning is stale just after its patience runs out, even as the clock wraps" {
   var board = Board { ..Board.new(home), clock: each(0, 0xffff_fffd) }
   _ = board.accept_all(whole([7]) + fillers(2))
-  expect board.drop_if_stale(0, 2) is none
+  expect not board.is_stale(0, 2)
   _ = board.accept_all(fillers(1))
-  expect board.drop_if_stale(0, 2) == Withdrawal { number: 7, reason: :stale }
+  expect board.is_stale(0, 2)
+  expect board.vacate(0, :stale) == Withdrawal { number: 7, reason: :stale }
 }
 
 test "a message goes quiet despite pieces with another heading, even as the clock wraps" {

@@ -286,7 +286,7 @@ fn take_step(edit board: Board, step: Step) -> Label? {
         and board.accept(:piece(piece), :repaired).completed is some(:announced(at)) {
       return board.slot(at)?.heading.label
     }
-    :drop_if_stale(at, patience) => _ = board.drop_if_stale(at, patience)
+    :drop_if_stale(at, patience) => if board.is_stale(at, patience) { _ = board.vacate(at, :stale) }
     :move_to(district) => move_board(edit board, district)
   }
 
@@ -306,7 +306,10 @@ fn move_board(edit board: Board, district: District) {
   }
 
   area = Area { ..board.area, district }
-  for at in 0..slot_count { _ = board.drop_if_outside(at, area) }
+  for at in 0..slot_count {
+    if board.is_outside(at, area) { _ = board.vacate(at, :moved) }
+  }
+
   board.move_to(district)
 }
 

@@ -140,7 +140,8 @@ pub fn Receiver.drop_stale(edit self, report: fn(Event), patience: u32 = default
     invariant @log.blocks == old @log.blocks
     invariant @board.area == old @board.area and agrees(@board, @log.blocks, @log.events)
 
-    if drop_if_stale(edit @board, @log, at, patience) is some(withdrawal) {
+    if not @board.is_stale(at, patience) { continue }
+    if vacate(edit @board, @log, at, :stale) is some(withdrawal) {
       @log.tell(@board.area, :withdrawn(withdrawal), report)
     }
   }
@@ -174,8 +175,8 @@ pub fn Receiver.move_to(edit self, district: District, report: fn(Event)) {
         level_to_drop(@board.slot(other), area) <= urgency.level - Int(other < at)
       }
 
-      if @board.slot(at)?.heading.urgency != urgency { continue }
-      if drop_if_outside(edit @board, @log, at, area) is some(withdrawal) {
+      if @board.slot(at)?.heading.urgency != urgency or not @board.is_outside(at, area) { continue }
+      if vacate(edit @board, @log, at, :moved) is some(withdrawal) {
         @log.tell(@board.area, :withdrawn(withdrawal), report)
       }
     }
@@ -262,8 +263,8 @@ fn deliver(edit board: Board, edit log: Log, arrival: Arrival, report: fn(Event)
   if event_for(outcome, board) is some(event) { log.tell(board.area, event, report) }
 }
 
-// This and the next two only tie the board to the log. They take no closure, so that their
-// proofs needn't be repeated for each caller's.
+// `accept` and `vacate` call the board's methods of those names, and tie them to the log. They take
+// no closure, so that their proofs needn't be repeated for each caller's.
 fn accept(edit board: Board, edit log: Log, arrival: Arrival) -> Outcome {
   proved require agrees(board, log.blocks, log.events)
   proved require board.may_accept(arrival.block, arrival.condition)
@@ -278,48 +279,16 @@ fn accept(edit board: Board, edit log: Log, arrival: Arrival) -> Outcome {
   outcome
 }
 
-fn drop_if_stale(edit board: Board, _log: Log, at: SlotIndex, patience: u32) -> Withdrawal? {
-  proved require agrees(board, _log.blocks, _log.events)
-  claim board.area == old board.area
-    and is_due(Outcome { withdrawn: result }, board, _log.blocks, _log.events)
-  claim if result is some(gone) { gone.reason is :stale }
+fn vacate(edit board: Board, _log: Log, at: SlotIndex, reason: Reason) -> Withdrawal? {
+  proved require agrees(board, _log.blocks, _log.events) and reason is :stale | :moved
+  claim board.area == old board.area and board.has_counts_of(old board)
+  claim is_due(Outcome { withdrawn: result }, board, _log.blocks, _log.events)
+  claim if result is some(gone) { gone.reason == reason }
   claim every other in 0..slot_count {
-    identical(
-      board.slot(other),
-      if other == at {
-        unless_stale((old board).slot(at), _log.blocks, patience)
-      } else {
-        (old board).slot(other)
-      },
-    )
+    identical(board.slot(other), if other == at { none } else { (old board).slot(other) })
   }
 
-  withdrawn = board.drop_if_stale(at, patience)
-  spec events = followed_by(_log.events, withdrawal_in(Outcome { withdrawn }))
-  prove shows_events(board, events)
-  prove remembers_alerts(board, _log.blocks, events)
-  withdrawn
-}
-
-fn drop_if_outside(edit board: Board, _log: Log, at: SlotIndex, area: Area) -> Withdrawal? {
-  proved require agrees(board, _log.blocks, _log.events)
-  claim board.area == old board.area
-    and is_due(Outcome { withdrawn: result }, board, _log.blocks, _log.events)
-  claim if result is some(gone) { gone.reason is :moved }
-  claim board.has_counts_of(old board)
-  claim if area == board.area { result is none and identical(board, old board) }
-  claim every other in 0..slot_count {
-    identical(
-      board.slot(other),
-      if other == at {
-        unless_outside((old board).slot(at), area)
-      } else {
-        (old board).slot(other)
-      },
-    )
-  }
-
-  withdrawn = board.drop_if_outside(at, area)
+  withdrawn = board.vacate(at, reason)
   spec events = followed_by(_log.events, withdrawal_in(Outcome { withdrawn }))
   prove shows_events(board, events)
   prove remembers_alerts(board, _log.blocks, events)
