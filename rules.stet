@@ -12,6 +12,10 @@ internal spec fn Receiver.events(self) -> [Event] { @log.events }
 
 internal spec fn Receiver.slot(self, at: SlotIndex) -> Slot? { @board.slot(at) }
 
+spec fn Repair.is_up_to_date(self, board: Board) -> Bool {
+  @is_needed == (@is_on and board.is_assembling())
+}
+
 internal spec fn blocks_in(signal: [Bool]) -> [Block] {
   scanner.frames_in(signal).flat_map(frame => listed(block.decode(frame)))
 }
@@ -158,9 +162,9 @@ spec fn latest_frame(signal: [Bool]) -> Frame? {
 // So repair never hides an intact block, and with it off, there are no others.
 internal proof fn intact_blocks_are_heard(receiver: Receiver) {
   claim every intact in blocks_in(receiver.heard()) { receiver.log.blocks.has(intact) }
-  claim receiver.may_repair or receiver.log.blocks == blocks_in(receiver.heard())
+  claim receiver.repair.is_on or receiver.log.blocks == blocks_in(receiver.heard())
 
-  intact_blocks_come(receiver.log.blocks, receiver.heard(), receiver.may_repair)
+  intact_blocks_come(receiver.log.blocks, receiver.heard(), receiver.repair.is_on)
 }
 
 // A plain receiver, which takes a bit at a time and skips no work. Feeding a Receiver is proved to
@@ -176,7 +180,7 @@ internal spec data Reception {
 
 internal spec fn Receiver.reception(self) -> Reception {
   Reception {
-    may_repair: @may_repair,
+    may_repair: @repair.is_on,
     heard: @heard(),
     board: @board,
     blocks: @log.blocks,

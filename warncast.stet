@@ -46,24 +46,27 @@ pub type Event =
 
 // `new` and the methods that take a closure are never inlined. If they were, all their locals would
 // stay in the radio's own frame, beside the receiver, and take it over two kilobytes.
-pub type Receiver {
-  scanner: Scanner,
-  board: Board,
-  may_repair: Bool,
-  // Whether there's a gap to fill. It's kept, so that the slots needn't be read at every bit.
-  is_repairing: Bool = false,
-  log: Log,
-}
-  claim @is_repairing == (@may_repair and @board.is_assembling())
+pub type Receiver { scanner: Scanner, board: Board, repair: Repair, log: Log }
+  claim @repair.is_up_to_date(@board)
   // It has acted on every intact block that's in the signal, and otherwise only on repaired pieces.
-  claim come_from(@log.blocks, @scanner.heard(), @may_repair)
+  claim come_from(@log.blocks, @scanner.heard(), @repair.is_on)
   // Its slots hold what those blocks sent, and the complete ones are what the events have shown.
   claim agrees(@board, @log.blocks, @log.events)
   claim every pub method {
-    @area().region == (old self).area().region and @may_repair == old @may_repair
+    @area().region == (old self).area().region and @repair.is_on == old @repair.is_on
   }
 
   claim every pub method except [move_to] { @area() == (old self).area() }
+
+type Repair {
+  is_on: Bool,
+  // Whether it's on, and there's a gap to fill. It's kept, so that the slots needn't be read at
+  // every bit.
+  is_needed: Bool = false,
+}
+
+// Call this after any change to the board's slots.
+fn Repair.update(edit self, board: Board) { @is_needed = @is_on and board.is_assembling() }
 
 // What has been received and reported so far. Only proofs keep it, so it never grows.
 type Log {
@@ -78,10 +81,15 @@ type Arrival { block: Block, condition: Condition }
 pub fn Receiver.new(area: Area, repair: Bool = true) -> Receiver {
   claim result.area() == area and result.heard().is_empty() and result.events().is_empty()
   claim every at in 0..slot_count { result.slot(at) is none }
-  claim result.may_repair == repair
+  claim result.repair.is_on == repair
 
   hint.no_inline()
-  Receiver { scanner: Scanner.new(), board: Board.new(area), may_repair: repair, log: Log {} }
+  Receiver {
+    scanner: Scanner.new(),
+    board: Board.new(area),
+    repair: Repair { is_on: repair },
+    log: Log {},
+  }
 }
 
 // Takes the next bits, eight to a byte with the earliest highest. Blocks needn't line up with the
@@ -146,7 +154,7 @@ pub fn Receiver.drop_stale(edit self, report: fn(Event), patience: u32 = default
     }
   }
 
-  @is_repairing = @may_repair and @board.is_assembling()
+  @repair.update(@board)
 }
 
 // Moves to a district of the same region. Messages that cover it stay as they are, and the rest are
@@ -183,7 +191,7 @@ pub fn Receiver.move_to(edit self, district: District, report: fn(Event)) {
   }
 
   @board.move_to(district)
-  @is_repairing = @may_repair and @board.is_assembling()
+  @repair.update(@board)
 }
 
 // Visits the warnings that the display should show now, the most urgent first.
@@ -212,21 +220,21 @@ inline fn Receiver.step(edit self, bits: u8, stride: Stride, report: fn(Event)) 
   spec (start, taken) = (@reception(), low_bits(bits, stride))
   proof rules_are_kept(start, taken)
   may_have_passed = @scanner.push(bits, stride)
-  if not may_have_passed and not @is_repairing {
+  if not may_have_passed and not @repair.is_needed {
     @board.pass_time(u16(stride))
     proof static_is_skipped(start, taken)
     return
   }
 
   for done in 0..stride {
-    invariant @is_repairing == (@may_repair and @board.is_assembling())
+    invariant @repair.is_up_to_date(@board)
     invariant start.after(taken[..done]).matches(@board, @log)
 
     proof next_bit_follows(start, taken, done)
     @board.pass_time(1)
-    if arrival_at(@scanner, stride - 1 - done, @board, @is_repairing) is some(arrival) {
+    if arrival_at(@scanner, stride - 1 - done, @board, @repair.is_needed) is some(arrival) {
       deliver(edit @board, edit @log, arrival, report)
-      @is_repairing = @may_repair and @board.is_assembling()
+      @repair.update(@board)
     }
   }
 }
