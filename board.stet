@@ -11,11 +11,15 @@ import ./slot { Slot }
 
 must not panic
 
+// `Board.new` and `Board.count_bits` spell out each slot, so they have to change with this. Another
+// slot would also take a radio over two kilobytes.
 pub const slot_count = 4
 
-// The times are for 1,200 bits a second.
-const quiet_after: u32 = 1875  // In blocks heard, which is five minutes of clean signal.
-const fresh_for: u16 = 38_400  // In bits, which is 32 seconds of any signal.
+// The board keeps two kinds of time. Quiet and stale go by the blocks that `accept` is given, so
+// static doesn't count. Fresh goes by the bits that `count_bits` is told of, whatever they hold.
+// At 1,200 bits a second, these are five minutes of clean signal, and 32 seconds of any.
+const quiet_after_blocks: u32 = 1875
+const fresh_for_bits: u16 = 38_400
 
 pub type SlotIndex = Int where 0 <= it < slot_count
 
@@ -47,13 +51,13 @@ pub type Board {
   // Every number in the region has an entry, so nothing is forgotten when a warning leaves its
   // slot.
   latest: [Latest; number_count],
-  // How many blocks have been heard. It wraps, so only differences mean anything.
-  clock: u32 = 0,
-  // When a piece of each slot's message was last heard.
-  heard_at: [u32; slot_count] = [0; slot_count],
+  // This wraps, so only differences mean anything.
+  blocks_heard: u32 = 0,
+  // What `blocks_heard` was when a piece of each slot's message last arrived.
+  heard_at_block: [u32; slot_count] = [0; slot_count],
   // How many bits ago each slot's message was announced or restored, if it's complete. The count
   // stops at its highest value, since one that wrapped would make an old warning fresh again.
-  ages: [u16; slot_count] = [0; slot_count],
+  shown_for_bits: [u16; slot_count] = [0; slot_count],
 }
   claim every pub method {
     if (old self).is_valid() { @is_valid() }
@@ -99,13 +103,14 @@ pub fn Board.lacks(self, piece: Piece) -> Bool {
   }
 }
 
-// Counts bits toward each warning's age, whatever they hold. A block's come before it's accepted.
-pub fn Board.pass_time(edit self, bits: u16) {
-  claim identical(self, (old self).aged(bits))
+// Adds to how long each warning has been shown. A block's own bits are counted before it's
+// accepted.
+pub fn Board.count_bits(edit self, bits: u16) {
+  claim identical(self, (old self).after_bits(bits))
 
   // Changing them in place is slower, since each then waits for the one before.
-  [a, b, c, d] = @ages
-  @ages = [
+  [a, b, c, d] = @shown_for_bits
+  @shown_for_bits = [
     a.saturating_add(bits),
     b.saturating_add(bits),
     c.saturating_add(bits),
@@ -152,7 +157,7 @@ internal fn Board.accept(edit self, block: Block, condition: Condition = :intact
   claim call.counts_blocks_unheard(self)
   claim call.restarts_bits_shown(self, result)
 
-  @clock = @clock +% 1
+  @blocks_heard = @blocks_heard +% 1
   if not @is_relevant(block.label()) { return Outcome {} }
   match block {
     :cancellation(label) => Outcome { withdrawn: @cancel(label) }
@@ -168,7 +173,7 @@ internal fn Board.accept(edit self, block: Block, condition: Condition = :intact
 }
 
 // Whether more than `patience` blocks have been heard since this slot's message was.
-pub fn Board.is_stale(self, at: SlotIndex, patience: u32) -> Bool { @silence(at) > patience }
+pub fn Board.is_stale(self, at: SlotIndex, patience: u32) -> Bool { @blocks_unheard(at) > patience }
 
 // Whether a slot holds a message that doesn't cover this area.
 pub fn Board.is_outside(self, at: SlotIndex, area: Area) -> Bool {
@@ -260,7 +265,9 @@ fn Board.weakest(self) -> SlotIndex {
   var weakest: SlotIndex = 0
   for at in 1..slot_count {
     (rank, lowest) = (@rank_at(at), @rank_at(weakest))
-    if rank < lowest or (rank == lowest and @silence(at) > @silence(weakest)) { weakest = at }
+    if rank < lowest or (rank == lowest and @blocks_unheard(at) > @blocks_unheard(weakest)) {
+      weakest = at
+    }
   }
 
   weakest
@@ -286,27 +293,27 @@ fn Board.rank_at(self, at: SlotIndex) -> Int {
 fn Board.standing(self, at: SlotIndex) -> Standing {
   slot = @slots[at]
   if slot.is_complete() {
-    return if @age(at) > fresh_for { :shown } else { :fresh }
+    return if @bits_shown(at) > fresh_for_bits { :shown } else { :fresh }
   }
 
-  if @silence(at) > quiet_after { return :quiet }
+  if @blocks_unheard(at) > quiet_after_blocks { return :quiet }
   if @is_news(slot.heading) { :unannounced } else { :collected_again }
 }
 
 fn Board.is_news(self, heading: Heading) -> Bool { @latest[heading.label.number].stage is :awaited }
 
 // Returns how many blocks have been heard since the last one for this slot.
-pub fn Board.silence(self, at: SlotIndex) -> u32 { @clock -% @heard_at[at] }
+pub fn Board.blocks_unheard(self, at: SlotIndex) -> u32 { @blocks_heard -% @heard_at_block[at] }
 
 // Returns how many bits have arrived since this slot's message went on the display, up to 65,535.
-pub fn Board.age(self, at: SlotIndex) -> u16 { @ages[at] }
+pub fn Board.bits_shown(self, at: SlotIndex) -> u16 { @shown_for_bits[at] }
 
 // Adds a piece to its message, if that has a slot.
 fn Board.store(edit self, piece: Piece, condition: Condition) -> Completion? {
   number = piece.heading.label.number
   at = try @find(number)
   edit slot = @slots[at]
-  if slot.heading == piece.heading { @heard_at[at] = @clock }
+  if slot.heading == piece.heading { @heard_at_block[at] = @blocks_heard }
   has_changed = condition is :intact and slot.correct(piece)
   if slot.is_complete() {
     return if has_changed { :corrected(at) } else { none }
@@ -314,7 +321,7 @@ fn Board.store(edit self, piece: Piece, condition: Condition) -> Completion? {
 
   slot.add(piece, condition)
   if not slot.is_complete() { return none }
-  @ages[at] = 0
+  @shown_for_bits[at] = 0
   if @latest[number].stage is not :awaited { return :restored(at) }
   @latest[number].stage = :announced
   :announced(at)

@@ -14,7 +14,7 @@ fn Board.accept_all(edit self, bytes: [u8], condition: Condition = :intact) -> L
   for chunk in bytes.chunks(24) {
     var frame = [u8(0); 24]
     frame.copy_from(chunk)
-    @pass_time(192)
+    @count_bits(192)
     outcome = @accept(block.decode(frame) else panic("it isn't a block"), condition)
     if outcome.withdrawn is some(gone) { lines.push(describe(:withdrawn(gone))) }
     match outcome.completed {
@@ -40,8 +40,8 @@ fn four_held() -> List<u8> {
   [0, 1, 2, 3].flat_map(number => station.encode(warning(u8(number), text: "Held")))
 }
 
-test "a warning is stale just after its patience runs out, even as the clock wraps" {
-  var board = Board { ..Board.new(home), clock: each(0, 0xffff_fffd) }
+test "a warning is stale just after its patience runs out, even as the count of blocks wraps" {
+  var board = Board { ..Board.new(home), blocks_heard: each(0, 0xffff_fffd) }
   _ = board.accept_all(whole([7]) + fillers(2))
   expect not board.is_stale(0, 2)
   _ = board.accept_all(fillers(1))
@@ -49,8 +49,8 @@ test "a warning is stale just after its patience runs out, even as the clock wra
   expect board.vacate(0, :stale) == Withdrawal { number: 7, reason: :stale }
 }
 
-test "a message goes quiet despite pieces with another heading, even as the clock wraps" {
-  var board = Board { ..Board.new(home), clock: each(0, 0xffff_fff0) }
+test "a message goes quiet despite pieces with another heading, even as the count of blocks wraps" {
+  var board = Board { ..Board.new(home), blocks_heard: each(0, 0xffff_fff0) }
   _ = board.accept_all(first_pieces([0, 1, 2, 3]))
   reused = station.encode(warning(0, text: "Reused"))
   fire = station.encode(warning(9, text: "Fire"))
@@ -59,7 +59,7 @@ test "a message goes quiet despite pieces with another heading, even as the cloc
 }
 
 test "a warning is fresh for 38,400 bits, even if the count of blocks wraps meanwhile" {
-  var board = Board { ..Board.new(home), clock: each(0, 0xffff_fff0) }
+  var board = Board { ..Board.new(home), blocks_heard: each(0, 0xffff_fff0) }
   _ = board.accept_all(four_held())
   fire = station.encode(warning(9, text: "Fire"))
 
@@ -75,7 +75,7 @@ test "a warning never becomes fresh again, however many bits arrive" {
 
   // That's over 2^32 bits.
   for _ in 0..150_000 {
-    board.pass_time(30_000)
+    board.count_bits(30_000)
     var later = copy board
     expect later.accept(fire).withdrawn == Withdrawal { number: 0, reason: :displaced }
   }

@@ -7,7 +7,9 @@ part of board
 spec data Call { before: Board, block: Block, condition: Condition }
 
 // The block that has just arrived counts toward what's quiet.
-spec fn Call.on_arrival(self) -> Board { Board { ..@before, clock: @before.clock +% 1 } }
+spec fn Call.on_arrival(self) -> Board {
+  Board { ..@before, blocks_heard: @before.blocks_heard +% 1 }
+}
 
 // REVISIONS
 
@@ -231,11 +233,11 @@ spec fn Call.withdraws_nothing_else(self, after: Board, outcome: Outcome) -> Boo
 spec fn Call.counts_blocks_unheard(self, after: Board) -> Bool {
   every at in 0..slot_count {
     if after.slot(at) is some(slot) {
-      after.silence(at)
+      after.blocks_unheard(at)
         == if @block is :piece(piece) and piece.heading == slot.heading {
           0
         } else {
-          @before.silence(at) +% 1
+          @before.blocks_unheard(at) +% 1
         }
     }
   }
@@ -244,6 +246,6 @@ spec fn Call.counts_blocks_unheard(self, after: Board) -> Bool {
 // A message's count of bits starts again just when it's announced or restored.
 spec fn Call.restarts_bits_shown(self, after: Board, outcome: Outcome) -> Bool {
   every at in 0..slot_count {
-    after.age(at) == if outcome.puts_on_display(at) { 0 } else { @before.age(at) }
+    after.bits_shown(at) == if outcome.puts_on_display(at) { 0 } else { @before.bits_shown(at) }
   }
 }

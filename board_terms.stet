@@ -112,26 +112,29 @@ spec fn Board.wants(self, heading: Heading) -> Bool {
 }
 
 spec fn Board.is_quiet(self, at: SlotIndex) -> Bool {
-  @slot(at) is some(held) and not held.is_complete() and @silence(at) > 1875
+  @slot(at) is some(held) and not held.is_complete() and @blocks_unheard(at) > 1875
 }
 
 pub spec fn Board.is_fresh(self, at: SlotIndex) -> Bool {
-  @slot(at) is some(held) and held.is_complete() and @age(at) <= 38_400
+  @slot(at) is some(held) and held.is_complete() and @bits_shown(at) <= 38_400
 }
 
 // Returns the board after some bits have arrived, and before any block that they end.
-pub spec fn Board.aged(self, bits: Int) -> Board {
+pub spec fn Board.after_bits(self, bits: Int) -> Board {
   require bits >= 0
 
   var board = self
-  for at in 0..slot_count { board.ages[at] = u16(min(@ages[at] + bits, 65_535)) }
+  for at in 0..slot_count {
+    board.shown_for_bits[at] = u16(min(@shown_for_bits[at] + bits, 65_535))
+  }
+
   board
 }
 
 // Whether the counts that tell what's quiet, fresh and stale are the same.
 pub spec fn Board.has_counts_of(self, earlier: Board) -> Bool {
   every at in 0..slot_count {
-    @silence(at) == earlier.silence(at) and @age(at) == earlier.age(at)
+    @blocks_unheard(at) == earlier.blocks_unheard(at) and @bits_shown(at) == earlier.bits_shown(at)
   }
 }
 

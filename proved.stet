@@ -8,9 +8,9 @@ import ./slot { Slot }
 import ./stream { bits_of }
 import ./warncast { Event, Receiver, Warning, blocks_in, is_moved, is_stale, shown, unless_outside }
 
-// `pass_time` is for every bit that arrives, including those of the blocks.
+// `count_bits` is for every bit that arrives, including those of the blocks.
 pub type Step =
-  | pass_time(u16)
+  | count_bits(u16)
   | hear(Block)
   | repair(Piece)
   | drop_if_stale(SlotIndex, u32)
@@ -138,13 +138,13 @@ pub fn hear_between(
 // ends it or is more urgent, or the listener leaves its area. It's fresh for no longer than that.
 // If `last` completes a warning, this returns the step that takes it off the display, if any does,
 // and how many bits had arrived by then.
-pub fn time_on_display(edit board: Board, last: Piece, steps: [Step]) -> (Step?, Int)? {
+pub fn bits_on_display(edit board: Board, last: Piece, steps: [Step]) -> (Step?, Int)? {
   proved require board.is_valid()
   claim if result is some((some(:hear(block)), bits)) {
     bits > 38_400 or overrules(block, last.heading, board.area)
   }
 
-  claim result is not some((some(:pass_time(_) | :repair(_)), _))
+  claim result is not some((some(:count_bits(_) | :repair(_)), _))
   claim if result is some((some(:move_to(_)), _)) { not last.heading.covers(board.area) }
   claim if result is some((none, bits)) {
     any at in 0..slot_count {
@@ -159,10 +159,10 @@ pub fn time_on_display(edit board: Board, last: Piece, steps: [Step]) -> (Step?,
 
   var bits = 0
   for step in steps {
-    invariant board.is_valid() and board.age(at) == min(bits, 65_535)
+    invariant board.is_valid() and board.bits_shown(at) == min(bits, 65_535)
     invariant board.slot(at) is some(held) and held.heading == last.heading and held.is_complete()
 
-    if step is :pass_time(count) { bits += count }
+    if step is :count_bits(count) { bits += count }
     _ = take_step(edit board, step)
     if not (board.slot(at) is some(slot) and slot.heading == last.heading and slot.is_complete()) {
       return (step, bits)
@@ -278,7 +278,7 @@ fn take_step(edit board: Board, step: Step) -> Label? {
   proved require board.is_valid()
 
   match step {
-    :pass_time(bits) => board.pass_time(bits)
+    :count_bits(bits) => board.count_bits(bits)
     :hear(block) => if board.accept(block).completed is some(:announced(at)) {
       return board.slot(at)?.heading.label
     }

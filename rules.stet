@@ -200,10 +200,10 @@ internal spec fn Reception.after(self, bits: [Bool]) -> Reception {
 spec fn Reception.after_bit(self, bit: Bool) -> Reception {
   opaque
 
-  (heard, aged) = (@heard + [bit], @board.aged(1))
-  arrival = arrival_in(latest_frame(heard), aged, @may_repair)
-    else return Reception { ..self, heard, board: aged }
-  (board, outcome) = after_arrival(aged, arrival)
+  (heard, counted) = (@heard + [bit], @board.after_bits(1))
+  arrival = arrival_in(latest_frame(heard), counted, @may_repair)
+    else return Reception { ..self, heard, board: counted }
+  (board, outcome) = after_arrival(counted, arrival)
   events = with_outcome(@events, outcome, board)
   Reception { ..self, heard, board, blocks: @blocks + [arrival.block], events }
 }

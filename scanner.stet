@@ -70,7 +70,10 @@ pub inline fn Scanner.was_full(self, lag: Lag) -> Bool {
   @count - lag >= window_bits
 }
 
-// This and the next two aren't `pub`, or every radio's build would prove their conditions again.
+// `was_sound`, `frame` and `opening` aren't `pub`, or every radio's build would prove their
+// conditions again.
+
+// Whether the window passed the check `lag` bits ago.
 internal inline fn Scanner.was_sound(self, lag: Lag) -> Bool {
   proved require @can_rewind(lag) and @was_full(lag)
   claim result == check.is_sound(@window_at(lag))

@@ -221,7 +221,7 @@ inline fn Receiver.step(edit self, bits: u8, stride: Stride, report: fn(Event)) 
   proof rules_are_kept(start, taken)
   may_have_passed = @scanner.push(bits, stride)
   if not may_have_passed and not @repair.is_needed {
-    @board.pass_time(u16(stride))
+    @board.count_bits(u16(stride))
     proof static_is_skipped(start, taken)
     return
   }
@@ -231,7 +231,7 @@ inline fn Receiver.step(edit self, bits: u8, stride: Stride, report: fn(Event)) 
     invariant start.after(taken[..done]).matches(@board, @log)
 
     proof next_bit_follows(start, taken, done)
-    @board.pass_time(1)
+    @board.count_bits(1)
     if arrival_at(@scanner, stride - 1 - done, @board, @repair.is_needed) is some(arrival) {
       deliver(edit @board, edit @log, arrival, report)
       @repair.update(@board)
@@ -312,8 +312,7 @@ fn Log.tell(edit self, _area: Area, event: Event, report: fn(Event)) {
   @events = proof_only(@events + [event])
 }
 
-// A completed slot always has a warning, as `accept` claims. This doesn't panic if it hasn't, since
-// a radio that says `must not panic` couldn't then be released.
+// Returns the event for the message that a block has completed or corrected, if there is one.
 fn event_for(outcome: Outcome, board: Board) -> Event? {
   claim result == completion_in(outcome, board) and result is not some(:withdrawn(_))
 

@@ -64,7 +64,7 @@ spec fn agrees(board: Board, blocks: [Block], events: [Event]) -> Bool {
     and shows_events(board, events)
     and remembers_alerts(board, blocks, events)
     and has_true_texts(board, blocks)
-    and is_timed(board, blocks)
+    and has_block_counts(board, blocks)
 }
 
 spec fn remembers_alerts(board: Board, blocks: [Block], events: [Event]) -> Bool {
@@ -138,10 +138,10 @@ spec fn is_due(outcome: Outcome, board: Board, blocks: [Block], events: [Event])
     and agrees(board, blocks, with_outcome(events, outcome, board))
 }
 
-spec fn is_timed(board: Board, blocks: [Block]) -> Bool {
+spec fn has_block_counts(board: Board, blocks: [Block]) -> Bool {
   every at in 0..slot_count {
     if board.slot(at) is some(slot) {
-      board.silence(at) == blocks_since(slot.heading, blocks) % (1 << 32)
+      board.blocks_unheard(at) == blocks_since(slot.heading, blocks) % (1 << 32)
     }
   }
 }
@@ -221,7 +221,9 @@ proof fn arrival_is_due(was: Board, earlier: [Block], events: [Event], arrival: 
 }
 
 proof fn arrival_makes_progress(was: Board, earlier: [Block], arrival: Arrival) {
-  require was.is_valid(), is_timed(was, earlier), was.may_accept(arrival.block, arrival.condition)
+  require was.is_valid(),
+    has_block_counts(was, earlier),
+    was.may_accept(arrival.block, arrival.condition)
   claim progresses(was, earlier, after_arrival(was, arrival).0, earlier + [arrival.block])
 
   unfold after_arrival(was, arrival)
@@ -270,9 +272,10 @@ proof fn rules_are_kept(start: Reception, bits: [Bool]) {
   }
 }
 
-proof fn time_keeps_rules(board: Board, blocks: [Block], events: [Event]) {
+proof fn counting_keeps_rules(board: Board, blocks: [Block], events: [Event]) {
   require agrees(board, blocks, events)
-  claim agrees(board.aged(1), blocks, events) and progresses(board, blocks, board.aged(1), blocks)
+  claim agrees(board.after_bits(1), blocks, events)
+    and progresses(board, blocks, board.after_bits(1), blocks)
 }
 
 proof fn bit_keeps_rules(start: Reception, bit: Bool) {
@@ -282,11 +285,11 @@ proof fn bit_keeps_rules(start: Reception, bit: Bool) {
 
   claim end.keeps_rules() and progresses(start.board, start.blocks, end.board, end.blocks)
 
-  aged = start.board.aged(1)
-  time_keeps_rules(start.board, start.blocks, start.events)
-  if arrival_in(latest_frame(end.heard), aged, start.may_repair) is some(arrival) {
-    arrival_is_due(aged, start.blocks, start.events, arrival)
-    arrival_makes_progress(aged, start.blocks, arrival)
+  counted = start.board.after_bits(1)
+  counting_keeps_rules(start.board, start.blocks, start.events)
+  if arrival_in(latest_frame(end.heard), counted, start.may_repair) is some(arrival) {
+    arrival_is_due(counted, start.blocks, start.events, arrival)
+    arrival_makes_progress(counted, start.blocks, arrival)
   }
 }
 
@@ -295,19 +298,20 @@ proof fn next_bit_follows(start: Reception, bits: [Bool], done: Int) {
 
   spec now = start.after(bits[..done])
 
-  claim agrees(now.board.aged(1), now.blocks, now.events) and now.board.aged(1).is_valid()
+  claim agrees(now.board.after_bits(1), now.blocks, now.events)
+    and now.board.after_bits(1).is_valid()
   claim (start.heard + bits)[..start.heard.size + done + 1] == now.heard + [bits[done]]
   claim identical(start.after(bits[..done + 1]), now.after_bit(bits[done]))
 
   rules_are_kept(start, bits[..done])
-  time_keeps_rules(now.board, now.blocks, now.events)
+  counting_keeps_rules(now.board, now.blocks, now.events)
 }
 
 spec fn Reception.matches(self, board: Board, log: Log) -> Bool {
   identical(board, @board) and log.blocks == @blocks and log.events == @events
 }
 
-// With no gap to fill, only a sound frame does more than take time.
+// With no gap to fill, bits that end no sound frame are only counted.
 proof fn static_is_skipped(start: Reception, bits: [Bool]) {
   spec heard = start.heard + bits
 
@@ -317,7 +321,7 @@ proof fn static_is_skipped(start: Reception, bits: [Bool]) {
   claim identical(start.after(bits), Reception {
     ..start,
     heard,
-    board: start.board.aged(bits.size),
+    board: start.board.after_bits(bits.size),
   })
 
   if bits.last() is some(last) {
@@ -331,8 +335,12 @@ proof fn static_is_skipped(start: Reception, bits: [Bool]) {
     static_is_skipped(start, bits[..bits.size - 1])
     prove earlier + [last] == heard
     prove scanner.frame_ending(heard, heard.size - 0) is none
-    prove identical(start.board.aged(bits.size - 1).aged(1), start.board.aged(bits.size))
-    prove arrival_in(latest_frame(heard), start.board.aged(bits.size), start.may_repair) is none
+    prove identical(
+      start.board.after_bits(bits.size - 1).after_bits(1),
+      start.board.after_bits(bits.size),
+    )
+    prove arrival_in(latest_frame(heard), start.board.after_bits(bits.size), start.may_repair)
+      is none
   }
 }
 
