@@ -86,16 +86,16 @@ A piece that gets no slot is ignored, so its message has to wait for a later pas
 A displaced warning doesn't take turns on the display. If it gets a slot back, it's `restored`, with no second alert. One that's `displaced` or `stale` may still be in force, so don't show that as an all clear. `is_assembling` doesn't count it.
 
 ### On a weak signal, or none
-**Quiet and stale take far longer on a weak signal.** They count only the blocks that are heard, since a weak radio can't tell a message that has gone from one that it keeps missing. bench/weak.stet measures these median waits, with repair on, for 160-character emergencies in a 20-second loop.
+**Quiet and stale take far longer on a weak signal.** They count only the blocks that are heard, since a weak radio can't tell a message that has gone from one that it keeps missing. bench/waits.stet and bench/weak.stet measure these median waits, with repair on, for 160-character emergencies in a 20-second loop.
 
 | Wait | Clean | 1% of bits wrong | 2% |
 |-|-|-|-|
-| For an alert, with a free slot | 13 s | 57 s | 4.4 min |
-| The same, just after four others were announced, and are *fresh* | 39 s | 87 s | 4.8 min |
+| For an alert, with a free slot | 12 s | 1 min | 4.4 min |
+| The same, just after four others were announced, and are *fresh* | 37 s | 86 s | 4.7 min |
 | The same, after four half-heard ones left the air, and have to go *quiet* | 5 min | 35 min | 4 hours |
 | For `drop_stale` to drop a warning whose cancellation was missed, as *stale* | 1 hour | 7 hours | 48 hours |
 
-**Frequent revisions can keep a warning off a weak radio,** since each one starts the collection again. When such an emergency was revised every five minutes, with 2% of bits wrong, 36% of its revisions were never announced, and there was text for 33% of the time. With 1% wrong, all were announced, and there was text for 82%.
+**Frequent revisions can keep a warning off a weak radio,** since each one starts the collection again. When such an emergency was revised every five minutes, with 2% of bits wrong, 38% of its revisions were never announced, and there was text for 32% of the time. With 1% wrong, all were announced, and there was text for 82%.
 
 **A radio that loses the station keeps its warnings,** for as long as it hears no blocks, even if they've been cancelled. No call or event says that the station has gone. The radio has to notice that itself, as from its demodulator, and tell the listener that the display may be out of date.
 

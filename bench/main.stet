@@ -1,11 +1,10 @@
 // Times a receiver on a week of signal, at 1,200 bits a second.
 
 import random
-import warncast { Area, Receiver }
-import ../station { Label, Message }
+import warncast { Receiver }
+import ./setup { bits_per_second, emergency, home }
 
-const week_size = 7 * 24 * 3600 * 1200 / 8
-const home = Area { region: 305, district: 3 }
+const week_size = 7 * 24 * 3600 * bits_per_second / 8
 
 fn main() {
   var rng = random.new(1)
@@ -26,14 +25,13 @@ fn week_of(warnings: Int, pieces: Int) -> List<u8> {
   var pass = List<u8>()
   text = "Fire!".repeat(51)
   for number in 0..warnings {
-    label = Label { region: home.region, number: u8(number), revision: 1 }
-    message = Message { label, districts: [home.district], urgency: :emergency, text }
-    pass.extend(station.encode(message)[..24 * pieces])
+    pass.extend(emergency(u8(number), text: text)[..24 * pieces])
   }
 
   List.filled_by(week_size, at => pass[at % pass.size])
 }
 
+// Flips bits ahead of time, so that making the noise isn't timed.
 fn damaged(take signal: List<u8>, percent: Int, edit rng: random.Rng) -> List<u8> {
   for _ in 0..week_size * 8 * percent / 100 {
     signal[rng.below(week_size)] ^= u8(1) << rng.below(8)
