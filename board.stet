@@ -228,6 +228,10 @@ fn Board.cancel(edit self, label: Label) -> Withdrawal? {
 
 // One piece of a new revision is enough to drop the old one, whose advice may now be dangerous.
 fn Board.note_revision(edit self, label: Label) -> Withdrawal? {
+  claim if (old self).is_valid() { @is_valid() }
+  claim @latest[label.number].revision
+    == max(label.revision, (old self).latest[label.number].revision)
+
   if label.revision <= @latest[label.number].revision { return none }
   @latest[label.number] = Latest { revision: label.revision }
   @vacate(try @find(label.number), :revised)
@@ -235,6 +239,15 @@ fn Board.note_revision(edit self, label: Label) -> Withdrawal? {
 
 // Gives a message a slot, if it needs one and there's room.
 fn Board.admit(edit self, heading: Heading) -> Withdrawal? {
+  spec is_current = (old self).is_valid()
+    and (old self).latest[heading.label.number].revision == heading.label.revision
+
+  claim if is_current and heading.covers(@area) and (old self).has_room_for(heading) {
+    any at in 0..slot_count {
+      @slot(at)?.heading == heading or (old self).slot(at)?.heading.label == heading.label
+    }
+  }
+
   if not heading.covers(@area) or @find(heading.label.number) is not none { return none }
   at = try @slot_for(heading)
   displaced = @vacate(at, :displaced)
@@ -310,6 +323,8 @@ pub fn Board.bits_shown(self, at: SlotIndex) -> u16 { @shown_for_bits[at] }
 
 // Adds a piece to its message, if that has a slot.
 fn Board.store(edit self, piece: Piece, condition: Condition) -> Completion? {
+  claim every at in 0..slot_count { @slot(at)?.heading == (old self).slot(at)?.heading }
+
   number = piece.heading.label.number
   at = try @find(number)
   edit slot = @slots[at]

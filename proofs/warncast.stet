@@ -210,6 +210,9 @@ proof fn arrival_is_due(was: Board, earlier: [Block], events: [Event], arrival: 
   display_follows(was, board, events, outcome)
   prove has_true_texts(board, blocks)
   prove remembers_alerts(board, blocks, with_outcome(events, outcome, board))
+  prove has_block_counts(board, blocks)
+  prove agrees(board, blocks, with_outcome(events, outcome, board))
+  prove (outcome.completed is none) == (completion_in(outcome, board) is none)
   prove if withdrawal_in(outcome) is some(event) { is_justified(event, board.area, blocks, events) }
   if outcome.completed is some(:announced(at) | :restored(at) | :corrected(at)) {
     true_text_was_sent(board, blocks, at)
