@@ -16,7 +16,5 @@
 13. No signal crashes the receiver, or makes it use two kilobytes of RAM. That counts its stack, whether my radio keeps it in a local variable or holds it from outside, and not the read-only tables.
 
 ## Other rules
-- A cancellation covers its own revision and all earlier ones.
 - If a station sends two different messages under one revision, a slot keeps the first heading and the first intact copy of each piece. A piece with another heading doesn't keep that message from going quiet or stale.
-- `drop_stale` gives no event for a partly heard message that it drops.
 - A radio accepts any printable padding, and a piece that covers no district, though `station.encode` sends neither.

@@ -49,7 +49,7 @@ test "a real cancellation still counts after a stray bit" {
   expect feed_bits(edit receiver, [true] + to_bits(real)) == ["cancelled 2"]
 }
 
-// README.md gives these limits. Each is an intact piece for another region, crafted to show one.
+// REFERENCE.md gives these limits. Each is an intact piece for another region, crafted to show one.
 test "a false block is still possible four bits late, or with five wrong bits" {
   (hex, following, wrong, label) = each(
     (

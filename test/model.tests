@@ -36,7 +36,7 @@ type Model {
   announced: Set<Label> = Set(),
 }
 
-// Returns a message's row in README.md's table of who gives way.
+// Returns a message's row in REFERENCE.md's table of who gives way.
 fn Model.kind(self, held: Held) -> Int {
   if held.shown_at is some(shown_at) {
     return if @bits - shown_at > 32 * 1200 { 3 } else { 4 }
