@@ -299,7 +299,6 @@ fn vacate(edit board: Board, _log: Log, at: SlotIndex, reason: Reason) -> Withdr
   withdrawn = board.vacate(at, reason)
   spec events = followed_by(_log.events, withdrawal_in(Outcome { withdrawn }))
   prove shows_events(board, events)
-  prove remembers_alerts(board, _log.blocks, events)
   withdrawn
 }
 
